@@ -1,0 +1,18 @@
+# Notes
+
+## Open questions
+SPEC.md leaves these open. Each has the answer that the program uses today.
+
+- **What is a step?** One output pixel. It reads its whole window and then writes, so it may write over bytes that no later step reads, its own included. Code that writes one channel before it has read the others has to hold the pixel in a temporary.
+- **Can a lead be negative?** No. An output placed wholly ahead of its input is always safe, so without a floor there would be no smallest lead. A lead of 0 is the one lead that no access forces.
+- **Is the slack at the end of a row written?** Yes, together with the row's last pixel, and it's never read. That's safe for code that clears the slack and for code that skips it, though code that skips it could sometimes do with a smaller lead.
+- **Which directions are there?** Two: forward, in the order of addresses, and backward, its exact reverse. Stages run one after another, and aren't interleaved.
+- **How large can a buffer be?** 1 GiB, which is what the check's labels can number. No number in a chain may be larger either.
+
+## Rules that must always hold
+1. No write lands on a byte that a later step still has to read, even where a buffer wraps around the region's end.
+2. Each lead is the smallest safe one for its direction.
+3. The access that's named for a lead is real: with one byte less, that write would land on that read.
+4. The plan never needs more memory than keeping each stage's input and output separate.
+5. A direction that I fix is kept, and one that I leave open is the one that needs less memory.
+6. The check never passes a plan that loses a byte that's still needed.
