@@ -1,0 +1,83 @@
+const every_setting = """
+  # A comment.
+  input 10x8 pixel=2 row=24
+
+  stage a window=3x5 stride=2x1 pad=1,2,0,3 pixel=3 row=16 direction=backward  # Another.
+  stage b window=2 stride=2 pad=1 direction=any
+  """
+
+test "reads every setting" {
+  expect read_chain(every_setting).links[0] == Link {
+    name: "a",
+    stage: Stage {
+      input: Image { width: 10, height: 8, pixel: 2, row: 24 },
+      output: Image { width: 5, height: 9, pixel: 3, row: 16 },
+      across: Window { size: 3, stride: 2, before: 1, after: 0 },
+      down: Window { size: 5, stride: 1, before: 2, after: 3 },
+    },
+    direction: :backward,
+  }
+}
+
+test "one number stands for every side, and a stage keeps its input's pixel size" {
+  link = read_chain(every_setting).links[1]
+  window = Window { size: 2, stride: 2, before: 1, after: 1 }
+  expect link.stage.across == window and link.stage.down == window
+  expect link.stage.output == Image { width: 3, height: 5, pixel: 3, row: 9 }
+  expect link.direction is none
+}
+
+test "accepts a file that was saved on Windows" {
+  expect read_chain("\u{feff}input 4x2\r\nstage a\r\n") == read_chain("input 4x2\nstage a")
+}
+
+fn mistake_in(description: [u8]) -> Mistake? {
+  _ = read_chain(description) catch mistake { return mistake }
+  none
+}
+
+fn problem_in_stage(rest: Str) -> Problem? { mistake_in("input 4x2\nstage {rest}")?.problem }
+
+test "a chain is an input and then stages" {
+  expect mistake_in("") == Mistake { line: none, problem: :no_stages }
+  expect mistake_in("input 4x2") == Mistake { line: none, problem: :no_stages }
+  expect mistake_in("\n# Hi\nstage a") == Mistake { line: 3, problem: :input_not_first }
+  expect mistake_in("input 4x2\ninput 4x2") == Mistake { line: 2, problem: :stage_expected }
+  expect mistake_in([0xff]) == Mistake { line: 1, problem: :not_utf8 }
+  expect mistake_in("input {each("", "4", "0x2", "4x", "4x2x1")}")?.problem == :bad_size
+  expect mistake_in("input 4x2 window=2")?.problem == :unknown_setting("window")
+}
+
+test "refuses a stage that makes no sense" {
+  expect problem_in_stage(each("", "window=2", "a\u{1b}")) == :bad_name
+  expect problem_in_stage("a 3x3") == :not_a_setting("3x3")
+  expect problem_in_stage("a pixel=1 pixel=1") == :repeated_setting("pixel")
+  expect problem_in_stage("a pixel=2 row=7") == :row_too_short(8)
+  expect problem_in_stage("a window={each("5x1", "1x3")}") == :window_too_large(4, 2)
+}
+
+test "padding is smaller than the window on every side" {
+  pad = each("3,0,0,0", "0,2,0,0", "0,0,3,0", "0,0,0,2")
+  expect problem_in_stage("a window=3x2 pad={pad}") == :padding_too_wide
+  expect problem_in_stage("a window=3x2 pad=2,1,2,1") is none
+}
+
+test "refuses a bad value" {
+  key = each("window", "stride", "pad", "pixel", "row", "direction")
+  value = each("", "-1", "1,1", "0x1", "up", "1073741825", "99999999999999999999")
+  expect problem_in_stage("a {key}={value}") is some(:bad_value(named, _)) and named == key
+}
+
+test "a buffer may take 1 GiB and no more" {
+  expect mistake_in("input 32768x32768\nstage a") is none
+  expect mistake_in("input 32768x32769")?.problem == :buffer_too_large
+  expect mistake_in("input {max_bytes}x{max_bytes} pixel={max_bytes}")?.problem == :buffer_too_large
+  expect problem_in_stage("a window={max_bytes} pad={max_bytes - 1}") == :buffer_too_large
+}
+
+test "a damaged description is read or refused, without a panic" (position: u16, new_byte: u8?) {
+  var description = copy every_setting.bytes
+  at = Int(position) % description.size
+  if new_byte is some(byte) { description[at] = byte } else { description.truncate(at) }
+  _ = mistake_in(description)
+}
