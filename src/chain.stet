@@ -49,6 +49,13 @@ pub fn Image.written_in_row(self, x: Int) -> Span {
   Span { start: x * @pixel, end: if x == @width - 1 { @row } else { (x + 1) * @pixel } }
 }
 
+// Returns the step that writes a byte of this image.
+pub fn Image.step_writing(self, byte: Int) -> Step {
+  require 0 <= byte < @bytes()
+
+  Step { x: min(byte % @row / @pixel, @width - 1), y: byte / @row }
+}
+
 // A stage as the user listed it. With no direction, the planner chooses one.
 pub data Link { name: Text, stage: Stage, direction: Direction? = none }
 

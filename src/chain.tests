@@ -18,4 +18,6 @@ test "a row's last pixel is written with its slack" {
   expect image.bytes() == 16 and image.slack() == 2
   expect image.written_in_row(1) == Span { start: 2, end: 4 }
   expect image.written_in_row(2) == Span { start: 4, end: 8 }
+  expect image.step_writing(11) == Step { x: 1, y: 1 }
+  expect image.step_writing(7) == Step { x: 2, y: 0 }
 }

@@ -1,0 +1,108 @@
+// Works out how closely a stage can write behind its own reading.
+//
+// Going forward, the output starts `lead` bytes before the input starts. Going backward, it ends
+// `lead` bytes after the input ends. Either way, each buffer has an edge at which the work begins.
+//
+// When a step begins, the output is written solidly from its edge to some depth, and the step's
+// nearest read is at some depth in the input. The first depth minus the second is the step's
+// *overrun*, and the smallest safe lead is the largest overrun. An overrun is a part that depends
+// on the column plus a part that depends on the row, so each axis is solved alone, in constant
+// time.
+import ./chain { Count, Direction, Stage, Step, Window }
+
+// `writer` writes byte `written` of the output, and `reader` later reads byte `read` of the input.
+pub data Access { writer: Step, written: Int, reader: Step, read: Int }
+
+// With a lead of one byte less, `forced_by` would write and read the same address. A lead of 0 has
+// no such access.
+pub data Lead { bytes: Size, forced_by: Access? }
+
+pub fn smallest_lead(stage: Stage, direction: Direction) -> Lead {
+  columns = columns_of(stage)
+  rows = rows_of(stage)
+  reader = Step { x: columns.worst(direction), y: rows.worst(direction) }
+  write_depth = columns.write_depth(direction, reader.x) + rows.write_depth(direction, reader.y)
+  read_depth = columns.read_depth(direction, reader.x) + rows.read_depth(direction, reader.y)
+  if write_depth <= read_depth { return Lead { bytes: 0, forced_by: none } }
+
+  written = byte_at(direction, write_depth - 1, stage.output.bytes())
+  read = byte_at(direction, read_depth, stage.input.bytes())
+  access = Access { writer: stage.output.step_writing(written), written, reader, read }
+  Lead { bytes: write_depth - read_depth, forced_by: access }
+}
+
+// Returns the byte of a buffer that's `depth` bytes in from the edge at which the work begins.
+fn byte_at(direction: Direction, depth: Int, buffer_bytes: Count) -> Int {
+  match direction {
+    :forward => depth
+    :backward => buffer_bytes - 1 - depth
+  }
+}
+
+// One axis of a buffer: `count` units of `unit` bytes each, and then slack up to `total` bytes.
+data Line { count: Count, unit: Count, total: Count } where count * unit <= total
+
+data Axis { input: Line, output: Line, window: Window }
+  where output.count == window.positions(input.count)
+
+fn columns_of(stage: Stage) -> Axis {
+  Axis {
+    input: Line { count: stage.input.width, unit: stage.input.pixel, total: stage.input.row },
+    output: Line { count: stage.output.width, unit: stage.output.pixel, total: stage.output.row },
+    window: stage.across,
+  }
+}
+
+fn rows_of(stage: Stage) -> Axis {
+  Axis {
+    input: Line { count: stage.input.height, unit: stage.input.row, total: stage.input.bytes() },
+    output: Line {
+      count: stage.output.height,
+      unit: stage.output.row,
+      total: stage.output.bytes(),
+    },
+    window: stage.down,
+  }
+}
+
+// Returns how many bytes the positions before this one write.
+fn Axis.write_depth(self, direction: Direction, position: Int) -> Int {
+  match direction {
+    :forward => position * @output.unit
+    :backward if position == @output.count - 1 => 0
+    :backward => @output.total - (position + 1) * @output.unit
+  }
+}
+
+// Returns how many bytes lie between the input's edge and the nearest one that this position reads.
+fn Axis.read_depth(self, direction: Direction, position: Int) -> Int {
+  covered = @window.covers(position, @input.count)
+  match direction {
+    :forward => covered.start * @input.unit
+    :backward => @input.total - covered.end * @input.unit
+  }
+}
+
+fn Axis.overrun(self, direction: Direction, position: Int) -> Int {
+  @write_depth(direction, position) - @read_depth(direction, position)
+}
+
+// Returns a position with the largest overrun. The overrun changes at a steady rate, except where
+// the window comes clear of the image's edge and at the last position, which writes the slack. So
+// it peaks at an end or beside one of those.
+fn Axis.worst(self, direction: Direction) -> Int {
+  last = @output.count - 1
+  bend = match direction {
+    :forward => @window.before / @window.stride
+    :backward => (@window.before + @input.count - @window.size).floor_div(@window.stride)
+  }
+
+  var worst = 0
+  for candidate in [bend, bend + 1, last - 1, last] {
+    if 0 <= candidate <= last and @overrun(direction, candidate) > @overrun(direction, worst) {
+      worst = candidate
+    }
+  }
+
+  worst
+}

@@ -1,0 +1,116 @@
+// A slow, plain model of a stage that lists every access, and small stages to compare it on. It
+// shares the program's records, but none of its arithmetic.
+import ./chain { Chain, Direction, Image, Link, Stage, Step, Window }
+
+// One step, with the input bytes that it reads and the output bytes that it then writes.
+pub data Turn { step: Step, reads: List<Int>, writes: List<Int> }
+
+pub fn turns(stage: Stage, direction: Direction) -> List<Turn> {
+  var all = List<Turn>()
+  for y in 0..stage.output.height {
+    for x in 0..stage.output.width {
+      step = Step { x, y }
+      all.push(Turn { step, reads: bytes_read(stage, step), writes: bytes_written(stage, step) })
+    }
+  }
+
+  if direction is :backward { all.reverse() }
+  all
+}
+
+fn bytes_read(stage: Stage, step: Step) -> List<Int> {
+  input = stage.input
+  var bytes = List<Int>()
+  for j in 0..stage.down.size {
+    for i in 0..stage.across.size {
+      x = step.x * stage.across.stride - stage.across.before + i
+      y = step.y * stage.down.stride - stage.down.before + j
+      if not (0 <= x < input.width and 0 <= y < input.height) { continue }
+      for byte in 0..input.pixel { bytes.push(y * input.row + x * input.pixel + byte) }
+    }
+  }
+
+  bytes
+}
+
+fn bytes_written(stage: Stage, step: Step) -> List<Int> {
+  output = stage.output
+  start = step.y * output.row + step.x * output.pixel
+  size = if step.x + 1 < output.width { output.pixel } else { output.row - step.x * output.pixel }
+  List.filled_by(size, i => start + i)
+}
+
+pub fn size_of(image: Image) -> Int { image.height * image.row }
+
+// Where a lead puts the output's first byte, if the input's first byte is at 0.
+pub fn output_start(stage: Stage, direction: Direction, lead: Int) -> Int {
+  if direction is :forward { -lead } else { size_of(stage.input) + lead - size_of(stage.output) }
+}
+
+// Whether a step reads an address that an earlier step wrote, with the input at 0. The addresses
+// wrap if there's a `region`.
+pub fn has_clash(steps: [Turn], output_at: Int, region: Int? = none) -> Bool {
+  var written = Set<Int>()
+  for turn in steps {
+    if turn.reads.any(byte => written.has(wrapped(byte, region))) { return true }
+    for byte in turn.writes { written.add(wrapped(output_at + byte, region)) }
+  }
+
+  false
+}
+
+fn wrapped(address: Int, region: Int?) -> Int {
+  if region is some(size) { address.floor_mod(size) } else { address }
+}
+
+// What follows turns any generated numbers into a valid stage or chain.
+
+pub type Side = Int where 1 <= it <= 9
+pub type Few = Int where 1 <= it <= 5
+pub type Spare = Int where 0 <= it <= 4
+
+pub data WindowSketch { size: Few, stride: Few, before: Spare, after: Spare }
+pub data RowSketch { pixel: Few, slack: Spare }
+pub data InputSketch { width: Side, height: Side, row: RowSketch }
+
+pub data StageSketch {
+  across: WindowSketch,
+  down: WindowSketch,
+  row: RowSketch,
+  direction: Direction?,
+}
+
+pub data ChainSketch { input: InputSketch, first: StageSketch, rest: [StageSketch?; 3] }
+
+fn RowSketch.image(self, width: Int, height: Int) -> Image {
+  Image { width, height, pixel: @pixel, row: width * @pixel + @slack }
+}
+
+pub fn InputSketch.image(self) -> Image { @row.image(@width, @height) }
+
+// Returns a window that fits, and the number of places that it takes.
+fn WindowSketch.fitted(self, length: Int) -> (Window, Int) {
+  before = @before % @size
+  after = @after % @size
+  size = min(@size, before + length + after)
+  var places = 0
+  while places * @stride + size <= before + length + after { places += 1 }
+  (Window { size, stride: @stride, before, after }, places)
+}
+
+pub fn StageSketch.stage(self, input: Image) -> Stage {
+  (across, width) = @across.fitted(input.width)
+  (down, height) = @down.fitted(input.height)
+  Stage { input, output: @row.image(width, height), across, down }
+}
+
+pub fn ChainSketch.chain(self) -> Chain {
+  var links = List<Link>(), image = @input.image()
+  for sketch in [@first] + @rest.filter_map(next => next) {
+    stage = sketch.stage(image)
+    links.push(Link { name: "s{links.size}", stage, direction: sketch.direction })
+    image = stage.output
+  }
+
+  Chain { links }
+}
