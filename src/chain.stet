@@ -64,3 +64,5 @@ pub data Chain { links: List<Link> }
     every i in 1..links.size { links[i].stage.input == links[i - 1].stage.output }
 
 pub fn Chain.input(self) -> Image { @links[0].stage.input }
+
+pub fn Chain.output(self) -> Image { @links[@links.size - 1].stage.output }

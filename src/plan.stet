@@ -10,7 +10,7 @@ pub data Pass { direction: Direction, lead: Lead, needs: Size }
 
 // Stage i runs as `passes[i]`. It reads the buffer at `offsets[i]`, and writes the one at
 // `offsets[i + 1]`. A buffer's byte n is at (offset + n) % region.
-pub data Plan { region: Size, passes: List<Pass>, offsets: List<Size> }
+pub data Plan { region: Size, passes: List<Pass>, offsets: List<Size> } where region > 0
 
 pub fn make_plan(chain: Chain) -> Plan {
   passes = chain.links.map(link => choose_pass(link))

@@ -1,0 +1,110 @@
+// Runs a plan on labeled bytes. Each byte of the region holds a label that says which byte of which
+// buffer was last written there, and each read has to find the label that it expects.
+//
+// This takes only the region's size, the offsets and the directions from the plan, and knows
+// nothing of how leads are worked out.
+import ./chain { Chain, Count, Direction, Span, Stage, Step, Window, max_bytes }
+import ./plan { Plan }
+
+// A byte that was written over while it was still needed. Buffer 0 is the chain's input. `reader`
+// is the last step that reads it, or none if it's part of the chain's result.
+pub data Lost { buffer: Size, byte: Int, reader: Step? }
+
+// Returns the number of steps that it ran.
+pub fn run_labeled(chain: Chain, plan: Plan) -> Int fails Lost {
+  require plan.passes.size == chain.links.size, plan.offsets.size == chain.links.size + 1
+
+  var region = Region { labels: List.filled(plan.region, u32.max_value()) }
+  var input = Buffer { number: 0, offset: plan.offsets[0] }, steps = 0
+  region.write(input, 0, chain.input().bytes())
+  for i, link in chain.links {
+    output = Buffer { number: i + 1, offset: plan.offsets[i + 1] }
+    region.run(link.stage, plan.passes[i].direction, input, output)
+    steps += link.stage.output.width * link.stage.output.height
+    input = output
+  }
+
+  region.read(input, 0, chain.output().bytes(), reader: none)
+  steps
+}
+
+data Buffer { number: Size, offset: Size }
+
+// Two bits are enough for the buffer, since a buffer is written in full before it's read, and only
+// the next one is written meanwhile.
+inline fn Buffer.label(self, byte: Int) -> u32 { u32(@number % 4 * max_bytes + byte) }
+
+type Region { labels: List<u32> }
+
+// A label that's written over never comes back, so a byte that's right at its last read was right
+// at all of them. Testing only that read makes the time independent of the window's size.
+fn Region.run(edit self, stage: Stage, direction: Direction, input: Buffer, output: Buffer) {
+  (source, target) = (stage.input, stage.output)
+  for row_turn in 0..target.height {
+    y = position_at(direction, row_turn, target.height)
+    rows = last_read(stage.down, direction, y, target.height, source.height)
+    for column_turn in 0..target.width {
+      x = position_at(direction, column_turn, target.width)
+      columns = last_read(stage.across, direction, x, target.width, source.width)
+      if columns.start < columns.end {
+        for row in rows.start..rows.end {
+          start = row * source.row + columns.start * source.pixel
+          end = row * source.row + columns.end * source.pixel
+          @read(input, start, end, reader: Step { x, y })
+        }
+      }
+
+      written = target.written_in_row(x)
+      @write(output, y * target.row + written.start, y * target.row + written.end)
+    }
+  }
+}
+
+inline fn position_at(direction: Direction, turn: Int, positions: Count) -> Int {
+  match direction {
+    :forward => turn
+    :backward => positions - 1 - turn
+  }
+}
+
+// Returns the pixels that the window covers at this position, and at no later one.
+inline fn last_read(
+  window: Window,
+  direction: Direction,
+  position: Int,
+  positions: Count,
+  length: Count,
+) -> Span {
+  covered = window.covers(position, length)
+  match direction {
+    :forward if position + 1 < positions => Span {
+      ..covered,
+      end: min(covered.end, window.covers(position + 1, length).start),
+    }
+    :backward if position > 0 => Span {
+      ..covered,
+      start: max(covered.start, window.covers(position - 1, length).end),
+    }
+    :forward | :backward => covered
+  }
+}
+
+inline fn Region.read(self, buffer: Buffer, start: Int, end: Int, reader: Step?) {
+  for byte in start..end {
+    if @labels[@address(buffer, byte)] != buffer.label(byte) {
+      fail Lost { buffer: buffer.number, byte, reader }
+    }
+  }
+}
+
+inline fn Region.write(edit self, buffer: Buffer, start: Int, end: Int) {
+  for byte in start..end { @labels[@address(buffer, byte)] = buffer.label(byte) }
+}
+
+// This is (offset + byte) % size without the division. It subtracts at most once if the buffer
+// fits.
+inline fn Region.address(self, buffer: Buffer, byte: Int) -> Int {
+  var address = buffer.offset + byte
+  while address >= @labels.size { address -= @labels.size }
+  address
+}

@@ -1,0 +1,90 @@
+import ./model { ChainSketch, size_of }
+import ./parse
+import ./plan { make_plan }
+
+fn passes(chain: Chain, plan: Plan) -> Bool {
+  _ = run_labeled(chain, plan) catch _ { return false }
+  true
+}
+
+// The plain version tests every read of every step, with labels that never repeat.
+fn plain_passes(chain: Chain, plan: Plan) -> Bool {
+  var memory = List.filled(plan.region, (-1, -1))
+  for byte in 0..size_of(chain.links[0].stage.input) {
+    memory[(plan.offsets[0] + byte) % plan.region] = (0, byte)
+  }
+
+  for i, link in chain.links {
+    for turn in model.turns(link.stage, plan.passes[i].direction) {
+      for byte in turn.reads {
+        if memory[(plan.offsets[i] + byte) % plan.region] != (i, byte) { return false }
+      }
+
+      for byte in turn.writes {
+        memory[(plan.offsets[i + 1] + byte) % plan.region] = (i + 1, byte)
+      }
+    }
+  }
+
+  last = chain.links.size
+  for byte in 0..size_of(chain.links[last - 1].stage.output) {
+    if memory[(plan.offsets[last] + byte) % plan.region] != (last, byte) { return false }
+  }
+
+  true
+}
+
+test "the planner's plans pass" (sketch: ChainSketch) {
+  chain = sketch.chain()
+  expect passes(chain, make_plan(chain)) and plain_passes(chain, make_plan(chain))
+}
+
+test "agrees with the plain version wherever a buffer is moved" (sketch: ChainSketch, pick: u8) {
+  chain = sketch.chain()
+  var plan = make_plan(chain)
+  buffer = Int(pick) % plan.offsets.size
+  planned = plan.offsets[buffer]
+  for shift in [-50, -7, -2, -1, 1, 2, 7, 50] {
+    plan.offsets[buffer] = (planned + shift).floor_mod(plan.region)
+    expect passes(chain, plan) == plain_passes(chain, plan)
+  }
+}
+
+test "agrees with the plain version in a smaller region" (sketch: ChainSketch, cut: u8) {
+  chain = sketch.chain()
+  planned = make_plan(chain)
+  plan = Plan { ..planned, region: max(planned.region - Int(cut), 1) }
+  expect passes(chain, plan) == plain_passes(chain, plan)
+}
+
+test "a lead that's a byte short fails" (sketch: ChainSketch) {
+  chain = sketch.chain()
+  planned = make_plan(chain)
+  for i, pass in planned.passes {
+    if pass.lead.bytes == 0 { continue }
+    var plan = copy planned
+    closer = if pass.direction is :forward { 1 } else { -1 }
+    plan.offsets[i + 1] = (plan.offsets[i + 1] + closer).floor_mod(plan.region)
+    expect run_labeled(chain, plan) fails Lost { buffer, .. } and buffer == i
+  }
+}
+
+test "says which byte was lost, and who needed it" {
+  chain = parse.read_chain("input 10x10\nstage blur window=3 pad=1")
+  plan = make_plan(chain)
+  expect plan.offsets == [0, 100] and run_labeled(chain, plan) == 100
+  expect run_labeled(chain, Plan { ..plan, offsets: [0, 101] }) fails Lost {
+    buffer: 0,
+    byte: 0,
+    reader: some(Step { x: 1, y: 1 }),
+  }
+}
+
+test "notices a result that wraps onto itself" {
+  chain = parse.read_chain("input 1x1\nstage grow pixel=4")
+  expect run_labeled(chain, Plan { ..make_plan(chain), region: 3 }) fails Lost {
+    buffer: 1,
+    byte: 0,
+    reader: none,
+  }
+}
