@@ -1,0 +1,79 @@
+// Words a plan, and the result of its check, for the user.
+import unicode
+import ./chain { Chain, Image, Step }
+import ./check { Lost }
+import ./lead { Lead }
+import ./plan { Plan, separate_bytes }
+
+pub fn plan_text(chain: Chain, plan: Plan) -> Text {
+  separate = separate_bytes(chain)
+  sections = [
+    "Region size in bytes: {plan.region} (separate input and output would need {separate})\n",
+    buffer_table(chain, plan),
+    stage_table(chain, plan),
+    forcing_accesses(chain, plan),
+  ]
+  sections.join("\n")
+}
+
+pub fn passed_text(steps: Int) -> Text {
+  "Check passed: in {steps.with_noun("step", "steps")} on labeled bytes, no needed byte was lost.\n"
+}
+
+pub fn failed_text(chain: Chain, lost: Lost) -> Text {
+  what = "Check FAILED: byte {lost.byte} of buffer \"{buffer_name(chain, lost.buffer)}\""
+  if lost.reader is some(step) {
+    "{what} was written over before {step_text(step)} read it.\n"
+  } else {
+    "{what} is missing from the result.\n"
+  }
+}
+
+// A stage and its output share a name. It's numbered, since a chain may use one name twice.
+fn buffer_name(chain: Chain, buffer: Size) -> Text {
+  if buffer == 0 { "input" } else { "{buffer} {chain.links[buffer - 1].name}" }
+}
+
+fn step_text(step: Step) -> Text { "step ({step.x},{step.y})" }
+
+fn buffer_table(chain: Chain, plan: Plan) -> Text {
+  var rows: List<List<Text>> = [["Buffer", "Size", "Pixel", "Row", "Bytes", "Offset", "Wraps at"]]
+  for buffer, offset in plan.offsets {
+    image = if buffer == 0 { chain.input() } else { chain.links[buffer - 1].stage.output }
+    rows.push([buffer_name(chain, buffer)] + buffer_cells(image, offset, plan.region))
+  }
+
+  unicode.format_table(rows, [:left, :right, :right, :right, :right, :right, :right])
+}
+
+fn buffer_cells(image: Image, offset: Size, region: Size) -> List<Text> {
+  size = "{image.width}x{image.height}"
+  wraps_at = if offset + image.bytes() > region { "{region - offset}" } else { "-" }
+  [size, "{image.pixel}", "{image.row}", "{image.bytes()}", "{offset}", wraps_at]
+}
+
+fn stage_table(chain: Chain, plan: Plan) -> Text {
+  var rows: List<List<Text>> = [["Stage", "Direction", "Lead", "Needs"]]
+  for i, pass in plan.passes {
+    name = buffer_name(chain, i + 1)
+    rows.push([name, pass.direction.name, "{pass.lead.bytes}", "{pass.needs}"])
+  }
+
+  unicode.format_table(rows, [:left, :left, :right, :right])
+}
+
+fn forcing_accesses(chain: Chain, plan: Plan) -> Text {
+  var text = "What forces each lead\n"
+  for i, pass in plan.passes {
+    text.add("{buffer_name(chain, i + 1)}: {reason(pass.lead)}\n")
+  }
+
+  text
+}
+
+fn reason(lead: Lead) -> Text {
+  access = lead.forced_by else return "nothing, since it works in place."
+  write = "{step_text(access.writer)} would write output byte {access.written}"
+  read = "input byte {access.read}, which {step_text(access.reader)} still has to read"
+  "with a lead of {lead.bytes - 1}, {write}\n    over {read}."
+}
