@@ -1,4 +1,5 @@
 // What a chain of stages looks like, and which bytes each step of a stage reads and writes.
+import ./rules { writes }
 
 // The check's labels have 30 bits for a byte's position in its buffer.
 pub const max_bytes = 1 << 30
@@ -52,6 +53,7 @@ pub fn Image.written_in_row(self, x: Int) -> Span {
 // Returns the step that writes a byte of this image.
 pub fn Image.step_writing(self, byte: Int) -> Step {
   require 0 <= byte < @bytes()
+  claim 0 <= result.x < @width and 0 <= result.y < @height and writes(self, result, byte)
 
   Step { x: min(byte % @row / @pixel, @width - 1), y: byte / @row }
 }

@@ -8,7 +8,13 @@
 // *overrun*, and the smallest safe lead is the largest overrun. An overrun is a part that depends
 // on the column plus a part that depends on the row, so each axis is solved alone, in constant
 // time.
-import ./chain { Count, Direction, Stage, Step, Window }
+import ./chain { Count, Direction, Image, Stage, Step, Window }
+import ./rules {
+  clashing_lead, is_hazard, is_in_window, is_safe, is_step, output_start, reads, runs_before,
+  size_of, writes,
+}
+
+part proofs/lead
 
 // `writer` writes byte `written` of the output, and `reader` later reads byte `read` of the input.
 pub data Access { writer: Step, written: Int, reader: Step, read: Int }
@@ -18,16 +24,42 @@ pub data Access { writer: Step, written: Int, reader: Step, read: Int }
 pub data Lead { bytes: Size, forced_by: Access? }
 
 pub fn smallest_lead(stage: Stage, direction: Direction) -> Lead {
+  // This lead is safe, and so is any larger one.
+  claim every access: Access {
+    if is_hazard(stage, direction, access) {
+      clashing_lead(stage, direction, access) < result.bytes
+    }
+  }
+
+  // The forcing access is real, and with one byte less, its write lands on its read.
+  claim (result.forced_by is none) == (result.bytes == 0)
+  claim if result.forced_by is some(access) {
+    is_hazard(stage, direction, access)
+      and output_start(stage, direction, result.bytes - 1) + access.written == access.read
+  }
+
   columns = columns_of(stage)
   rows = rows_of(stage)
   reader = Step { x: columns.worst(direction), y: rows.worst(direction) }
   write_depth = columns.write_depth(direction, reader.x) + rows.write_depth(direction, reader.y)
   read_depth = columns.read_depth(direction, reader.x) + rows.read_depth(direction, reader.y)
+  prove write_depth == written_before(stage, direction, reader)
+  prove read_depth == nearest_read(stage, direction, reader)
+  prove every other: Access {
+    if is_hazard(stage, direction, other) {
+      clashing_lead(stage, direction, other) < write_depth - read_depth
+    }
+  } by {
+    overrun_bounds_hazard(stage, direction, other)
+  }
+
   if write_depth <= read_depth { return Lead { bytes: 0, forced_by: none } }
 
   written = byte_at(direction, write_depth - 1, stage.output.bytes())
   read = byte_at(direction, read_depth, stage.input.bytes())
   access = Access { writer: stage.output.step_writing(written), written, reader, read }
+  proof nearest_is_read(stage, direction, reader, read)
+  proof earlier_steps_fill(stage, direction, access.writer, written, reader)
   Lead { bytes: write_depth - read_depth, forced_by: access }
 }
 
@@ -84,6 +116,8 @@ fn Axis.read_depth(self, direction: Direction, position: Int) -> Int {
 }
 
 fn Axis.overrun(self, direction: Direction, position: Int) -> Int {
+  claim result == overrun_along(self, direction, position)
+
   @write_depth(direction, position) - @read_depth(direction, position)
 }
 
@@ -91,6 +125,11 @@ fn Axis.overrun(self, direction: Direction, position: Int) -> Int {
 // the window comes clear of the image's edge and at the last position, which writes the slack. So
 // it peaks at an end or beside one of those.
 fn Axis.worst(self, direction: Direction) -> Int {
+  claim 0 <= result < @output.count
+  claim every position in 0..@output.count {
+    overrun_along(self, direction, position) <= overrun_along(self, direction, result)
+  }
+
   last = @output.count - 1
   bend = match direction {
     :forward => @window.before / @window.stride
@@ -98,10 +137,27 @@ fn Axis.worst(self, direction: Direction) -> Int {
   }
 
   var worst = 0
-  for candidate in [bend, bend + 1, last - 1, last] {
+  candidates = [bend, bend + 1, last - 1, last]
+  for i, candidate in candidates {
+    invariant 0 <= worst <= last,
+      is_within(self, direction, 0, overrun_along(self, direction, worst))
+    invariant every j in 0..i {
+      is_within(self, direction, candidates[j], overrun_along(self, direction, worst))
+    }
+
     if 0 <= candidate <= last and @overrun(direction, candidate) > @overrun(direction, worst) {
       worst = candidate
     }
+  }
+
+  spec most = overrun_along(self, direction, worst)
+  prove is_bend(self, direction, bend)
+  prove is_within(self, direction, candidates[0], most)
+    and is_within(self, direction, candidates[1], most)
+  prove is_within(self, direction, candidates[2], most)
+    and is_within(self, direction, candidates[3], most)
+  prove every position in 0..@output.count { overrun_along(self, direction, position) <= most } by {
+    peaks_at_a_candidate(self, direction, bend, most, position)
   }
 
   worst

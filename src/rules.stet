@@ -1,0 +1,69 @@
+// The terms that the claims use, stated for single bytes. None of this is built, and it calls none
+// of the planner's code, so that one slip can't change both.
+import ./chain { Direction, Image, Stage, Step, Window }
+import ./lead { Access }
+
+pub spec fn size_of(image: Image) -> Int { image.height * image.row }
+
+pub spec fn is_step(stage: Stage, step: Step) -> Bool {
+  0 <= step.x < stage.output.width and 0 <= step.y < stage.output.height
+}
+
+pub spec fn runs_before(direction: Direction, first: Step, second: Step) -> Bool {
+  match direction {
+    :forward => first.y < second.y or (first.y == second.y and first.x < second.x)
+    :backward => first.y > second.y or (first.y == second.y and first.x > second.x)
+  }
+}
+
+pub spec fn writes(output: Image, step: Step, byte: Int) -> Bool {
+  start = step.y * output.row + step.x * output.pixel
+  end = if step.x == output.width - 1 { (step.y + 1) * output.row } else { start + output.pixel }
+  start <= byte < end
+}
+
+pub spec fn is_in_window(window: Window, position: Int, length: Int, pixel: Int) -> Bool {
+  start = position * window.stride - window.before
+  0 <= pixel < length and start <= pixel < start + window.size
+}
+
+pub spec fn reads(stage: Stage, step: Step, byte: Int) -> Bool {
+  input = stage.input
+  byte >= 0
+    and is_in_window(stage.across, step.x, input.width, byte % input.row / input.pixel)
+    and is_in_window(stage.down, step.y, input.height, byte / input.row)
+}
+
+// Whether the stage really makes this write, and makes this read in a later step.
+pub spec fn is_hazard(stage: Stage, direction: Direction, access: Access) -> Bool {
+  is_step(stage, access.writer)
+    and is_step(stage, access.reader)
+    and runs_before(direction, access.writer, access.reader)
+    and writes(stage.output, access.writer, access.written)
+    and reads(stage, access.reader, access.read)
+}
+
+// Where a lead puts the output's first byte, if the input's first byte is at 0.
+pub spec fn output_start(stage: Stage, direction: Direction, lead: Int) -> Int {
+  match direction {
+    :forward => -lead
+    :backward => size_of(stage.input) + lead - size_of(stage.output)
+  }
+}
+
+// The lead at which the access's write and read have the same address.
+pub spec fn clashing_lead(stage: Stage, direction: Direction, access: Access) -> Int {
+  match direction {
+    :forward => access.written - access.read
+    :backward => access.read - access.written - output_start(stage, direction, 0)
+  }
+}
+
+// With this lead, no write lands on a byte that a later step reads.
+pub spec fn is_safe(stage: Stage, direction: Direction, lead: Int) -> Bool {
+  every access: Access {
+    if is_hazard(stage, direction, access) {
+      output_start(stage, direction, lead) + access.written != access.read
+    }
+  }
+}
