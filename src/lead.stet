@@ -10,8 +10,8 @@
 // time.
 import ./chain { Count, Direction, Image, Stage, Step, Window }
 import ./rules {
-  clashing_lead, is_hazard, is_in_window, is_safe, is_step, output_start, reads, runs_before,
-  size_of, writes,
+  clashing_lead, is_hazard, is_in_window, is_safe, is_smallest_safe, is_step, output_start, reads,
+  runs_before, shows_its_cause, size_of, writes,
 }
 
 part proofs/lead
@@ -31,12 +31,8 @@ pub fn smallest_lead(stage: Stage, direction: Direction) -> Lead {
     }
   }
 
-  // The forcing access is real, and with one byte less, its write lands on its read.
-  claim (result.forced_by is none) == (result.bytes == 0)
-  claim if result.forced_by is some(access) {
-    is_hazard(stage, direction, access)
-      and output_start(stage, direction, result.bytes - 1) + access.written == access.read
-  }
+  claim is_smallest_safe(stage, direction, result.bytes)
+  claim shows_its_cause(stage, direction, result)
 
   columns = columns_of(stage)
   rows = rows_of(stage)
@@ -60,6 +56,10 @@ pub fn smallest_lead(stage: Stage, direction: Direction) -> Lead {
   access = Access { writer: stage.output.step_writing(written), written, reader, read }
   proof nearest_is_read(stage, direction, reader, read)
   proof earlier_steps_fill(stage, direction, access.writer, written, reader)
+  prove every smaller in 0..write_depth - read_depth { not is_safe(stage, direction, smaller) } by {
+    smaller_lead_clashes(stage, direction, access, smaller)
+  }
+
   Lead { bytes: write_depth - read_depth, forced_by: access }
 }
 

@@ -1,7 +1,7 @@
 // The terms that the claims use, stated for single bytes. None of this is built, and it calls none
 // of the planner's code, so that one slip can't change both.
 import ./chain { Direction, Image, Stage, Step, Window }
-import ./lead { Access }
+import ./lead { Access, Lead }
 
 pub spec fn size_of(image: Image) -> Int { image.height * image.row }
 
@@ -66,4 +66,17 @@ pub spec fn is_safe(stage: Stage, direction: Direction, lead: Int) -> Bool {
       output_start(stage, direction, lead) + access.written != access.read
     }
   }
+}
+
+pub spec fn is_smallest_safe(stage: Stage, direction: Direction, lead: Int) -> Bool {
+  is_safe(stage, direction, lead)
+    and every smaller in 0..lead { not is_safe(stage, direction, smaller) }
+}
+
+// Any lead but 0 comes with a real access, whose write would land on its read with one byte less.
+pub spec fn shows_its_cause(stage: Stage, direction: Direction, lead: Lead) -> Bool {
+  access = lead.forced_by else return lead.bytes == 0
+  lead.bytes > 0
+    and is_hazard(stage, direction, access)
+    and output_start(stage, direction, lead.bytes - 1) + access.written == access.read
 }

@@ -201,3 +201,19 @@ proof fn overrun_bounds_hazard(stage: Stage, direction: Direction, access: Acces
   earlier_steps_fill(stage, direction, access.writer, access.written, access.reader)
   no_read_is_nearer(stage, direction, access.reader, access.read)
 }
+
+// The output has no gaps, so a smaller lead only brings an earlier write onto the same read.
+proof fn smaller_lead_clashes(stage: Stage, direction: Direction, access: Access, lead: Int) {
+  require is_hazard(stage, direction, access), 0 <= lead <= clashing_lead(stage, direction, access)
+  claim not is_safe(stage, direction, lead)
+
+  earlier_steps_fill(stage, direction, access.writer, access.written, access.reader)
+  prove access.read < size_of(stage.input) by {
+    quotient_bound(access.read, stage.input.row, stage.input.height)
+  }
+
+  written = access.read - output_start(stage, direction, lead)
+  writer = stage.output.step_writing(written)
+  earlier_steps_fill(stage, direction, writer, written, access.reader)
+  prove is_hazard(stage, direction, Access { ..access, writer, written })
+}
