@@ -2,8 +2,14 @@
 //
 // Only a stage's own input and output are alive while it runs, and a circle looks the same from
 // every offset. So the stages don't constrain each other, and the hungriest one sets the size.
-import ./chain { Chain, Direction, Link, Stage }
-import ./lead { Lead, smallest_lead }
+import ./chain { Chain, Direction, Link, Stage, Window }
+import ./lead { Access, Lead, smallest_lead }
+import ./rules {
+  clashing_lead, is_hazard, is_safe_in_region, is_smallest_safe, is_step, output_start, reads,
+  shows_its_cause, size_of, writes,
+}
+
+part proofs/plan
 
 // How one stage runs, and the size of the region that it would need by itself.
 pub data Pass { direction: Direction, lead: Lead, needs: Size }
@@ -13,13 +19,65 @@ pub data Pass { direction: Direction, lead: Lead, needs: Size }
 pub data Plan { region: Size, passes: List<Pass>, offsets: List<Size> } where region > 0
 
 pub fn make_plan(chain: Chain) -> Plan {
+  claim result.passes.size == chain.links.size and result.offsets.size == chain.links.size + 1
+  claim every offset in result.offsets { offset < result.region }
+
+  // No write lands on a byte that a later step still has to read.
+  claim every i, link in chain.links {
+    is_safe_in_region(
+      link.stage,
+      result.passes[i].direction,
+      result.region,
+      result.offsets[i],
+      result.offsets[i + 1],
+    )
+  }
+
+  // Each lead is the smallest safe one for its direction, and comes with the access that forces it.
+  claim every i, pass in result.passes {
+    is_smallest_safe(chain.links[i].stage, pass.direction, pass.lead.bytes)
+      and shows_its_cause(chain.links[i].stage, pass.direction, pass.lead)
+  }
+
+  // The offsets use just those leads.
+  claim every i, pass in result.passes {
+    result.offsets[i + 1]
+      == (
+        result.offsets[i] + output_start(chain.links[i].stage, pass.direction, pass.lead.bytes)
+      ).floor_mod(result.region)
+  }
+
+  // The plan needs no more memory than one of the stages would with separate input and output.
+  claim any link in chain.links {
+    result.region <= size_of(link.stage.input) + size_of(link.stage.output)
+  }
+
+  // A direction that the user fixed is kept.
+  claim every i, link in chain.links {
+    link.direction is none or link.direction == result.passes[i].direction
+  }
+
   passes = chain.links.map(link => choose_pass(link))
-  var region = 1
-  for pass in passes { region = max(region, pass.needs) }
+  hungriest = passes.max_by(pass => pass.needs) else panic("a chain has at least one stage")
+  region = hungriest.needs
 
   var offsets: List<Size> = [0]
   for i, link in chain.links {
+    invariant offsets.size == i + 1, every offset in offsets { offset < region }
+    invariant every j in 0..i {
+      offsets[j + 1]
+        == (
+          offsets[j] + output_start(chain.links[j].stage, passes[j].direction, passes[j].lead.bytes)
+        ).floor_mod(region)
+    }
+
     offsets.push((offsets[i] + output_shift(link.stage, passes[i])).floor_mod(region))
+  }
+
+  prove every i, link in chain.links {
+    is_safe_in_region(link.stage, passes[i].direction, region, offsets[i], offsets[i + 1])
+  } by {
+    any_offset_is_safe(link.stage, passes[i], region, offsets[i], offsets[i + 1])
   }
 
   Plan { region, passes, offsets }
@@ -38,6 +96,9 @@ pub fn separate_bytes(chain: Chain) -> Size {
 // An open direction goes to the one that needs less memory, then to the one with the smaller lead,
 // and then to forward.
 fn choose_pass(link: Link) -> Pass {
+  claim suits(link.stage, result)
+  claim link.direction is none or link.direction == result.direction
+
   if link.direction is some(fixed) { return pass_going(link.stage, fixed) }
 
   forward = pass_going(link.stage, :forward)
@@ -49,7 +110,10 @@ fn choose_pass(link: Link) -> Pass {
 // Each buffer has to fit. So does the lead, in the part of the circle that the stage never reads,
 // or the first writes would come around onto the last reads.
 fn pass_going(stage: Stage, direction: Direction) -> Pass {
+  claim result.direction == direction and suits(stage, result)
+
   lead = smallest_lead(stage, direction)
+  proof if lead.forced_by is some(access) { lead_fits_in_output(stage, direction, access) }
   largest_buffer = max(stage.input.bytes(), stage.output.bytes())
   Pass { direction, lead, needs: max(largest_buffer, lead.bytes + reach(stage, direction)) }
 }
@@ -57,7 +121,22 @@ fn pass_going(stage: Stage, direction: Direction) -> Pass {
 // Returns how deep into its input a stage ever reads, from the edge at which it begins. A stride or
 // slack can leave the input's last bytes unread, but the first byte is always in a window.
 fn reach(stage: Stage, direction: Direction) -> Int {
+  claim result <= size_of(stage.input)
+  claim every access: Access {
+    if is_hazard(stage, direction, access) { -clashing_lead(stage, direction, access) < result }
+  }
+
   input = stage.input
+  prove every access: Access {
+    if is_hazard(stage, direction, access) {
+      0 <= access.written < size_of(stage.output) and 0 <= access.read < end_of_reads(stage)
+    }
+  } by {
+    write_is_inside(stage, access)
+    read_is_inside(stage, access)
+  }
+
+  proof reads_end_inside(stage)
   if direction is :backward { return input.bytes() }
 
   columns = stage.across.covers(stage.output.width - 1, input.width)

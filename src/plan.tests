@@ -1,4 +1,4 @@
-import ./model { ChainSketch, size_of }
+import ./model { ChainSketch }
 import ./parse
 
 fn plan_for(description: Str) -> Plan { make_plan(parse.read_chain(description)) }
@@ -32,7 +32,7 @@ test "a lead can lie over input that's never read" {
 // Whether the model can run the stage with this pass's lead in a region of this size.
 fn works_in(region: Int, stage: Stage, pass: Pass) -> Bool {
   output_at = model.output_start(stage, pass.direction, pass.lead.bytes)
-  region >= max(size_of(stage.input), size_of(stage.output))
+  region >= max(model.size_of(stage.input), model.size_of(stage.output))
     and not model.has_clash(model.turns(stage, pass.direction), output_at, region)
 }
 
@@ -43,7 +43,7 @@ test "the model finds no clash at the plan's offsets" (sketch: ChainSketch) {
   for i, link in chain.links {
     turns = model.turns(link.stage, plan.passes[i].direction)
     expect not model.has_clash(turns, plan.offsets[i + 1] - plan.offsets[i], plan.region)
-    expect max(size_of(link.stage.input), size_of(link.stage.output)) <= plan.region
+    expect max(model.size_of(link.stage.input), model.size_of(link.stage.output)) <= plan.region
   }
 }
 
@@ -75,7 +75,8 @@ test "a fixed direction is kept, and an open one can't be bettered" (sketch: Cha
 
 test "the plan never needs more than separate buffers" (sketch: ChainSketch) {
   chain = sketch.chain()
-  separate = chain.links.map(link => size_of(link.stage.input) + size_of(link.stage.output))
+  separate =
+    chain.links.map(link => model.size_of(link.stage.input) + model.size_of(link.stage.output))
   expect separate_bytes(chain) == separate.max()
   expect make_plan(chain).region <= separate_bytes(chain)
 }

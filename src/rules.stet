@@ -80,3 +80,19 @@ pub spec fn shows_its_cause(stage: Stage, direction: Direction, lead: Lead) -> B
     and is_hazard(stage, direction, access)
     and output_start(stage, direction, lead.bytes - 1) + access.written == access.read
 }
+
+// With the two buffers at these offsets of a circular region, each of them fits, and no write lands
+// on a byte that a later step reads.
+pub spec fn is_safe_in_region(
+  stage: Stage,
+  direction: Direction,
+  region: Int,
+  input_at: Int,
+  output_at: Int,
+) -> Bool {
+  size_of(stage.input) <= region and size_of(stage.output) <= region and every access: Access {
+    if is_hazard(stage, direction, access) {
+      (output_at + access.written) % region != (input_at + access.read) % region
+    }
+  }
+}
