@@ -39,7 +39,6 @@ pub fn smallest_lead(stage: Stage, direction: Direction) -> Lead {
   reader = Step { x: columns.worst(direction), y: rows.worst(direction) }
   write_depth = columns.write_depth(direction, reader.x) + rows.write_depth(direction, reader.y)
   read_depth = columns.read_depth(direction, reader.x) + rows.read_depth(direction, reader.y)
-  prove write_depth == written_before(stage, direction, reader)
   prove read_depth == nearest_read(stage, direction, reader)
   prove every other: Access {
     if is_hazard(stage, direction, other) {
@@ -139,8 +138,6 @@ fn Axis.worst(self, direction: Direction) -> Int {
   var worst = 0
   candidates = [bend, bend + 1, last - 1, last]
   for i, candidate in candidates {
-    invariant 0 <= worst <= last,
-      is_within(self, direction, 0, overrun_along(self, direction, worst))
     invariant every j in 0..i {
       is_within(self, direction, candidates[j], overrun_along(self, direction, worst))
     }
@@ -151,11 +148,6 @@ fn Axis.worst(self, direction: Direction) -> Int {
   }
 
   spec most = overrun_along(self, direction, worst)
-  prove is_bend(self, direction, bend)
-  prove is_within(self, direction, candidates[0], most)
-    and is_within(self, direction, candidates[1], most)
-  prove is_within(self, direction, candidates[2], most)
-    and is_within(self, direction, candidates[3], most)
   prove every position in 0..@output.count { overrun_along(self, direction, position) <= most } by {
     peaks_at_a_candidate(self, direction, bend, most, position)
   }

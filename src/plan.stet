@@ -113,7 +113,6 @@ fn pass_going(stage: Stage, direction: Direction) -> Pass {
   claim result.direction == direction and suits(stage, result)
 
   lead = smallest_lead(stage, direction)
-  proof if lead.forced_by is some(access) { lead_fits_in_output(stage, direction, access) }
   largest_buffer = max(stage.input.bytes(), stage.output.bytes())
   Pass { direction, lead, needs: max(largest_buffer, lead.bytes + reach(stage, direction)) }
 }
@@ -132,11 +131,9 @@ fn reach(stage: Stage, direction: Direction) -> Int {
       0 <= access.written < size_of(stage.output) and 0 <= access.read < end_of_reads(stage)
     }
   } by {
-    write_is_inside(stage, access)
     read_is_inside(stage, access)
   }
 
-  proof reads_end_inside(stage)
   if direction is :backward { return input.bytes() }
 
   columns = stage.across.covers(stage.output.width - 1, input.width)

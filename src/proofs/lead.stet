@@ -114,14 +114,6 @@ proof fn peaks_on_one_side(
   line_peaks(stride * axis.input.unit - axis.output.unit, low, middle, high)
 }
 
-proof fn window_touches(axis: Axis, position: Int) {
-  require 0 <= position < axis.output.count
-  claim first_covered(axis.window, position) < end_covered(axis.window, position, axis.input.count)
-
-  mul_monotonic(position, axis.output.count - 1, axis.window.stride)
-  mul_nonnegative(position, axis.window.stride)
-}
-
 // The steps before this one write exactly the bytes up to its write depth.
 proof fn earlier_steps_fill(
   stage: Stage,
@@ -136,13 +128,7 @@ proof fn earlier_steps_fill(
     == (depth_of(direction, byte, stage.output) < written_before(stage, direction, step))
 
   output = stage.output
-  mul_monotonic(writer.x + 1, output.width, output.pixel)
-  mul_monotonic(step.x + 1, output.width, output.pixel)
   mul_monotonic(writer.y + 1, output.height, output.row)
-  if writer.y < step.y { mul_monotonic(writer.y + 1, step.y, output.row) }
-  if writer.y > step.y { mul_monotonic(step.y + 1, writer.y, output.row) }
-  if writer.x < step.x { mul_monotonic(writer.x + 1, step.x, output.pixel) }
-  if writer.x > step.x { mul_monotonic(step.x + 1, writer.x, output.pixel) }
 }
 
 proof fn no_read_is_nearer(stage: Stage, direction: Direction, step: Step, byte: Int) {
@@ -151,9 +137,9 @@ proof fn no_read_is_nearer(stage: Stage, direction: Direction, step: Step, byte:
 
   input = stage.input
   (x, y) = (byte % input.row / input.pixel, byte / input.row)
+
+  // The byte is part of pixel (x, y), which is inside the window.
   prove y * input.row + x * input.pixel <= byte < y * input.row + (x + 1) * input.pixel
-  mul_monotonic(first_covered(stage.across, step.x), x, input.pixel)
-  mul_monotonic(first_covered(stage.down, step.y), y, input.row)
   mul_monotonic(x + 1, end_covered(stage.across, step.x, input.width), input.pixel)
   mul_monotonic(y + 1, end_covered(stage.down, step.y, input.height), input.row)
 }
@@ -166,8 +152,6 @@ proof fn reads_its_pixels(stage: Stage, step: Step, x: Int, y: Int, part: Int) {
 
   input = stage.input
   mul_monotonic(x + 1, input.width, input.pixel)
-  index_splits(x, part, input.pixel)
-  index_splits(y, x * input.pixel + part, input.row)
 }
 
 proof fn nearest_is_read(stage: Stage, direction: Direction, step: Step, byte: Int) {
@@ -175,8 +159,6 @@ proof fn nearest_is_read(stage: Stage, direction: Direction, step: Step, byte: I
   require depth_of(direction, byte, stage.input) == nearest_read(stage, direction, step)
   claim reads(stage, step, byte)
 
-  window_touches(columns_of(stage), step.x)
-  window_touches(rows_of(stage), step.y)
   if direction is :forward {
     reads_its_pixels(
       stage,
@@ -208,9 +190,6 @@ proof fn smaller_lead_clashes(stage: Stage, direction: Direction, access: Access
   claim not is_safe(stage, direction, lead)
 
   earlier_steps_fill(stage, direction, access.writer, access.written, access.reader)
-  prove access.read < size_of(stage.input) by {
-    quotient_bound(access.read, stage.input.row, stage.input.height)
-  }
 
   written = access.read - output_start(stage, direction, lead)
   writer = stage.output.step_writing(written)

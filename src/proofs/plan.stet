@@ -27,31 +27,12 @@ spec fn end_of_reads(stage: Stage) -> Int {
     + window_end(stage.across, stage.output.width - 1, stage.input.width) * stage.input.pixel
 }
 
-proof fn reads_end_inside(stage: Stage) {
-  claim end_of_reads(stage) <= size_of(stage.input)
-
-  input = stage.input
-  mul_monotonic(
-    window_end(stage.down, stage.output.height - 1, input.height),
-    input.height,
-    input.row,
-  )
-  mul_monotonic(
-    window_end(stage.across, stage.output.width - 1, input.width),
-    input.width,
-    input.pixel,
-  )
-}
-
 proof fn read_is_inside(stage: Stage, access: Access) {
   require is_step(stage, access.reader), reads(stage, access.reader, access.read)
   claim access.read < end_of_reads(stage)
 
   input = stage.input
   (x, y) = (access.read % input.row / input.pixel, access.read / input.row)
-  prove access.read < y * input.row + (x + 1) * input.pixel
-  mul_monotonic(access.reader.x, stage.output.width - 1, stage.across.stride)
-  mul_monotonic(access.reader.y, stage.output.height - 1, stage.down.stride)
   mul_monotonic(x + 1, window_end(stage.across, stage.output.width - 1, input.width), input.pixel)
   mul_monotonic(y + 1, window_end(stage.down, stage.output.height - 1, input.height), input.row)
 }
@@ -59,18 +40,6 @@ proof fn read_is_inside(stage: Stage, access: Access) {
 proof fn write_is_inside(stage: Stage, access: Access) {
   require is_step(stage, access.writer), writes(stage.output, access.writer, access.written)
   claim 0 <= access.written < size_of(stage.output)
-
-  mul_monotonic(access.writer.x + 1, stage.output.width, stage.output.pixel)
-  mul_monotonic(access.writer.y + 1, stage.output.height, stage.output.row)
-}
-
-proof fn lead_fits_in_output(stage: Stage, direction: Direction, access: Access) {
-  require is_hazard(stage, direction, access)
-  claim clashing_lead(stage, direction, access) < size_of(stage.output)
-
-  write_is_inside(stage, access)
-  read_is_inside(stage, access)
-  reads_end_inside(stage)
 }
 
 // Two addresses that are less than a full turn apart stay apart on the circle.
@@ -80,7 +49,6 @@ proof fn stay_apart(first: Int, second: Int, turns: Int, region: Int) {
 
   whole_turns = first / region + turns - second / region
   if whole_turns > 0 { mul_monotonic(1, whole_turns, region) }
-  if whole_turns < 0 { mul_monotonic(whole_turns, -1, region) }
 }
 
 proof fn any_offset_is_safe(stage: Stage, pass: Pass, region: Int, input_at: Int, output_at: Int) {
