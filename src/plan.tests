@@ -80,3 +80,36 @@ test "the plan never needs more than separate buffers" (sketch: ChainSketch) {
   expect separate_bytes(chain) == separate.max()
   expect make_plan(chain).region <= separate_bytes(chain)
 }
+
+// The proofs cover the calls that return, so this looks for an overflow at the ends of each range.
+test "extreme numbers are planned or refused, without a panic" {
+  sizes = [1, 2, 32768, (1 << 30) - 1, 1 << 30]
+  var planned = 0
+  for length in sizes {
+    for window in sizes {
+      for stride in sizes {
+        for pixel in sizes {
+          for pad in [0, window - 1] {
+            planned += count_planned("{length}x1", "{window}x1", stride, "{pad},0,{pad},0", pixel)
+            planned += count_planned("1x{length}", "1x{window}", stride, "0,{pad},0,{pad}", pixel)
+          }
+        }
+      }
+    }
+  }
+
+  expect planned > 1000
+}
+
+// Tries the pixel size on the input and then on the output, and returns how many were accepted.
+fn count_planned(size: Str, window: Str, stride: Int, pad: Str, pixel: Int) -> Int {
+  var planned = 0
+  for (before, after) in [(pixel, 1), (1, pixel)] {
+    stage = "stage s window={window} stride={stride} pad={pad} pixel={after}"
+    chain = parse.read_chain("input {size} pixel={before}\n{stage}") catch _ { continue }
+    expect make_plan(chain).region <= separate_bytes(chain)
+    planned += 1
+  }
+
+  planned
+}
