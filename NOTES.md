@@ -16,3 +16,9 @@ SPEC.md leaves these open. Each has the answer that the program uses today.
 4. The plan never needs more memory than keeping each stage's input and output separate.
 5. A direction that I fix is kept, and one that I leave open is the one that needs less memory.
 6. The check never passes a plan that loses a byte that's still needed.
+
+## Other rules
+- If both directions need the same memory, the one with the smaller lead is chosen, and if those tie too, forward.
+- The input is always at offset 0. Offsets aren't aligned, so a row or a pixel may cross the region's end.
+- A stage's name is one printable word without `=` or `#`. Names may repeat, so the plan numbers the stages.
+- A setting that's given twice on a line is refused. Only the first mistake is reported, with its line.
