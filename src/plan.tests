@@ -24,6 +24,30 @@ test "an open direction goes the way that needs less, or else forward" {
   expect plan.region == 100 and plan.offsets == [0, 0, 0, 0]
 }
 
+// Returns what a chain's first stage needs and its lead, going forward and then backward.
+fn costs_of(description: Str) -> List<(Int, Int)> {
+  ["forward", "backward"].map(direction => {
+    pass = plan_for("{description} direction={direction}").passes[0]
+    (pass.needs, pass.lead.bytes)
+  })
+}
+
+test "if both directions need the same memory, the smaller lead wins" {
+  looks_both_ways = "input 3x1\nstage a window=1x2 pad=0,1,0,1 stride=3x1"
+  expect costs_of(looks_both_ways) == [(3, 1), (3, 0)]
+  expect plan_for(looks_both_ways).passes[0].direction == :backward
+
+  looks_ahead = "input 3x1\nstage a window=2x1 pad=0,0,1,0 pixel=2"
+  expect costs_of(looks_ahead) == [(6, 2), (6, 3)]
+  expect plan_for(looks_ahead).passes[0].direction == :forward
+}
+
+test "less memory wins over a smaller lead" {
+  description = "input 4x1 row=6\nstage a window=3x1 pad=0,0,1,0 pixel=2"
+  expect costs_of(description) == [(6, 2), (7, 1)]
+  expect plan_for(description).passes[0].direction == :forward
+}
+
 test "a lead can lie over input that's never read" {
   plan = plan_for("input 10x10\nstage s window=3x1 pad=1,0,1,0 stride=1x2 direction=forward")
   expect plan.passes[0].lead.bytes == 1 and plan.region == 100
