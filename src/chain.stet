@@ -1,5 +1,5 @@
 // What a chain of stages looks like, and which bytes each step of a stage reads and writes.
-import ./rules { writes }
+import ./rules { window_fits, writes }
 
 // The check's labels have 30 bits for a byte's position in its buffer.
 pub const max_bytes = 1 << 30
@@ -25,6 +25,11 @@ pub data Window { size: Count, stride: Count = 1, before: Padding = 0, after: Pa
 
 // Returns how many places the window takes along `length` pixels, which is 0 if it doesn't fit.
 pub fn Window.positions(self, length: Count) -> Int {
+  claim result >= 0
+  claim every position: Int {
+    (0 <= position < result) == window_fits(self, position, length)
+  }
+
   room = @before + length + @after - @size
   if room < 0 { 0 } else { room / @stride + 1 }
 }

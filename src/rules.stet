@@ -9,6 +9,20 @@ pub spec fn is_step(stage: Stage, step: Step) -> Bool {
   0 <= step.x < stage.output.width and 0 <= step.y < stage.output.height
 }
 
+// Whether the window lies within the image and its padding at this position.
+pub spec fn window_fits(window: Window, position: Int, length: Int) -> Bool {
+  start = position * window.stride - window.before
+  position >= 0 and start + window.size <= length + window.after
+}
+
+// The other terms take the output's size as given. This says that it's the right one: the output
+// has a pixel for each place where the window fits, and no others.
+pub proof fn steps_are_where_the_window_fits(stage: Stage, step: Step) {
+  claim is_step(stage, step)
+    == (window_fits(stage.across, step.x, stage.input.width)
+      and window_fits(stage.down, step.y, stage.input.height))
+}
+
 pub spec fn runs_before(direction: Direction, first: Step, second: Step) -> Bool {
   match direction {
     :forward => first.y < second.y or (first.y == second.y and first.x < second.x)
