@@ -6,7 +6,7 @@ import ./chain { Chain, Direction, Link, Stage, Window }
 import ./lead { Access, Lead, smallest_lead }
 import ./rules {
   clashing_lead, is_hazard, is_safe_in_region, is_smallest_safe, is_step, output_start, reads,
-  shows_its_cause, size_of, writes,
+  shows_its_cause, size_apart, size_of, writes,
 }
 
 part proofs/plan
@@ -47,10 +47,10 @@ pub fn make_plan(chain: Chain) -> Plan {
       ).floor_mod(result.region)
   }
 
-  // The plan needs no more memory than one of the stages would with separate input and output.
-  claim any link in chain.links {
-    result.region <= size_of(link.stage.input) + size_of(link.stage.output)
-  }
+  // The plan needs no more memory than one of the stages would with separate input and output, and
+  // so no more than the figure that's printed for that.
+  claim any link in chain.links { result.region <= size_apart(link.stage) }
+  claim result.region <= separate_bytes(chain)
 
   // A direction that the user fixed is kept.
   claim every i, link in chain.links {
@@ -85,8 +85,17 @@ pub fn make_plan(chain: Chain) -> Plan {
 
 // Returns the memory that the chain would need if no stage's output overlapped its input.
 pub fn separate_bytes(chain: Chain) -> Size {
+  claim every link in chain.links { size_apart(link.stage) <= result }
+  claim any link in chain.links { size_apart(link.stage) == result }
+
   var most = 0
-  for link in chain.links {
+  for i, link in chain.links {
+    invariant if i == 0 {
+      most == 0
+    } else {
+      any j in 0..i { size_apart(chain.links[j].stage) == most }
+    }
+
     most = max(most, link.stage.input.bytes() + link.stage.output.bytes())
   }
 

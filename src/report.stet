@@ -6,6 +6,12 @@ import ./lead { Lead }
 import ./plan { Plan, separate_bytes }
 
 pub fn plan_text(chain: Chain, plan: Plan) -> Text {
+  // The two figures that are printed first are the ones that `make_plan` compares in its claims.
+  spec apart = separate_bytes(chain)
+  claim result.starts_with(
+    "Region size in bytes: {plan.region} (separate input and output would need {apart})\n"
+  )
+
   separate = separate_bytes(chain)
   sections = [
     "Region size in bytes: {plan.region} (separate input and output would need {separate})\n",

@@ -5,6 +5,9 @@ import ./lead { Access, Lead }
 
 pub spec fn size_of(image: Image) -> Int { image.height * image.row }
 
+// The memory that a stage takes with its input and output kept separate.
+pub spec fn size_apart(stage: Stage) -> Int { size_of(stage.input) + size_of(stage.output) }
+
 pub spec fn is_step(stage: Stage, step: Step) -> Bool {
   0 <= step.x < stage.output.width and 0 <= step.y < stage.output.height
 }

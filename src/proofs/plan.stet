@@ -11,7 +11,7 @@ spec fn suits(stage: Stage, pass: Pass) -> Bool {
   is_smallest_safe(stage, pass.direction, pass.lead.bytes)
     and shows_its_cause(stage, pass.direction, pass.lead)
     and max(size_of(stage.input), size_of(stage.output)) <= pass.needs
-    and pass.needs <= size_of(stage.input) + size_of(stage.output)
+    and pass.needs <= size_apart(stage)
     and every access: Access {
       if is_hazard(stage, pass.direction, access) { 0 < distance(stage, pass, access) < pass.needs }
     }
