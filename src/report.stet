@@ -4,6 +4,7 @@ import ./chain { Chain, Image, Step }
 import ./check { Lost }
 import ./lead { Lead }
 import ./plan { Plan, separate_bytes }
+import ./rules { size_of }
 
 pub fn plan_text(chain: Chain, plan: Plan) -> Text {
   // The two figures that are printed first are the ones that `make_plan` compares in its claims.
@@ -54,8 +55,24 @@ fn buffer_table(chain: Chain, plan: Plan) -> Text {
 
 fn buffer_cells(image: Image, offset: Size, region: Size) -> List<Text> {
   size = "{image.width}x{image.height}"
-  wraps_at = if offset + image.bytes() > region { "{region - offset}" } else { "-" }
+  wraps_at = if wrapping_byte(image, offset, region) is some(byte) { "{byte}" } else { "-" }
   [size, "{image.pixel}", "{image.row}", "{image.bytes()}", "{offset}", wraps_at]
+}
+
+// Returns the byte of a buffer that lands at address 0, if the buffer crosses the region's end.
+fn wrapping_byte(image: Image, offset: Size, region: Size) -> Int? {
+  // Firmware that goes back to address 0 at this byte, and at no other, finds every byte.
+  claim if offset < region and size_of(image) <= region {
+    every byte in 0..size_of(image) {
+      (offset + byte) % region
+        == if result is some(wrap) and byte >= wrap { byte - wrap } else { offset + byte }
+    }
+  }
+
+  // A buffer that doesn't cross the end isn't said to.
+  claim if offset < region and result is some(wrap) { 0 < wrap < size_of(image) }
+
+  if offset + image.bytes() > region { region - offset } else { none }
 }
 
 fn stage_table(chain: Chain, plan: Plan) -> Text {

@@ -1,4 +1,70 @@
+import ./model { ChainSketch }
 import ./parse
+import ./plan { make_plan }
+
+test "a buffer wraps only if it passes the region's end" {
+  image = Image { width: 4, height: 2, pixel: 1, row: 5 }
+  (offset, wraps_at) = each((0, "-"), (9, "-"), (10, "-"), (11, "9"), (12, "8"), (19, "1"))
+  expect buffer_cells(image, offset, region: 20) == ["4x2", "1", "5", "10", "{offset}", wraps_at]
+}
+
+test "a buffer that fills the region wraps unless it's at 0" {
+  image = Image { width: 4, height: 2, pixel: 1, row: 5 }
+  (offset, wraps_at) = each((0, "-"), (1, "9"))
+  expect buffer_cells(image, offset, region: 10).last() == wraps_at
+}
+
+// Returns the lines of one section of a printed plan, without its heading, and with single spaces.
+fn section(printed: Str, index: Size) -> List<Text> {
+  lines = (printed.split_text("\n\n").get(index) else panic("a plan has four sections")).lines()
+  lines[1..].map(line => line.words().list().join(" "))
+}
+
+test "every buffer is printed where the plan puts it" (sketch: ChainSketch) {
+  chain = sketch.chain()
+  plan = make_plan(chain)
+  var images: List<(Text, Image)> = [("input", chain.links[0].stage.input)]
+  for i, link in chain.links { images.push(("{i + 1} {link.name}", link.stage.output)) }
+
+  var expected = List<Text>()
+  for i, (name, image) in images {
+    (offset, bytes) = (plan.offsets[i], model.size_of(image))
+    var wraps_at = "-"
+    for byte in 1..bytes {
+      if (offset + byte) % plan.region == 0 { wraps_at = "{byte}" }
+    }
+
+    layout = "{image.width}x{image.height} {image.pixel} {image.row} {bytes}"
+    expected.push("{name} {layout} {offset} {wraps_at}")
+  }
+
+  expect section(plan_text(chain, plan), 1) == expected
+}
+
+test "every stage is printed with its own lead and forcing access" (sketch: ChainSketch) {
+  chain = sketch.chain()
+  plan = make_plan(chain)
+  var stages = List<Text>(), causes = List<Text>()
+  for i, pass in plan.passes {
+    name = "{i + 1} {chain.links[i].name}"
+    stages.push("{name} {pass.direction.name} {pass.lead.bytes} {pass.needs}")
+    if pass.lead.forced_by is some(access) {
+      writer = "step ({access.writer.x},{access.writer.y})"
+      reader = "step ({access.reader.x},{access.reader.y})"
+      short = pass.lead.bytes - 1
+      causes.push(
+        "{name}: with a lead of {short}, {writer} would write output byte {access.written}"
+      )
+      causes.push("over input byte {access.read}, which {reader} still has to read.")
+    } else {
+      causes.push("{name}: nothing, since it works in place.")
+    }
+  }
+
+  printed = plan_text(chain, plan)
+  expect section(printed, 2) == stages
+  expect section(printed, 3) == causes
+}
 
 // No description leads to a failed check, so its words are tried here.
 test "a failed check names the byte and its reader" {
