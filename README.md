@@ -67,7 +67,17 @@ The output has a pixel for each place where the window fits. A buffer may take u
 - **Needs** is the region that the stage would need by itself. The largest of those is the region's size.
 - "Separate input and output" is the largest sum of one stage's input and output.
 
-The exit code is 0 if the check passed, 1 if it failed (a bug in this program), 2 for a mistake in the command line or the chain, and 3 if the output couldn't be written.
+| Exit code | Meaning |
+|-|-|
+| 0 | The check passed, or `--help` was printed |
+| 1 | The check failed, which would be a bug in this program |
+| 2 | The command line or the chain has a mistake, or the file couldn't be read |
+| 3 | The output couldn't be written |
+| 101 | The program panicked, which would be a bug in it too |
+| 102 | Memory ran out. If it was the check that couldn't get its memory, the plan has been printed, but not checked |
+| 141 | The output's reader went away, as with `\| head` |
+
+A system that promises more memory than it has may kill the check instead of refusing it. So take a plan as checked only if the exit code is 0.
 
 Planning takes the same time for any image. The check takes 4 bytes of memory for each byte of the region, and time in proportion to the buffers, whatever the windows: about 0.3 s for two stages on a 12-megapixel frame, and about 12 s and 8 GiB for a stage at the limit.
 

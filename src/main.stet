@@ -7,7 +7,7 @@ import system
 import ./chain { Chain }
 import ./check
 import ./parse
-import ./plan { make_plan }
+import ./plan { Plan, make_plan }
 import ./report
 
 // Fits a chain of image stages into one circular region, with each output overlapping its input.
@@ -35,12 +35,19 @@ fn main() -> u8 {
   }
 
   chain = parse.read_chain(description) catch e { return complain(bad_input, "{e}") }
-  plan_and_check(chain) catch e { complain(output_lost, "the output is incomplete: {e}") }
+  plan = make_plan(chain)
+  print_and_check(chain, plan) catch e { complain(output_lost, "the output is incomplete: {e}") }
 }
 
 // Returns the exit code. The plan is printed first, since the check takes nearly all of the time.
-fn plan_and_check(chain: Chain) -> u8 {
-  plan = make_plan(chain)
+fn print_and_check(chain: Chain, plan: Plan) -> u8 {
+  // The exit code is the check's verdict on this plan, and only a plan that passed is said to.
+  claim if succeeds {
+    result == if check.run_labeled(chain, plan) succeeds { 0 } else { 1 }
+  }
+
+  claim before report.passed_text(_) { check.run_labeled returned _ }
+
   print(report.plan_text(chain, plan) + "\n")
   steps = check.run_labeled(chain, plan) catch lost {
     print(report.failed_text(chain, lost))

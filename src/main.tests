@@ -46,6 +46,31 @@ test "plans a chain from a file or from standard input" with scenarios {
   })
 }
 
+// No description leads to a failed check, so this stands in for a planner with a bug.
+fn main_with_a_short_lead() -> u8 {
+  chain = parse.read_chain(small_chain) catch _ { panic("the sample is a valid chain") }
+  var plan = make_plan(chain)
+  plan.offsets[1] += 1
+  print_and_check(chain, plan) catch _ { output_lost }
+}
+
+test "a failed check is reported after the plan, and exits with 1" with scenarios {
+  scenarios.run(main_with_a_short_lead, autostart: false, () => {
+    ended = run_command("")
+    expect ended.exit_code == 1 and ended.stderr == ""
+    expect ended.stdout.starts_with("Region size in bytes: 72 ")
+    expect ended.stdout.lines().filter(line => line.starts_with("Check"))
+      == ["Check FAILED: byte 0 of buffer \"input\" was written over before step (1,1) read it."]
+  })
+}
+
+test "a mistake in the command line exits with 2" with scenarios {
+  with_tool(() => {
+    ended = run_command(each("--unknown", "small.chain small.chain"))
+    expect ended.exit_code == 2 and ended.stdout == "" and ended.stderr != ""
+  })
+}
+
 fn refusal(message: Str) -> CommandResult {
   CommandResult { exit_code: 2, stderr: "overlap: {message}\n" }
 }
