@@ -2,11 +2,11 @@
 //
 // Only a stage's own input and output are alive while it runs, and a circle looks the same from
 // every offset. So the stages don't constrain each other, and the hungriest one sets the size.
-import ./chain { Chain, Direction, Link, Stage, Window }
-import ./lead { Access, Lead, smallest_lead }
+import ./chain { Chain, Direction, Link, Stage, Step, Window }
+import ./lead { Access, Lead, reads_its_pixels, smallest_lead }
 import ./rules {
-  clashing_lead, is_hazard, is_safe_in_region, is_smallest_safe, is_step, output_start, reads,
-  shows_its_cause, size_apart, size_of, writes,
+  clashing_lead, is_hazard, is_safe_in_region, is_smallest_region, is_smallest_safe, is_in_window,
+  runs_before, works_in, is_step, output_start, reads, shows_its_cause, size_apart, size_of, writes,
 }
 
 part proofs/plan
@@ -38,6 +38,14 @@ pub fn make_plan(chain: Chain) -> Plan {
     is_smallest_safe(chain.links[i].stage, pass.direction, pass.lead.bytes)
       and shows_its_cause(chain.links[i].stage, pass.direction, pass.lead)
   }
+
+  // A stage needs all that it's said to and no more, and the region is the most that any needs.
+  claim every i, pass in result.passes {
+    is_smallest_region(chain.links[i].stage, pass.direction, pass.lead.bytes, pass.needs)
+  }
+
+  claim every pass in result.passes { pass.needs <= result.region }
+  claim any pass in result.passes { pass.needs == result.region }
 
   // The offsets use just those leads.
   claim every i, pass in result.passes {
@@ -106,6 +114,7 @@ pub fn separate_bytes(chain: Chain) -> Size {
 // and then to forward.
 fn choose_pass(link: Link) -> Pass {
   claim suits(link.stage, result)
+  claim is_smallest_region(link.stage, result.direction, result.lead.bytes, result.needs)
   claim link.direction is none or link.direction == result.direction
 
   if link.direction is some(fixed) { return pass_going(link.stage, fixed) }
@@ -120,16 +129,19 @@ fn choose_pass(link: Link) -> Pass {
 // or the first writes would come around onto the last reads.
 fn pass_going(stage: Stage, direction: Direction) -> Pass {
   claim result.direction == direction and suits(stage, result)
+  claim is_smallest_region(stage, direction, result.lead.bytes, result.needs)
 
   lead = smallest_lead(stage, direction)
   largest_buffer = max(stage.input.bytes(), stage.output.bytes())
-  Pass { direction, lead, needs: max(largest_buffer, lead.bytes + reach(stage, direction)) }
+  pass = Pass { direction, lead, needs: max(largest_buffer, lead.bytes + reach(stage, direction)) }
+  proof needs_are_exact(stage, pass)
+  pass
 }
 
 // Returns how deep into its input a stage ever reads, from the edge at which it begins. A stride or
 // slack can leave the input's last bytes unread, but the first byte is always in a window.
 fn reach(stage: Stage, direction: Direction) -> Int {
-  claim result <= size_of(stage.input)
+  claim result == reach_of(stage, direction) and result <= size_of(stage.input)
   claim every access: Access {
     if is_hazard(stage, direction, access) { -clashing_lead(stage, direction, access) < result }
   }

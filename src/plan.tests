@@ -54,7 +54,7 @@ test "a lead can lie over input that's never read" {
 }
 
 // Whether the model can run the stage with this pass's lead in a region of this size.
-fn works_in(region: Int, stage: Stage, pass: Pass) -> Bool {
+fn runs_in(region: Int, stage: Stage, pass: Pass) -> Bool {
   output_at = model.output_start(stage, pass.direction, pass.lead.bytes)
   region >= max(model.size_of(stage.input), model.size_of(stage.output))
     and not model.has_clash(model.turns(stage, pass.direction), output_at, region)
@@ -78,8 +78,8 @@ test "a stage needs all that it's said to, and the region is the most of those" 
   plan = make_plan(chain)
   expect plan.region == plan.passes.map(pass => pass.needs).max()
   for i, pass in plan.passes {
-    expect works_in(pass.needs, chain.links[i].stage, pass)
-    expect not works_in(pass.needs - 1, chain.links[i].stage, pass)
+    expect runs_in(pass.needs, chain.links[i].stage, pass)
+    expect not runs_in(pass.needs - 1, chain.links[i].stage, pass)
   }
 }
 
@@ -91,7 +91,7 @@ test "a fixed direction is kept, and an open one can't be bettered" (sketch: Cha
       expect pass.direction == fixed
     } else {
       for other in Direction.all {
-        expect not works_in(pass.needs - 1, link.stage, pass_going(link.stage, other))
+        expect not runs_in(pass.needs - 1, link.stage, pass_going(link.stage, other))
       }
     }
   }

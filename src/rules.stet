@@ -113,3 +113,20 @@ pub spec fn is_safe_in_region(
     }
   }
 }
+
+// Whether the stage is safe by itself with this lead, in a circular region of this size.
+pub spec fn works_in(stage: Stage, direction: Direction, lead: Int, region: Int) -> Bool {
+  region > 0
+    and is_safe_in_region(
+      stage,
+      direction,
+      region,
+      0,
+      output_start(stage, direction, lead).floor_mod(region),
+    )
+}
+
+pub spec fn is_smallest_region(stage: Stage, direction: Direction, lead: Int, region: Int) -> Bool {
+  works_in(stage, direction, lead, region)
+    and every smaller in 0..region { not works_in(stage, direction, lead, smaller) }
+}

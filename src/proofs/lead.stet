@@ -144,7 +144,7 @@ proof fn no_read_is_nearer(stage: Stage, direction: Direction, step: Step, byte:
   mul_monotonic(y + 1, end_covered(stage.down, step.y, input.height), input.row)
 }
 
-proof fn reads_its_pixels(stage: Stage, step: Step, x: Int, y: Int, part: Int) {
+pub proof fn reads_its_pixels(stage: Stage, step: Step, x: Int, y: Int, part: Int) {
   require is_in_window(stage.across, step.x, stage.input.width, x)
   require is_in_window(stage.down, step.y, stage.input.height, y)
   require 0 <= part < stage.input.pixel

@@ -67,3 +67,94 @@ proof fn any_offset_is_safe(stage: Stage, pass: Pass, region: Int, input_at: Int
     stay_apart(output_at + access.written, input_at + access.read, turns, region)
   }
 }
+
+// What follows shows that no smaller circle would do.
+
+spec fn reach_of(stage: Stage, direction: Direction) -> Int {
+  if direction is :forward { end_of_reads(stage) } else { size_of(stage.input) }
+}
+
+spec fn last_step(stage: Stage, direction: Direction) -> Step {
+  match direction {
+    :forward => Step { x: stage.output.width - 1, y: stage.output.height - 1 }
+    :backward => Step { x: 0, y: 0 }
+  }
+}
+
+spec fn deepest_read(stage: Stage, direction: Direction) -> Int {
+  if direction is :forward { end_of_reads(stage) - 1 } else { 0 }
+}
+
+proof fn last_step_reads_deepest(stage: Stage, direction: Direction) {
+  claim reads(stage, last_step(stage, direction), deepest_read(stage, direction))
+  claim 0 < end_of_reads(stage) <= size_of(stage.input)
+
+  x = window_end(stage.across, stage.output.width - 1, stage.input.width) - 1
+  y = window_end(stage.down, stage.output.height - 1, stage.input.height) - 1
+  reads_its_pixels(stage, last_step(stage, :forward), x, y, stage.input.pixel - 1)
+  reads_its_pixels(stage, last_step(stage, :backward), 0, 0, 0)
+}
+
+// Bytes are written in order, apart from those of one step.
+proof fn writes_are_in_order(stage: Stage, first: Step, low: Int, second: Step, high: Int) {
+  require is_step(stage, first), writes(stage.output, first, low)
+  require is_step(stage, second), writes(stage.output, second, high), low <= high
+  claim not runs_before(:forward, second, first)
+}
+
+proof fn a_turn_apart(first: Int, start: Int, second: Int, region: Int) {
+  require region > 0, first >= 0, second >= 0, (start + first - second).abs() == region
+  claim (start.floor_mod(region) + first) % region == second % region
+}
+
+// In a smaller circle, one of the bytes in the lead comes around onto the last step's deepest read.
+proof fn smaller_region_clashes(stage: Stage, pass: Pass, region: Int) {
+  require shows_its_cause(stage, pass.direction, pass.lead)
+  require size_of(stage.input) <= region < pass.lead.bytes + reach_of(stage, pass.direction)
+  claim not works_in(stage, pass.direction, pass.lead.bytes, region)
+
+  direction = pass.direction
+  last_step_reads_deepest(stage, direction)
+  if pass.lead.forced_by is some(cause) {
+    write_is_inside(stage, cause)
+    read_is_inside(stage, cause)
+    start = output_start(stage, direction, pass.lead.bytes)
+    read = deepest_read(stage, direction)
+    written = read - start + if direction is :forward { -region } else { region }
+    prove 0 <= written < size_of(stage.output)
+    writer = stage.output.step_writing(written)
+    if direction is :forward {
+      writes_are_in_order(stage, writer, written, cause.writer, cause.written)
+    } else {
+      writes_are_in_order(stage, cause.writer, cause.written, writer, written)
+    }
+
+    prove is_hazard(stage, direction, Access {
+      writer,
+      written,
+      reader: last_step(stage, direction),
+      read,
+    })
+
+    a_turn_apart(written, start, read, region)
+  }
+}
+
+proof fn needs_are_exact(stage: Stage, pass: Pass) {
+  require suits(stage, pass)
+  require pass.needs == max(
+    max(size_of(stage.input), size_of(stage.output)),
+    pass.lead.bytes + reach_of(stage, pass.direction),
+  )
+  claim is_smallest_region(stage, pass.direction, pass.lead.bytes, pass.needs)
+
+  start = output_start(stage, pass.direction, pass.lead.bytes)
+  any_offset_is_safe(stage, pass, pass.needs, 0, start.floor_mod(pass.needs))
+  prove every smaller in 0..pass.needs {
+    not works_in(stage, pass.direction, pass.lead.bytes, smaller)
+  } by {
+    if smaller >= max(size_of(stage.input), size_of(stage.output)) {
+      smaller_region_clashes(stage, pass, smaller)
+    }
+  }
+}
