@@ -5,8 +5,9 @@
 import ./chain { Chain, Direction, Link, Stage, Step, Window }
 import ./lead { Access, Lead, reads_its_pixels, smallest_lead }
 import ./rules {
-  clashing_lead, is_hazard, is_safe_in_region, is_smallest_region, is_smallest_safe, is_in_window,
-  runs_before, works_in, is_step, output_start, reads, shows_its_cause, size_apart, size_of, writes,
+  clashing_lead, is_best_direction, is_hazard, is_in_window, is_safe_in_region, is_smallest_region,
+  is_smallest_safe, is_step, needs_at_least, output_start, reads, runs_before, shows_its_cause,
+  size_apart, size_of, works_in, writes,
 }
 
 part proofs/plan
@@ -65,6 +66,14 @@ pub fn make_plan(chain: Chain) -> Plan {
     link.direction is none or link.direction == result.passes[i].direction
   }
 
+  // One that was left open is the better one.
+  claim every i, link in chain.links {
+    if link.direction is none { is_best_direction(link.stage, result.passes[i]) }
+  }
+
+  // So no other choice of the open directions would fit in a smaller region.
+  claim any link in chain.links { needs_at_least(link, result.region) }
+
   passes = chain.links.map(link => choose_pass(link))
   hungriest = passes.max_by(pass => pass.needs) else panic("a chain has at least one stage")
   region = hungriest.needs
@@ -116,6 +125,8 @@ fn choose_pass(link: Link) -> Pass {
   claim suits(link.stage, result)
   claim is_smallest_region(link.stage, result.direction, result.lead.bytes, result.needs)
   claim link.direction is none or link.direction == result.direction
+  claim if link.direction is none { is_best_direction(link.stage, result) }
+  claim needs_at_least(link, result.needs)
 
   if link.direction is some(fixed) { return pass_going(link.stage, fixed) }
 

@@ -1,7 +1,8 @@
 // The terms that the claims use, stated for single bytes. None of this is built, and it calls none
 // of the planner's code, so that one slip can't change both.
-import ./chain { Direction, Image, Stage, Step, Window }
+import ./chain { Direction, Image, Link, Stage, Step, Window }
 import ./lead { Access, Lead }
+import ./plan { Pass }
 
 pub spec fn size_of(image: Image) -> Int { image.height * image.row }
 
@@ -129,4 +130,27 @@ pub spec fn works_in(stage: Stage, direction: Direction, lead: Int, region: Int)
 pub spec fn is_smallest_region(stage: Stage, direction: Direction, lead: Int, region: Int) -> Bool {
   works_in(stage, direction, lead, region)
     and every smaller in 0..region { not works_in(stage, direction, lead, smaller) }
+}
+
+// No direction, with its smallest safe lead, comes before this pass. They're ranked by the memory
+// that they need, then by their leads, and then forward comes first.
+pub spec fn is_best_direction(stage: Stage, pass: Pass) -> Bool {
+  every other: Pass {
+    if is_smallest_safe(stage, other.direction, other.lead.bytes)
+        and works_in(stage, other.direction, other.lead.bytes, other.needs) {
+      (pass.needs, pass.lead.bytes, pass.direction is :backward)
+        <= (other.needs, other.lead.bytes, other.direction is :backward)
+    }
+  }
+}
+
+// In any smaller region, the stage is unsafe at its smallest lead, whichever way it may go.
+pub spec fn needs_at_least(link: Link, region: Int) -> Bool {
+  every other: Pass {
+    if (link.direction is none or link.direction == other.direction)
+        and is_smallest_safe(link.stage, other.direction, other.lead.bytes)
+        and other.needs < region {
+      not works_in(link.stage, other.direction, other.lead.bytes, other.needs)
+    }
+  }
 }
