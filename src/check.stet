@@ -5,6 +5,9 @@
 // nothing of how leads are worked out.
 import ./chain { Chain, Count, Direction, Span, Stage, Step, Window, max_bytes }
 import ./plan { Plan }
+import ./rules { address_of }
+
+part proofs/check
 
 // A byte that was written over while it was still needed. Buffer 0 is the chain's input. `reader`
 // is the last step that reads it, or none if it's part of the chain's result.
@@ -39,6 +42,9 @@ type Region { labels: List<u32> }
 // A label that's written over never comes back, so a byte that's right at its last read was right
 // at all of them. Testing only that read makes the time independent of the window's size.
 fn Region.run(edit self, stage: Stage, direction: Direction, input: Buffer, output: Buffer) {
+  proved require @labels.size > 0
+  claim @labels.size == old @labels.size
+
   (source, target) = (stage.input, stage.output)
   for row_turn in 0..target.height {
     y = position_at(direction, row_turn, target.height)
@@ -90,6 +96,9 @@ inline fn last_read(
 }
 
 inline fn Region.read(self, buffer: Buffer, start: Int, end: Int, reader: Step?) {
+  proved require @labels.size > 0, 0 <= start, end <= max_bytes
+  claim succeeds == every byte in start..end { is_in_place(@labels, buffer, byte) }
+
   for byte in start..end {
     if @labels[@address(buffer, byte)] != buffer.label(byte) {
       fail Lost { buffer: buffer.number, byte, reader }
@@ -98,13 +107,28 @@ inline fn Region.read(self, buffer: Buffer, start: Int, end: Int, reader: Step?)
 }
 
 inline fn Region.write(edit self, buffer: Buffer, start: Int, end: Int) {
-  for byte in start..end { @labels[@address(buffer, byte)] = buffer.label(byte) }
+  proved require @labels.size > 0, 0 <= start <= end <= max_bytes
+  claim has_written(old @labels, @labels, buffer, start, end)
+
+  for byte in start..end {
+    invariant has_written(old @labels, @labels, buffer, start, byte)
+
+    @labels[@address(buffer, byte)] = buffer.label(byte)
+  }
 }
 
 // This is (offset + byte) % size without the division. It subtracts at most once if the buffer
 // fits.
 inline fn Region.address(self, buffer: Buffer, byte: Int) -> Int {
+  proved require @labels.size > 0, byte >= 0
+  claim result == address_of(@labels.size, buffer.offset, byte)
+
   var address = buffer.offset + byte
-  while address >= @labels.size { address -= @labels.size }
+  while address >= @labels.size {
+    invariant address >= 0, address % @labels.size == (buffer.offset + byte) % @labels.size
+
+    address -= @labels.size
+  }
+
   address
 }

@@ -154,3 +154,12 @@ pub spec fn needs_at_least(link: Link, region: Int) -> Bool {
     }
   }
 }
+
+// Where a buffer's byte is in a circular region.
+pub spec fn address_of(region: Int, offset: Int, byte: Int) -> Int {
+  opaque
+
+  claim if region > 0 { 0 <= result < region }
+
+  if region > 0 { (offset + byte).floor_mod(region) } else { 0 }
+}
