@@ -3,9 +3,9 @@
 //
 // This takes only the region's size, the offsets and the directions from the plan, and knows
 // nothing of how leads are worked out.
-import ./chain { Chain, Count, Direction, Span, Stage, Step, Window, max_bytes }
+import ./chain { Chain, Count, Direction, Image, Span, Stage, Step, Window, max_bytes }
 import ./plan { Plan }
-import ./rules { address_of }
+import ./rules { address_of, is_in_window, size_of }
 
 part proofs/check
 
@@ -52,13 +52,7 @@ fn Region.run(edit self, stage: Stage, direction: Direction, input: Buffer, outp
     for column_turn in 0..target.width {
       x = position_at(direction, column_turn, target.width)
       columns = last_read(stage.across, direction, x, target.width, source.width)
-      if columns.start < columns.end {
-        for row in rows.start..rows.end {
-          start = row * source.row + columns.start * source.pixel
-          end = row * source.row + columns.end * source.pixel
-          @read(input, start, end, reader: Step { x, y })
-        }
-      }
+      @read_block(input, source, columns, rows, reader: Step { x, y })
 
       written = target.written_in_row(x)
       @write(output, y * target.row + written.start, y * target.row + written.end)
@@ -81,6 +75,13 @@ inline fn last_read(
   positions: Count,
   length: Count,
 ) -> Span {
+  proved require 0 <= position < positions
+  claim 0 <= result.start and result.end <= length
+  claim every pixel: Int {
+    (result.start <= pixel < result.end)
+      == is_last_cover(window, direction, position, positions, length, pixel)
+  }
+
   covered = window.covers(position, length)
   match direction {
     :forward if position + 1 < positions => Span {
@@ -92,6 +93,39 @@ inline fn last_read(
       start: max(covered.start, window.covers(position - 1, length).end),
     }
     :forward | :backward => covered
+  }
+}
+
+// Reads the pixels that are in these columns and rows of the image.
+inline fn Region.read_block(
+  self,
+  buffer: Buffer,
+  image: Image,
+  columns: Span,
+  rows: Span,
+  reader: Step,
+) {
+  proved require @labels.size > 0
+  proved require 0 <= columns.start,
+    columns.end <= image.width,
+    0 <= rows.start,
+    rows.end <= image.height
+  claim succeeds == every byte in 0..size_of(image) {
+    if is_in_block(image, columns, rows, byte) { is_in_place(@labels, buffer, byte) }
+  }
+
+  if columns.start >= columns.end { return }
+  for row in rows.start..rows.end {
+    invariant every byte in 0..size_of(image) {
+      if is_in_block(image, columns, rows, byte) and byte / image.row < row {
+        is_in_place(@labels, buffer, byte)
+      }
+    }
+
+    start = row * image.row + columns.start * image.pixel
+    end = row * image.row + columns.end * image.pixel
+    proof row_of_block(image, columns, row, start, end)
+    @read(buffer, start, end, reader)
   }
 }
 

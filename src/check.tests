@@ -1,4 +1,4 @@
-import ./model { ChainSketch, size_of }
+import ./model { ChainSketch }
 import ./parse
 import ./plan { make_plan }
 
@@ -10,7 +10,7 @@ fn passes(chain: Chain, plan: Plan) -> Bool {
 // The plain version tests every read of every step, with labels that never repeat.
 fn plain_passes(chain: Chain, plan: Plan) -> Bool {
   var memory = List.filled(plan.region, (-1, -1))
-  for byte in 0..size_of(chain.links[0].stage.input) {
+  for byte in 0..model.size_of(chain.links[0].stage.input) {
     memory[(plan.offsets[0] + byte) % plan.region] = (0, byte)
   }
 
@@ -27,7 +27,7 @@ fn plain_passes(chain: Chain, plan: Plan) -> Bool {
   }
 
   last = chain.links.size
-  for byte in 0..size_of(chain.links[last - 1].stage.output) {
+  for byte in 0..model.size_of(chain.links[last - 1].stage.output) {
     if memory[(plan.offsets[last] + byte) % plan.region] != (last, byte) { return false }
   }
 
