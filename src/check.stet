@@ -5,7 +5,10 @@
 // nothing of how leads are worked out.
 import ./chain { Chain, Count, Direction, Image, Span, Stage, Step, Window, max_bytes }
 import ./plan { Plan }
-import ./rules { address_of, is_in_window, size_of }
+import ./rules {
+  address_of, is_in_window, is_step, is_written_before, runs_before, size_of, survives, writer_of,
+  writes,
+}
 
 part proofs/check
 
@@ -44,18 +47,29 @@ type Region { labels: List<u32> }
 fn Region.run(edit self, stage: Stage, direction: Direction, input: Buffer, output: Buffer) {
   proved require @labels.size > 0
   claim @labels.size == old @labels.size
+  claim if succeeds { is_filled(@labels, output, stage.output, direction) }
 
+  spec work = Work { stage, direction, output, found: @labels }
   (source, target) = (stage.input, stage.output)
   for row_turn in 0..target.height {
+    invariant has_filled(work, @labels, step_after(work, row_turn, 0))
+
     y = position_at(direction, row_turn, target.height)
     rows = last_read(stage.down, direction, y, target.height, source.height)
     for column_turn in 0..target.width {
+      invariant has_filled(work, @labels, step_after(work, row_turn, column_turn))
+
       x = position_at(direction, column_turn, target.width)
       columns = last_read(stage.across, direction, x, target.width, source.width)
-      @read_block(input, source, columns, rows, reader: Step { x, y })
+      step = Step { x, y }
+      @read_block(input, source, columns, rows, reader: step)
 
       written = target.written_in_row(x)
-      @write(output, y * target.row + written.start, y * target.row + written.end)
+      (start, end) = (y * target.row + written.start, y * target.row + written.end)
+      proof step_writes_run(target, step, start, end)
+      spec earlier = @labels
+      @write(output, start, end)
+      proof one_more_step(work, earlier, @labels, step, start, end)
     }
   }
 }

@@ -163,3 +163,35 @@ pub spec fn address_of(region: Int, offset: Int, byte: Int) -> Int {
 
   if region > 0 { (offset + byte).floor_mod(region) } else { 0 }
 }
+
+// The step that writes a byte of this image.
+pub spec fn writer_of(image: Image, byte: Int) -> Step {
+  opaque
+
+  claim 0 <= result.x < image.width and 0 <= result.y < image.height
+  claim if 0 <= byte < size_of(image) { writes(image, result, byte) }
+
+  if not (0 <= byte < size_of(image)) { return Step { x: 0, y: 0 } }
+  Step { x: min(byte % image.row / image.pixel, image.width - 1), y: byte / image.row }
+}
+
+// A step writes its own bytes in the order of their addresses, whichever way the stage runs.
+pub spec fn is_written_before(image: Image, direction: Direction, first: Int, second: Int) -> Bool {
+  runs_before(direction, writer_of(image, first), writer_of(image, second))
+    or (writer_of(image, first) == writer_of(image, second) and first < second)
+}
+
+// Whether a byte outlasts the writing of its own buffer, which may come around the circle onto it.
+pub spec fn survives(
+  image: Image,
+  direction: Direction,
+  region: Int,
+  offset: Int,
+  byte: Int,
+) -> Bool {
+  every later in 0..size_of(image) {
+    if is_written_before(image, direction, byte, later) {
+      address_of(region, offset, later) != address_of(region, offset, byte)
+    }
+  }
+}

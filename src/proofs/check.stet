@@ -67,3 +67,88 @@ spec fn is_last_cover(
   is_in_window(window, position, length, pixel)
     and not (0 <= next < positions and is_in_window(window, next, length, pixel))
 }
+
+// One stage's run, with the labels that it found when it began.
+spec data Work { stage: Stage, direction: Direction, output: Buffer, found: List<u32> }
+
+// The step that comes after so many whole rows and columns. It's outside the image at an end.
+spec fn step_after(work: Work, rows: Size, columns: Size) -> Step {
+  image = work.stage.output
+  match work.direction {
+    :forward => Step { x: columns, y: rows }
+    :backward => Step { x: image.width - 1 - columns, y: image.height - 1 - rows }
+  }
+}
+
+// Whether this is a byte of the output that's written before the step `next`.
+spec fn is_done(work: Work, next: Step, byte: Int) -> Bool {
+  image = work.stage.output
+  0 <= byte < size_of(image) and runs_before(work.direction, writer_of(image, byte), next)
+}
+
+spec fn output_address(work: Work, byte: Int) -> Int {
+  address_of(work.found.size, work.output.offset, byte)
+}
+
+// What the steps before `next` have made of the region. This is `has_written` for all of them.
+spec fn has_filled(work: Work, labels: [u32], next: Step) -> Bool {
+  image = work.stage.output
+  labels.size == work.found.size
+    and every address in 0..labels.size {
+      labels[address] == work.found[address] or any byte in 0..size_of(image) {
+        is_done(work, next, byte) and output_address(work, byte) == address
+      }
+    }
+    and every byte in 0..size_of(image) {
+      if is_done(work, next, byte) { is_done(work, next, occupant(labels, work.output, byte)) }
+    }
+    and every byte in 0..size_of(image) {
+      if is_done(work, next, byte) {
+        is_in_place(labels, work.output, byte) == every later in 0..size_of(image) {
+          if is_done(work, next, later) and is_written_before(image, work.direction, byte, later) {
+            output_address(work, later) != output_address(work, byte)
+          }
+        }
+      }
+    }
+}
+
+// A buffer has been written in full, so its labels say just which of its bytes survived that.
+spec fn is_filled(labels: [u32], buffer: Buffer, image: Image, direction: Direction) -> Bool {
+  every byte in 0..size_of(image) {
+    is_in_place(labels, buffer, byte)
+      == survives(image, direction, labels.size, buffer.offset, byte)
+  }
+}
+
+proof fn one_writer(image: Image, first: Step, second: Step, byte: Int) {
+  require 0 <= first.x < image.width, 0 <= second.x < image.width
+  require writes(image, first, byte), writes(image, second, byte)
+  claim first == second
+}
+
+// Whether the step writes just the bytes from `start` up to `end`.
+spec fn is_run_of(image: Image, step: Step, start: Int, end: Int) -> Bool {
+  0 <= start <= end <= size_of(image) and every byte in 0..size_of(image) {
+    (start <= byte < end) == (writer_of(image, byte) == step)
+  }
+}
+
+proof fn step_writes_run(image: Image, step: Step, start: Int, end: Int) {
+  require 0 <= step.x < image.width, 0 <= step.y < image.height
+  require start == step.y * image.row + step.x * image.pixel
+  require end
+    == step.y * image.row
+      + if step.x == image.width - 1 { image.row } else { (step.x + 1) * image.pixel }
+  claim is_run_of(image, step, start, end)
+
+  prove every byte in start..end { writer_of(image, byte) == step } by {
+    one_writer(image, step, writer_of(image, byte), byte)
+  }
+}
+
+proof fn one_more_step(work: Work, before: [u32], after: [u32], step: Step, start: Int, end: Int) {
+  require after.size > 0, is_step(work.stage, step), is_run_of(work.stage.output, step, start, end)
+  require has_filled(work, before, step), has_written(before, after, work.output, start, end)
+  claim has_filled(work, after, Step { ..step, x: next_position(work.direction, step.x) })
+}
