@@ -4,10 +4,11 @@
 // This takes only the region's size, the offsets and the directions from the plan, and knows
 // nothing of how leads are worked out.
 import ./chain { Chain, Count, Direction, Image, Span, Stage, Step, Window, max_bytes }
+import ./lead { Access }
 import ./plan { Plan }
 import ./rules {
-  address_of, is_in_window, is_step, is_written_before, runs_before, size_of, survives, writer_of,
-  writes,
+  address_of, has_no_clash, is_hazard, is_in_window, is_needed, is_step, is_written_before, reads,
+  runs_before, size_of, survives, writer_of, writes,
 }
 
 part proofs/check
@@ -45,23 +46,30 @@ type Region { labels: List<u32> }
 // A label that's written over never comes back, so a byte that's right at its last read was right
 // at all of them. Testing only that read makes the time independent of the window's size.
 fn Region.run(edit self, stage: Stage, direction: Direction, input: Buffer, output: Buffer) {
-  proved require @labels.size > 0
+  proved require @labels.size > 0, output.number == input.number + 1
   claim @labels.size == old @labels.size
+  claim succeeds
+    == (finds_input(old @labels, input, stage)
+      and has_no_clash(stage, direction, @labels.size, input.offset, output.offset))
   claim if succeeds { is_filled(@labels, output, stage.output, direction) }
 
-  spec work = Work { stage, direction, output, found: @labels }
+  spec work = Work { stage, direction, input, output, found: @labels }
+  proof last_reads_decide(work)
   (source, target) = (stage.input, stage.output)
   for row_turn in 0..target.height {
     invariant has_filled(work, @labels, step_after(work, row_turn, 0))
+    invariant has_read(work, step_after(work, row_turn, 0))
 
     y = position_at(direction, row_turn, target.height)
     rows = last_read(stage.down, direction, y, target.height, source.height)
     for column_turn in 0..target.width {
       invariant has_filled(work, @labels, step_after(work, row_turn, column_turn))
+      invariant has_read(work, step_after(work, row_turn, column_turn))
 
       x = position_at(direction, column_turn, target.width)
       columns = last_read(stage.across, direction, x, target.width, source.width)
       step = Step { x, y }
+      proof block_decides_step(work, @labels, step, columns, rows)
       @read_block(input, source, columns, rows, reader: step)
 
       written = target.written_in_row(x)

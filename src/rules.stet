@@ -195,3 +195,23 @@ pub spec fn survives(
     }
   }
 }
+
+// Whether some step of the stage reads this byte of its input.
+pub spec fn is_needed(stage: Stage, byte: Int) -> Bool {
+  any step: Step { is_step(stage, step) and reads(stage, step, byte) }
+}
+
+// No write lands on a byte that a later step reads, whether or not the buffers fit in the region.
+pub spec fn has_no_clash(
+  stage: Stage,
+  direction: Direction,
+  region: Int,
+  input_at: Int,
+  output_at: Int,
+) -> Bool {
+  every access: Access {
+    if is_hazard(stage, direction, access) {
+      address_of(region, output_at, access.written) != address_of(region, input_at, access.read)
+    }
+  }
+}
