@@ -7,8 +7,9 @@ import ./chain { Chain, Count, Direction, Image, Span, Stage, Step, Window, max_
 import ./lead { Access }
 import ./plan { Plan }
 import ./rules {
-  address_of, has_no_clash, is_hazard, is_in_window, is_needed, is_step, is_written_before, reads,
-  runs_before, size_of, survives, writer_of, writes,
+  address_of, direction_writing, has_no_clash, is_hazard, is_in_window, is_needed, is_step,
+  is_written_before, keeps_input, loses_nothing, reads, runs_before, size_of, survives, writer_of,
+  writes,
 }
 
 part proofs/check
@@ -21,10 +22,19 @@ pub data Lost { buffer: Size, byte: Int, reader: Step? }
 pub fn run_labeled(chain: Chain, plan: Plan) -> Int fails Lost {
   require plan.passes.size == chain.links.size, plan.offsets.size == chain.links.size + 1
 
+  // It never passes a plan that loses a needed byte, and never fails any other.
+  claim succeeds == loses_nothing(chain, plan)
+
   var region = Region { labels: List.filled(plan.region, u32.max_value()) }
   var input = Buffer { number: 0, offset: plan.offsets[0] }, steps = 0
+  spec blank = region.labels
   region.write(input, 0, chain.input().bytes())
+  proof input_is_filled(blank, region.labels, input, chain.input())
   for i, link in chain.links {
+    invariant region.labels.size == plan.region, input.number == i, input.offset == plan.offsets[i]
+    invariant is_filled(region.labels, input, image_in(chain, i), direction_writing(plan, i))
+    invariant every j in 0..i { keeps_input(chain.links[j].stage, plan, j) }
+
     output = Buffer { number: i + 1, offset: plan.offsets[i + 1] }
     region.run(link.stage, plan.passes[i].direction, input, output)
     steps += link.stage.output.width * link.stage.output.height

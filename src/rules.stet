@@ -1,8 +1,8 @@
 // The terms that the claims use, stated for single bytes. None of this is built, and it calls none
 // of the planner's code, so that one slip can't change both.
-import ./chain { Direction, Image, Link, Stage, Step, Window }
+import ./chain { Chain, Direction, Image, Link, Stage, Step, Window }
 import ./lead { Access, Lead }
-import ./plan { Pass }
+import ./plan { Pass, Plan }
 
 pub spec fn size_of(image: Image) -> Int { image.height * image.row }
 
@@ -214,4 +214,38 @@ pub spec fn has_no_clash(
       address_of(region, output_at, access.written) != address_of(region, input_at, access.read)
     }
   }
+}
+
+// The chain's input is written forward, and any other buffer in its stage's direction.
+pub spec fn direction_writing(plan: Plan, buffer: Int) -> Direction {
+  if 0 < buffer <= plan.passes.size { plan.passes[buffer - 1].direction } else { :forward }
+}
+
+// Each byte that stage i needs is there when it begins, and is still there when it's read.
+pub spec fn keeps_input(stage: Stage, plan: Plan, i: Int) -> Bool {
+  0 <= i < plan.passes.size
+    and i + 1 < plan.offsets.size
+    and every byte in 0..size_of(stage.input) {
+      if is_needed(stage, byte) {
+        survives(stage.input, direction_writing(plan, i), plan.region, plan.offsets[i], byte)
+      }
+    }
+    and has_no_clash(
+      stage,
+      plan.passes[i].direction,
+      plan.region,
+      plan.offsets[i],
+      plan.offsets[i + 1],
+    )
+}
+
+// No stage loses a byte that it needs, and every byte of the chain's result is there at the end.
+pub spec fn loses_nothing(chain: Chain, plan: Plan) -> Bool {
+  last = chain.links.size
+  output = chain.links[last - 1].stage.output
+  last < plan.offsets.size
+    and every i, link in chain.links { keeps_input(link.stage, plan, i) }
+    and every byte in 0..size_of(output) {
+      survives(output, direction_writing(plan, last), plan.region, plan.offsets[last], byte)
+    }
 }

@@ -345,3 +345,30 @@ proof fn last_reads_decide(work: Work) {
     }
   }
 }
+
+spec fn image_in(chain: Chain, buffer: Int) -> Image {
+  if 0 < buffer <= chain.links.size {
+    chain.links[buffer - 1].stage.output
+  } else {
+    chain.links[0].stage.input
+  }
+}
+
+// The chain's input is written in one run, which is the order that forward steps would use.
+proof fn input_is_filled(before: [u32], after: [u32], buffer: Buffer, image: Image) {
+  require has_written(before, after, buffer, 0, size_of(image))
+  claim is_filled(after, buffer, image, :forward)
+
+  prove every first in 0..size_of(image) {
+    every second in 0..size_of(image) {
+      is_written_before(image, :forward, first, second) == (first < second)
+    }
+  } by {
+    forward_is_in_order(image, first, second)
+  }
+}
+
+proof fn forward_is_in_order(image: Image, first: Int, second: Int) {
+  require 0 <= first < size_of(image), 0 <= second < size_of(image)
+  claim is_written_before(image, :forward, first, second) == (first < second)
+}
