@@ -9,6 +9,7 @@ import ./check
 import ./parse
 import ./plan { Plan, make_plan }
 import ./report
+import ./rules { loses_nothing }
 
 // Fits a chain of image stages into one circular region, with each output overlapping its input.
 //
@@ -35,15 +36,21 @@ fn main() -> u8 {
   }
 
   chain = parse.read_chain(description) catch e { return complain(bad_input, "{e}") }
-  plan = make_plan(chain)
-  print_and_check(chain, plan) catch e { complain(output_lost, "the output is incomplete: {e}") }
+  plan_and_check(chain) catch e { complain(output_lost, "the output is incomplete: {e}") }
+}
+
+fn plan_and_check(chain: Chain) -> u8 {
+  // The planner's own plans always pass.
+  claim if succeeds { result == 0 }
+
+  print_and_check(chain, make_plan(chain))
 }
 
 // Returns the exit code. The plan is printed first, since the check takes nearly all of the time.
 fn print_and_check(chain: Chain, plan: Plan) -> u8 {
-  // The exit code is the check's verdict on this plan, and only a plan that passed is said to.
+  // The exit code says whether this plan loses a byte, and only a plan that passed is said to.
   claim if succeeds {
-    result == if check.run_labeled(chain, plan) succeeds { 0 } else { 1 }
+    result == if loses_nothing(chain, plan) { 0 } else { 1 }
   }
 
   claim before report.passed_text(_) { check.run_labeled returned _ }

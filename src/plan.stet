@@ -2,12 +2,13 @@
 //
 // Only a stage's own input and output are alive while it runs, and a circle looks the same from
 // every offset. So the stages don't constrain each other, and the hungriest one sets the size.
-import ./chain { Chain, Direction, Link, Stage, Step, Window }
+import ./chain { Chain, Direction, Image, Link, Stage, Step, Window }
 import ./lead { Access, Lead, reads_its_pixels, smallest_lead }
 import ./rules {
-  clashing_lead, is_best_direction, is_hazard, is_in_window, is_safe_in_region, is_smallest_region,
-  is_smallest_safe, is_step, needs_at_least, output_start, reads, runs_before, shows_its_cause,
-  size_apart, size_of, works_in, writes,
+  address_of, clashing_lead, direction_writing, has_no_clash, is_best_direction, is_hazard,
+  is_in_window, is_safe_in_region, is_smallest_region, is_smallest_safe, is_step, keeps_input,
+  loses_nothing, needs_at_least, output_start, reads, runs_before, shows_its_cause, size_apart,
+  size_of, survives, works_in, writes,
 }
 
 part proofs/plan
@@ -33,6 +34,9 @@ pub fn make_plan(chain: Chain) -> Plan {
       result.offsets[i + 1],
     )
   }
+
+  // So no needed byte is lost in any way, which is what the check looks for.
+  claim loses_nothing(chain, result)
 
   // Each lead is the smallest safe one for its direction, and comes with the access that forces it.
   claim every i, pass in result.passes {
@@ -97,7 +101,9 @@ pub fn make_plan(chain: Chain) -> Plan {
     any_offset_is_safe(link.stage, passes[i], region, offsets[i], offsets[i + 1])
   }
 
-  Plan { region, passes, offsets }
+  plan = Plan { region, passes, offsets }
+  proof safe_plan_loses_nothing(chain, plan)
+  plan
 }
 
 // Returns the memory that the chain would need if no stage's output overlapped its input.

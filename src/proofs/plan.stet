@@ -68,6 +68,61 @@ proof fn any_offset_is_safe(stage: Stage, pass: Pass, region: Int, input_at: Int
   }
 }
 
+// A buffer that fits in the region doesn't come around onto itself.
+proof fn fitting_buffer_survives(image: Image, direction: Direction, region: Int, offset: Size) {
+  require size_of(image) <= region
+  claim every byte in 0..size_of(image) { survives(image, direction, region, offset, byte) }
+
+  prove every byte in 0..size_of(image) {
+    every other in 0..size_of(image) {
+      if other != byte {
+        address_of(region, offset, other) != address_of(region, offset, byte)
+      }
+    }
+  } by {
+    stay_apart(offset + other, offset + byte, 0, region)
+  }
+}
+
+proof fn safe_plan_loses_nothing(chain: Chain, plan: Plan) {
+  require plan.passes.size == chain.links.size, plan.offsets.size == chain.links.size + 1
+  require every i, link in chain.links {
+    is_safe_in_region(
+      link.stage,
+      plan.passes[i].direction,
+      plan.region,
+      plan.offsets[i],
+      plan.offsets[i + 1],
+    )
+  }
+
+  claim loses_nothing(chain, plan)
+
+  prove every i, link in chain.links { keeps_input(link.stage, plan, i) } by {
+    fitting_buffer_survives(
+      link.stage.input,
+      direction_writing(plan, i),
+      plan.region,
+      plan.offsets[i],
+    )
+    prove has_no_clash(
+      link.stage,
+      plan.passes[i].direction,
+      plan.region,
+      plan.offsets[i],
+      plan.offsets[i + 1],
+    )
+  }
+
+  last = chain.links.size
+  fitting_buffer_survives(
+    chain.links[last - 1].stage.output,
+    direction_writing(plan, last),
+    plan.region,
+    plan.offsets[last],
+  )
+}
+
 // What follows shows that no smaller circle would do.
 
 spec fn reach_of(stage: Stage, direction: Direction) -> Int {
