@@ -25,6 +25,10 @@ pub fn run_labeled(chain: Chain, plan: Plan) -> Int fails Lost {
   // It never passes a plan that loses a needed byte, and never fails any other.
   claim succeeds == loses_nothing(chain, plan)
 
+  // The exception is for the count of steps, which would overflow after 2^63 of them.
+  claim never panics except [run_labeled]
+  claim terminates
+
   var region = Region { labels: List.filled(plan.region, u32.max_value()) }
   var input = Buffer { number: 0, offset: plan.offsets[0] }, steps = 0
   spec blank = region.labels

@@ -48,8 +48,13 @@ pub Mistake is Shown {
 }
 
 pub fn read_chain(description: [u8]) -> Chain fails Mistake {
+  claim never panics
+  claim terminates
+
   var latest: Image? = none, links = List<Link>(), number = 0
   for line in (description.strip_prefix("\u{feff}") else description).split('\n') {
+    invariant is_linked(links, latest)
+
     number += 1
     read_line(line, edit latest, edit links) catch problem {
       fail Mistake { line: number, problem }
@@ -60,8 +65,16 @@ pub fn read_chain(description: [u8]) -> Chain fails Mistake {
   Chain { links }
 }
 
+// Each stage reads the output of the one before it, and so will the next.
+spec fn is_linked(links: [Link], latest: Image?) -> Bool {
+  every i in 1..links.size { links[i].stage.input == links[i - 1].stage.output }
+    and (links.size == 0 or latest == links[links.size - 1].stage.output)
+}
+
 // `latest` is the image that the next stage will read.
 fn read_line(line: [u8], edit latest: Image?, edit links: List<Link>) fails Problem {
+  claim if is_linked(old links, old latest) { is_linked(links, latest) }
+
   text = line.cut('#').0.utf8() else fail :not_utf8
   words = text.words().list()
   if words.is_empty() { return }

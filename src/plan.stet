@@ -78,6 +78,10 @@ pub fn make_plan(chain: Chain) -> Plan {
   // So no other choice of the open directions would fit in a smaller region.
   claim any link in chain.links { needs_at_least(link, result.region) }
 
+  // Every chain gets a plan. In particular, no number overflows.
+  claim never panics
+  claim terminates
+
   passes = chain.links.map(link => choose_pass(link))
   hungriest = passes.max_by(pass => pass.needs) else panic("a chain has at least one stage")
   region = hungriest.needs

@@ -105,7 +105,6 @@ test "the plan never needs more than separate buffers" (sketch: ChainSketch) {
   expect make_plan(chain).region <= separate_bytes(chain)
 }
 
-// The proofs cover the calls that return, so this looks for an overflow at the ends of each range.
 test "extreme numbers are planned or refused, without a panic" {
   sizes = [1, 2, 32768, (1 << 30) - 1, 1 << 30]
   var planned = 0
