@@ -1,3 +1,5 @@
+import ./model { ChainSketch }
+
 const every_setting = """
   # A comment.
   input 10x8 pixel=2 row=24
@@ -27,6 +29,28 @@ test "one number stands for every side, and a stage keeps its input's pixel size
   expect link.direction is none
 }
 
+fn description_of(chain: Chain) -> Text {
+  input = chain.links[0].stage.input
+  var text = "input {input.width}x{input.height} pixel={input.pixel} row={input.row}\n"
+  for link in chain.links {
+    (across, down, output) = (link.stage.across, link.stage.down, link.stage.output)
+    direction = if link.direction is some(fixed) { fixed.name } else { "any" }
+    text.add("stage {link.name} direction={direction} row={output.row} pixel={output.pixel}")
+    text.add(" window={across.size}x{down.size} stride={across.stride}x{down.stride}")
+    text.add(" pad={across.before},{down.before},{across.after},{down.after}\n")
+  }
+
+  text
+}
+
+test "any chain reads back from its description" (sketch: ChainSketch) {
+  expect read_chain(description_of(sketch.chain())) == sketch.chain()
+}
+
+test "names may repeat" {
+  expect read_chain("input 4x2\nstage a\nstage a").links.map(link => link.name) == ["a", "a"]
+}
+
 test "accepts a file that was saved on Windows" {
   expect read_chain("\u{feff}input 4x2\r\nstage a\r\n") == read_chain("input 4x2\nstage a")
 }
@@ -46,6 +70,11 @@ test "a chain is an input and then stages" {
   expect mistake_in([0xff]) == Mistake { line: 1, problem: :not_utf8 }
   expect mistake_in("input {each("", "4", "0x2", "4x", "4x2x1")}")?.problem == :bad_size
   expect mistake_in("input 4x2 window=2")?.problem == :unknown_setting("window")
+}
+
+test "only the first mistake is reported" {
+  expect mistake_in("input 4x2\nstage a b\nstage")
+    == Mistake { line: 2, problem: :not_a_setting("b") }
 }
 
 test "refuses a stage that makes no sense" {

@@ -22,6 +22,7 @@ pub data Plan { region: Size, passes: List<Pass>, offsets: List<Size> } where re
 
 pub fn make_plan(chain: Chain) -> Plan {
   claim result.passes.size == chain.links.size and result.offsets.size == chain.links.size + 1
+  claim result.offsets[0] == 0
   claim every offset in result.offsets { offset < result.region }
 
   // No write lands on a byte that a later step still has to read.
@@ -88,7 +89,7 @@ pub fn make_plan(chain: Chain) -> Plan {
 
   var offsets: List<Size> = [0]
   for i, link in chain.links {
-    invariant offsets.size == i + 1, every offset in offsets { offset < region }
+    invariant offsets.size == i + 1, offsets[0] == 0, every offset in offsets { offset < region }
     invariant every j in 0..i {
       offsets[j + 1]
         == (
