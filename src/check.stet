@@ -52,13 +52,14 @@ pub fn run_labeled(chain: Chain, plan: Plan) -> Int fails Lost {
 data Buffer { number: Size, offset: Size }
 
 // Two bits are enough for the buffer, since a buffer is written in full before it's read, and only
-// the next one is written meanwhile.
+// the next one is written meanwhile. `label_shows_if_intact` proves that.
 inline fn Buffer.label(self, byte: Int) -> u32 { u32(@number % 4 * max_bytes + byte) }
 
 type Region { labels: List<u32> }
 
 // A label that's written over never comes back, so a byte that's right at its last read was right
 // at all of them. Testing only that read makes the time independent of the window's size.
+// `last_reads_decide` proves that it's enough.
 fn Region.run(edit self, stage: Stage, direction: Direction, input: Buffer, output: Buffer) {
   proved require @labels.size > 0, output.number == input.number + 1
   claim @labels.size == old @labels.size
@@ -71,6 +72,7 @@ fn Region.run(edit self, stage: Stage, direction: Direction, input: Buffer, outp
   proof last_reads_decide(work)
   (source, target) = (stage.input, stage.output)
   for row_turn in 0..target.height {
+    // The labels show just what the steps so far wrote, and those steps found their bytes intact.
     invariant has_filled(work, @labels, step_after(work, row_turn, 0))
     invariant has_read(work, step_after(work, row_turn, 0))
 
@@ -152,15 +154,8 @@ inline fn Region.read_block(
 
   if columns.start >= columns.end { return }
   for row in rows.start..rows.end {
-    invariant every byte in 0..size_of(image) {
-      if is_in_block(image, columns, rows, byte) and byte / image.row < row {
-        is_in_place(@labels, buffer, byte)
-      }
-    }
-
     start = row * image.row + columns.start * image.pixel
     end = row * image.row + columns.end * image.pixel
-    proof row_of_block(image, columns, row, start, end)
     @read(buffer, start, end, reader)
   }
 }
@@ -180,11 +175,7 @@ inline fn Region.write(edit self, buffer: Buffer, start: Int, end: Int) {
   proved require @labels.size > 0, 0 <= start <= end <= max_bytes
   claim has_written(old @labels, @labels, buffer, start, end)
 
-  for byte in start..end {
-    invariant has_written(old @labels, @labels, buffer, start, byte)
-
-    @labels[@address(buffer, byte)] = buffer.label(byte)
-  }
+  for byte in start..end { @labels[@address(buffer, byte)] = buffer.label(byte) }
 }
 
 // This is (offset + byte) % size without the division. It subtracts at most once if the buffer

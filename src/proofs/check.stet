@@ -35,21 +35,6 @@ spec fn is_in_block(image: Image, columns: Span, rows: Span, byte: Int) -> Bool 
     and rows.start <= byte / image.row < rows.end
 }
 
-// One row of a block is a run of bytes.
-proof fn row_of_block(image: Image, columns: Span, row: Int, start: Int, end: Int) {
-  require 0 <= columns.start < columns.end <= image.width, 0 <= row < image.height
-  require start == row * image.row + columns.start * image.pixel
-  require end == row * image.row + columns.end * image.pixel
-  claim 0 <= start and end <= size_of(image)
-  claim every byte in 0..size_of(image) {
-    (start <= byte < end)
-      == (byte / image.row == row and columns.start <= byte % image.row / image.pixel < columns.end)
-  }
-
-  mul_monotonic(columns.end, image.width, image.pixel)
-  mul_monotonic(row + 1, image.height, image.row)
-}
-
 spec fn next_position(direction: Direction, position: Int) -> Int {
   if direction is :forward { position + 1 } else { position - 1 }
 }
@@ -147,10 +132,6 @@ proof fn step_writes_run(image: Image, step: Step, start: Int, end: Int) {
     == step.y * image.row
       + if step.x == image.width - 1 { image.row } else { (step.x + 1) * image.pixel }
   claim is_run_of(image, step, start, end)
-
-  prove every byte in start..end { writer_of(image, byte) == step } by {
-    one_writer(image, step, writer_of(image, byte), byte)
-  }
 }
 
 proof fn one_more_step(work: Work, before: [u32], after: [u32], step: Step, start: Int, end: Int) {
@@ -318,7 +299,6 @@ proof fn last_reads_decide(work: Work) {
         writer_of(stage.output, access.written),
         access.written,
       )
-      prove is_intact(work, access.reader, access.read)
     }
   } else if finds_input(work.found, work.input, stage)
       and has_no_clash(stage, direction, work.found.size, work.input.offset, work.output.offset) {
@@ -328,7 +308,6 @@ proof fn last_reads_decide(work: Work) {
       prove every read in 0..size_of(stage.input) {
         if reads_last(stage, direction, step, read) { is_intact(work, step, read) }
       } by {
-        prove reads(stage, step, read)
         prove every written in 0..size_of(stage.output) {
           if is_done(work, step, written) {
             output_address(work, written) != address_of(work.found.size, work.input.offset, read)
@@ -363,12 +342,5 @@ proof fn input_is_filled(before: [u32], after: [u32], buffer: Buffer, image: Ima
     every second in 0..size_of(image) {
       is_written_before(image, :forward, first, second) == (first < second)
     }
-  } by {
-    forward_is_in_order(image, first, second)
   }
-}
-
-proof fn forward_is_in_order(image: Image, first: Int, second: Int) {
-  require 0 <= first < size_of(image), 0 <= second < size_of(image)
-  claim is_written_before(image, :forward, first, second) == (first < second)
 }

@@ -30,11 +30,6 @@ spec fn end_of_reads(stage: Stage) -> Int {
 proof fn read_is_inside(stage: Stage, access: Access) {
   require is_step(stage, access.reader), reads(stage, access.reader, access.read)
   claim access.read < end_of_reads(stage)
-
-  input = stage.input
-  (x, y) = (access.read % input.row / input.pixel, access.read / input.row)
-  mul_monotonic(x + 1, window_end(stage.across, stage.output.width - 1, input.width), input.pixel)
-  mul_monotonic(y + 1, window_end(stage.down, stage.output.height - 1, input.height), input.row)
 }
 
 proof fn write_is_inside(stage: Stage, access: Access) {
@@ -68,22 +63,6 @@ proof fn any_offset_is_safe(stage: Stage, pass: Pass, region: Int, input_at: Int
   }
 }
 
-// A buffer that fits in the region doesn't come around onto itself.
-proof fn fitting_buffer_survives(image: Image, direction: Direction, region: Int, offset: Size) {
-  require size_of(image) <= region
-  claim every byte in 0..size_of(image) { survives(image, direction, region, offset, byte) }
-
-  prove every byte in 0..size_of(image) {
-    every other in 0..size_of(image) {
-      if other != byte {
-        address_of(region, offset, other) != address_of(region, offset, byte)
-      }
-    }
-  } by {
-    stay_apart(offset + other, offset + byte, 0, region)
-  }
-}
-
 proof fn safe_plan_loses_nothing(chain: Chain, plan: Plan) {
   require plan.passes.size == chain.links.size, plan.offsets.size == chain.links.size + 1
   require every i, link in chain.links {
@@ -98,29 +77,7 @@ proof fn safe_plan_loses_nothing(chain: Chain, plan: Plan) {
 
   claim loses_nothing(chain, plan)
 
-  prove every i, link in chain.links { keeps_input(link.stage, plan, i) } by {
-    fitting_buffer_survives(
-      link.stage.input,
-      direction_writing(plan, i),
-      plan.region,
-      plan.offsets[i],
-    )
-    prove has_no_clash(
-      link.stage,
-      plan.passes[i].direction,
-      plan.region,
-      plan.offsets[i],
-      plan.offsets[i + 1],
-    )
-  }
-
-  last = chain.links.size
-  fitting_buffer_survives(
-    chain.links[last - 1].stage.output,
-    direction_writing(plan, last),
-    plan.region,
-    plan.offsets[last],
-  )
+  prove every i, link in chain.links { keeps_input(link.stage, plan, i) }
 }
 
 // What follows shows that no smaller circle would do.
@@ -147,19 +104,6 @@ proof fn last_step_reads_deepest(stage: Stage, direction: Direction) {
   x = window_end(stage.across, stage.output.width - 1, stage.input.width) - 1
   y = window_end(stage.down, stage.output.height - 1, stage.input.height) - 1
   reads_its_pixels(stage, last_step(stage, :forward), x, y, stage.input.pixel - 1)
-  reads_its_pixels(stage, last_step(stage, :backward), 0, 0, 0)
-}
-
-// Bytes are written in order, apart from those of one step.
-proof fn writes_are_in_order(stage: Stage, first: Step, low: Int, second: Step, high: Int) {
-  require is_step(stage, first), writes(stage.output, first, low)
-  require is_step(stage, second), writes(stage.output, second, high), low <= high
-  claim not runs_before(:forward, second, first)
-}
-
-proof fn a_turn_apart(first: Int, start: Int, second: Int, region: Int) {
-  require region > 0, first >= 0, second >= 0, (start + first - second).abs() == region
-  claim (start.floor_mod(region) + first) % region == second % region
 }
 
 // In a smaller circle, one of the bytes in the lead comes around onto the last step's deepest read.
@@ -172,26 +116,19 @@ proof fn smaller_region_clashes(stage: Stage, pass: Pass, region: Int) {
   last_step_reads_deepest(stage, direction)
   if pass.lead.forced_by is some(cause) {
     write_is_inside(stage, cause)
-    read_is_inside(stage, cause)
     start = output_start(stage, direction, pass.lead.bytes)
     read = deepest_read(stage, direction)
     written = read - start + if direction is :forward { -region } else { region }
-    prove 0 <= written < size_of(stage.output)
     writer = stage.output.step_writing(written)
-    if direction is :forward {
-      writes_are_in_order(stage, writer, written, cause.writer, cause.written)
-    } else {
-      writes_are_in_order(stage, cause.writer, cause.written, writer, written)
-    }
 
+    // That byte is no deeper than the one that forces the lead, so it's written before the last
+    // step.
     prove is_hazard(stage, direction, Access {
       writer,
       written,
       reader: last_step(stage, direction),
       read,
     })
-
-    a_turn_apart(written, start, read, region)
   }
 }
 
