@@ -82,15 +82,28 @@ A system that promises more memory than it has may kill the check instead of ref
 Planning takes the same time for any image. The check takes 4 bytes of memory for each byte of the region, and time in proportion to the buffers, whatever the windows: about 0.3 s for two stages on a 12-megapixel frame, and about 12 s and 8 GiB for a stage at the limit.
 
 ## What's proved, and what's tested
-Proved for the plan of every chain, in terms of single bytes (src/rules.stet):
-- At the plan's offsets, each buffer fits in the region, and no write lands on a byte that a later step of its stage reads.
+The claims are stated for single bytes, in the terms of src/rules.stet. They assume that your stages read and write as "Reading a plan" says, and that this program doesn't run out of memory.
+
+Proved for the plan of every chain:
+- An output has a pixel for each place where the window fits, and no others.
+- At the plan's offsets, each buffer fits in the region, and no write lands on a byte that a later step of its stage reads. The input is at offset 0.
 - Each lead is safe, every smaller one down to 0 is unsafe, and the offsets use exactly those leads.
 - Each lead above 0 comes with a write and a later read that the stage really makes, and that would share an address with one byte less.
-- The region is no larger than separate input and output would need.
-- A direction that you fix is kept.
+- With its direction and lead, a stage is safe in the region that it needs, and in no smaller one. The plan's region is the largest of those.
+- A direction that you fix is kept. An open one is the one that needs less memory, then the one with the smaller lead, and then forward. So no other choice of the open directions would fit in a smaller region. This compares the directions at their smallest safe leads, and says nothing about other ways to place an output.
+- The plan's first line gives the region's size and the largest sum of one stage's input and output, and the first is never larger than the second.
+- The "Wraps at" that's worked out for a buffer is the byte that lands at address 0, and there's none unless the buffer crosses the region's end.
+
+Proved for the labeled check:
+- For any region, offsets and directions, it fails just if a needed byte is lost. A byte is needed if a step reads it, or if it's part of the chain's result. It's lost if its own buffer comes around onto it, or if a stage writes over it before a later step reads it.
+- Once the output is written, the exit code is 0 if the check passed and 1 if it failed. The planner's own plans always pass.
+
+Reading any description and planning any chain are proved to end without a panic or an overflow. So is the check, apart from the guards in its outermost function, such as the one on its count of steps. Those, and the guards in printing, are checked as the program runs.
 
 Only tested:
-- An open direction is the one that needs less memory, and with the chosen leads, a region that's one byte smaller wouldn't do. Both are compared with a model that lists every access, on generated chains.
-- The labeled check, which runs on every plan, gives the same verdict as a plain one that tests every read, on good plans and on spoiled ones.
-- Reading the description, including each output's width and height, and printing the plan.
-- No number overflows. That's tested at the ends of each range, and checked as the program runs.
+- That a description is read as the chain that it describes, and which mistake is reported. Generated chains are written out and read back.
+- The printed text after the first line, including that each number is in its own row and column. On generated chains, the tables and the forcing accesses are compared with the plan.
+- Which byte and step a failed check names, and the count of steps that a passed one gives.
+- The exit codes 2, 3 and 141, and that the largest buffers, windows and chains get through. Exit code 102 was only tried by hand.
+
+The tests also compare the planner with a model that lists every access, and the check with a plain one that tests every read. Those share no arithmetic with the claims' terms, so they guard against a slip in the terms themselves.
