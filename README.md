@@ -104,6 +104,7 @@ Only tested:
 - That a description is read as the chain that it describes, and which mistake is reported. Generated chains are written out and read back.
 - The printed text after the first line, including that each number is in its own row and column. On generated chains, the tables and the forcing accesses are compared with the plan.
 - Which byte and step a failed check names, and the count of steps that a passed one gives.
+- That the command hands each plan to the printing and the check, and passes their exit code on.
 - The exit codes 2, 3 and 141, and that the largest buffers, windows and chains get through. Exit code 102 was only tried by hand.
 
 The tests also compare the planner with a model that lists every access, and the check with a plain one that tests every read. Those share no arithmetic with the claims' terms, so they guard against a slip in the terms themselves.

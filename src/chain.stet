@@ -1,5 +1,5 @@
 // What a chain of stages looks like, and which bytes each step of a stage reads and writes.
-import ./rules { window_fits, writes }
+import ./rules { size_of, window_fits, writes }
 
 // The check's labels have 30 bits for a byte's position in its buffer.
 pub const max_bytes = 1 << 30
@@ -14,7 +14,11 @@ pub type Direction = forward | backward
 pub data Image { width: Count, height: Count, pixel: Count, row: Count }
   where width * pixel <= row, height * row <= max_bytes
 
-pub fn Image.bytes(self) -> Count { @height * @row }
+pub fn Image.bytes(self) -> Count {
+  claim result == size_of(self)
+
+  @height * @row
+}
 
 pub fn Image.slack(self) -> Padding { @row - @width * @pixel }
 
