@@ -66,6 +66,14 @@ test "every stage is printed with its own lead and forcing access" (sketch: Chai
   expect section(printed, 3) == causes
 }
 
+test "a backward stage that shrinks its image with no lead isn't said to work in place" {
+  chain = parse.read_chain("input 320x240 pixel=3\nstage gray window=2 pad=1,1,0,0 pixel=1")
+  plan = make_plan(chain)
+  expect plan.passes[0].lead.bytes == 0 and plan.offsets == [0, 153600]
+  expect section(plan_text(chain, plan), 3)
+    == ["1 gray: nothing, since its output can end where its input ends."]
+}
+
 // No description leads to a failed check, so its words are tried here.
 test "a failed check names the byte and its reader" {
   chain = parse.read_chain("input 4x4\nstage blur")
