@@ -66,6 +66,19 @@ test "every stage is printed with its own lead and forcing access" (sketch: Chai
   expect section(printed, 3) == causes
 }
 
+test "a stage that's said to work in place can be given one address for both buffers" (
+  sketch: ChainSketch,
+) {
+  chain = sketch.chain()
+  plan = make_plan(chain)
+  causes = section(plan_text(chain, plan), 3)
+  for i, link in chain.links {
+    if not causes.has("{i + 1} {link.name}: nothing, since it works in place.") { continue }
+    expect not model.has_clash(model.turns(link.stage, plan.passes[i].direction), output_at: 0)
+    expect plan.offsets[i + 1] == plan.offsets[i]
+  }
+}
+
 test "a backward stage that shrinks its image with no lead isn't said to work in place" {
   chain = parse.read_chain("input 320x240 pixel=3\nstage gray window=2 pad=1,1,0,0 pixel=1")
   plan = make_plan(chain)
