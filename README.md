@@ -64,6 +64,7 @@ The output has a pixel for each place where the window fits. A buffer may take u
 - Stages run one after another. **Step (x,y)** reads its whole window, and then writes output pixel (x,y). A row's last pixel is written together with the row's slack.
 - Byte n of a buffer is at `(Offset + n) % region size`. **Wraps at** is the n that lands at address 0, if the buffer crosses the region's end.
 - Going forward, the output starts **Lead** bytes before the input starts. Going backward, it ends Lead bytes after the input ends. A lead is never negative.
+- A stage works **in place** if its lead is 0 and its output has its input's offset. Going backward, that takes buffers of the same size.
 - **Needs** is the region that the stage would need by itself. The largest of those is the region's size.
 - "Separate input and output" is the largest sum of one stage's input and output.
 

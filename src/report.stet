@@ -88,14 +88,21 @@ fn stage_table(chain: Chain, plan: Plan) -> Text {
 fn forcing_accesses(chain: Chain, plan: Plan) -> Text {
   var text = "What forces each lead\n"
   for i, pass in plan.passes {
-    text.add("{buffer_name(chain, i + 1)}: {reason(pass.lead)}\n")
+    is_in_place = plan.offsets[i + 1] == plan.offsets[i]
+    text.add("{buffer_name(chain, i + 1)}: {reason(pass.lead, is_in_place)}\n")
   }
 
   text
 }
 
-fn reason(lead: Lead) -> Text {
-  access = lead.forced_by else return "nothing, since it works in place."
+fn reason(lead: Lead, is_in_place: Bool) -> Text {
+  access = lead.forced_by else {
+    if is_in_place { return "nothing, since it works in place." }
+
+    // The stage runs backward, and its buffers differ in size.
+    return "nothing, since its output can end where its input ends."
+  }
+
   write = "{step_text(access.writer)} would write output byte {access.written}"
   read = "input byte {access.read}, which {step_text(access.reader)} still has to read"
   "with a lead of {lead.bytes - 1}, {write}\n    over {read}."

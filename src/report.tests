@@ -46,7 +46,7 @@ test "every stage is printed with its own lead and forcing access" (sketch: Chai
   plan = make_plan(chain)
   var stages = List<Text>(), causes = List<Text>()
   for i, pass in plan.passes {
-    name = "{i + 1} {chain.links[i].name}"
+    (name, stage) = ("{i + 1} {chain.links[i].name}", chain.links[i].stage)
     stages.push("{name} {pass.direction.name} {pass.lead.bytes} {pass.needs}")
     if pass.lead.forced_by is some(access) {
       writer = "step ({access.writer.x},{access.writer.y})"
@@ -56,8 +56,13 @@ test "every stage is printed with its own lead and forcing access" (sketch: Chai
         "{name}: with a lead of {short}, {writer} would write output byte {access.written}"
       )
       causes.push("over input byte {access.read}, which {reader} still has to read.")
-    } else {
+    } else if model.output_start(stage, pass.direction, lead: 0) == 0 {
       causes.push("{name}: nothing, since it works in place.")
+    } else {
+      input_end = plan.offsets[i] + model.size_of(stage.input)
+      output_end = plan.offsets[i + 1] + model.size_of(stage.output)
+      expect input_end % plan.region == output_end % plan.region
+      causes.push("{name}: nothing, since its output can end where its input ends.")
     }
   }
 
