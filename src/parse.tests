@@ -60,6 +60,10 @@ fn mistake_in(description: [u8]) -> Mistake? {
   none
 }
 
+test "a stage after a lone carriage return isn't taken for part of a comment" {
+  expect mistake_in("input 8x4\nstage a  # First.\rstage b pixel=4\n")?.line == 2
+}
+
 fn problem_in_stage(rest: Str) -> Problem? { mistake_in("input 4x2\nstage {rest}")?.problem }
 
 test "a chain is an input and then stages" {
