@@ -60,6 +60,32 @@ fn mistake_in(description: [u8]) -> Mistake? {
   none
 }
 
+table LineEnd | characters: Str {
+  lf          | "\n"
+  cr_lf       | "\r\n"
+  cr          | "\r"
+}
+
+data LineStyle { has_comment: Bool, end: LineEnd }
+
+test "however its lines end, a chain is read whole, or refused where that's in doubt" (
+  sketch: ChainSketch,
+  styles: [LineStyle; 5],
+) {
+  lines = description_of(sketch.chain()).lines()
+  var text = ""
+  for i, line in lines {
+    comment = if styles[i].has_comment { "# stage c #2 pixel=9" } else { "" }
+    text.add("{line}{comment}{styles[i].end.characters}")
+  }
+
+  if styles[..lines.size - 1].find_where(style => style.end is :cr) is some(doubtful) {
+    expect mistake_in(text)?.line == doubtful + 1
+  } else {
+    expect read_chain(text) == sketch.chain()
+  }
+}
+
 test "a stage after a lone carriage return isn't taken for part of a comment" {
   expect mistake_in("input 8x4\nstage a  # First.\rstage b pixel=4\n")?.line == 2
 }
