@@ -22,3 +22,4 @@ SPEC.md leaves these open. Each has the answer that the program uses today.
 - The input is always at offset 0. Offsets aren't aligned, so a row or a pixel may cross the region's end.
 - A stage's name is one printable word without `=` or `#`. Names may repeat, so the plan numbers the stages.
 - A setting that's given twice on a line is refused. Only the first mistake is reported, with its line.
+- Lines end with LF or CR LF. A line with a lone CR inside it is refused, even if that's in a comment.

@@ -3,6 +3,7 @@ import ./chain { Chain, Count, Direction, Image, Link, Padding, Stage, Window, m
 
 pub type Problem =
   | not_utf8
+  | lone_carriage_return
   | input_not_first
   | stage_expected
   | no_stages
@@ -21,6 +22,7 @@ Problem is Shown {
   fn text(self) -> Text {
     match self {
       :not_utf8 => "this isn't UTF-8"
+      :lone_carriage_return => "a line has to end with LF or CR LF, and not with CR alone"
       :input_not_first => "a chain begins with its input, as in `input 320x240`"
       :stage_expected => "expected a stage, as in `stage blur window=3x3`"
       :no_stages => "a chain needs an input and at least one stage"
@@ -74,6 +76,9 @@ spec fn is_linked(links: [Link], latest: Image?) -> Bool {
 // `latest` is the image that the next stage will read.
 fn read_line(line: [u8], edit latest: Image?, edit links: List<Link>) fails Problem {
   claim if is_linked(old links, old latest) { is_linked(links, latest) }
+
+  // An editor may show a lone CR as a line break, and then a comment would hide the lines after it.
+  if line.trim().has('\r') { fail :lone_carriage_return }
 
   text = line.cut('#').0.utf8() else fail :not_utf8
   words = text.words().list()

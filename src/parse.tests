@@ -87,7 +87,8 @@ test "however its lines end, a chain is read whole, or refused where that's in d
 }
 
 test "a stage after a lone carriage return isn't taken for part of a comment" {
-  expect mistake_in("input 8x4\nstage a  # First.\rstage b pixel=4\n")?.line == 2
+  expect mistake_in("input 8x4\nstage a  # First.\rstage b pixel=4\n")
+    == Mistake { line: 2, problem: :lone_carriage_return }
 }
 
 fn problem_in_stage(rest: Str) -> Problem? { mistake_in("input 4x2\nstage {rest}")?.problem }
