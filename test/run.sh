@@ -41,8 +41,12 @@ expect_text out 'Region size in bytes: 73 '
 expect_exit 2 "$PROGRAM" missing
 expect_text err 'no such file or folder'
 
-if [ -w /dev/full ]; then
-  expect_exit 3 sh -c '"$PROGRAM" wide.chain > /dev/full'
-  expect_text err 'the output is incomplete'
-  expect_exit 3 sh -c '"$PROGRAM" --help > /dev/full'
-fi
+# Whatever the program is asked to print, and however that's lost, it says so and exits with 3.
+printf 'input 8x4\nstage blur window=3 pad=1\n' > small.chain
+for arguments in small.chain '< small.chain' '- < small.chain' --help -h; do
+  for output in '> /dev/full' '>&-' '1< small.chain'; do
+    if [ "$output" = '> /dev/full' ] && [ ! -w /dev/full ]; then continue; fi
+    expect_exit 3 sh -c "\"\$PROGRAM\" $arguments $output"
+    expect_text err 'the output is incomplete'
+  done
+done
