@@ -30,13 +30,23 @@ const bad_input: u8 = 2
 const output_lost: u8 = 3
 
 fn main() -> u8 {
-  options = cli.read<Options>("overlap") catch e { return cli.report(e) }
+  run() catch e { complain(output_lost, "the output is incomplete: {e}") }
+}
+
+// Returns the exit code, and fails only if output was lost.
+fn run() -> u8 {
+  options = cli.read<Options>("overlap", prints_help: false) catch e {
+    if e.reason is not :help { return cli.report(e) }
+    print(e.help.map(line => "{line}\n").join(""))
+    return 0
+  }
+
   description = io.reader_or_stdin(options.file?.path()).read_all() catch e {
     return complain(bad_input, "{e}")
   }
 
   chain = parse.read_chain(description) catch e { return complain(bad_input, "{e}") }
-  plan_and_check(chain) catch e { complain(output_lost, "the output is incomplete: {e}") }
+  plan_and_check(chain)
 }
 
 fn plan_and_check(chain: Chain) -> u8 {
