@@ -92,6 +92,12 @@ test "a backward stage that shrinks its image with no lead isn't said to work in
     == ["1 gray: nothing, since its output can end where its input ends."]
 }
 
+test "one long name doesn't lengthen every other line" {
+  description = "input 1x1\nstage {"n".repeat(10_000)}" + "\nstage a".repeat(1000)
+  chain = parse.read_chain(description)
+  expect plan_text(chain, make_plan(chain)).size < 200_000
+}
+
 // No description leads to a failed check, so its words are tried here.
 test "a failed check names the byte and its reader" {
   chain = parse.read_chain("input 4x4\nstage blur")
