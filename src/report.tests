@@ -1,3 +1,4 @@
+import ./chain { Link }
 import ./model { ChainSketch }
 import ./parse
 import ./plan { make_plan }
@@ -90,6 +91,34 @@ test "a backward stage that shrinks its image with no lead isn't said to work in
   expect plan.passes[0].lead.bytes == 0 and plan.offsets == [0, 153600]
   expect section(plan_text(chain, plan), 3)
     == ["1 gray: nothing, since its output can end where its input ends."]
+}
+
+type NameSize = Int where 1 <= it <= 2000
+
+test "whatever the names, the figures are the same, and a line is short apart from its own name" (
+  sketch: ChainSketch,
+  sizes: [NameSize; 4],
+) {
+  chain = sketch.chain()
+  links =
+    List.filled_by(chain.links.size, i => Link { ..chain.links[i], name: "Z".repeat(sizes[i]) })
+  plan = make_plan(chain)
+  (usual, renamed) = (plan_text(chain, plan), plan_text(Chain { links }, plan))
+  expect renamed.lines().all(line => line.replace("Z", "").size <= 120)
+
+  for index in 1..4 {
+    expect section(renamed, index).map(line => without_name(line))
+      == section(usual, index).map(line => without_name(line))
+  }
+
+  for i, link in links { expect renamed.contains("\n{i + 1} {link.name}: ") }
+}
+
+// A line about a stage begins with its number, and then its name.
+fn without_name(line: Str) -> List<Text> {
+  var words = line.words().map(word => "{word}")
+  if words[0].to_int() is not none { _ = words.remove(1) }
+  words
 }
 
 test "one long name doesn't lengthen every other line" {
