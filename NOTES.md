@@ -21,5 +21,6 @@ SPEC.md leaves these open. Each has the answer that the program uses today.
 - If both directions need the same memory, the one with the smaller lead is chosen, and if those tie too, forward.
 - The input is always at offset 0. Offsets aren't aligned, so a row or a pixel may cross the region's end.
 - A stage's name is one printable word without `=` or `#`. Names may repeat, so the plan numbers the stages.
+- The tables cut a stage's number and name short at 32 columns. "What forces each lead" gives the whole name.
 - A setting that's given twice on a line is refused. Only the first mistake is reported, with its line.
 - Lines end with LF or CR LF. A line with a lone CR inside it is refused, even if that's in a comment.

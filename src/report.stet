@@ -41,13 +41,20 @@ fn buffer_name(chain: Chain, buffer: Size) -> Text {
   if buffer == 0 { "input" } else { "{buffer} {chain.links[buffer - 1].name}" }
 }
 
+// A table pads every row to its widest name, so one long name would be paid for on every line.
+const max_name_columns = 32
+
+fn name_cell(chain: Chain, buffer: Size) -> Text {
+  unicode.truncate(buffer_name(chain, buffer), max_name_columns)
+}
+
 fn step_text(step: Step) -> Text { "step ({step.x},{step.y})" }
 
 fn buffer_table(chain: Chain, plan: Plan) -> Text {
   var rows: List<List<Text>> = [["Buffer", "Size", "Pixel", "Row", "Bytes", "Offset", "Wraps at"]]
   for buffer, offset in plan.offsets {
     image = if buffer == 0 { chain.input() } else { chain.links[buffer - 1].stage.output }
-    rows.push([buffer_name(chain, buffer)] + buffer_cells(image, offset, plan.region))
+    rows.push([name_cell(chain, buffer)] + buffer_cells(image, offset, plan.region))
   }
 
   unicode.format_table(rows, [:left, :right, :right, :right, :right, :right, :right])
@@ -78,7 +85,7 @@ fn wrapping_byte(image: Image, offset: Size, region: Size) -> Int? {
 fn stage_table(chain: Chain, plan: Plan) -> Text {
   var rows: List<List<Text>> = [["Stage", "Direction", "Lead", "Needs"]]
   for i, pass in plan.passes {
-    name = buffer_name(chain, i + 1)
+    name = name_cell(chain, i + 1)
     rows.push([name, pass.direction.name, "{pass.lead.bytes}", "{pass.needs}"])
   }
 
