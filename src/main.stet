@@ -35,6 +35,14 @@ fn main() -> u8 {
 
 // Returns the exit code, and fails only if output was lost.
 fn run() -> u8 {
+  // What's planned is the chain that was read, and exit code 0 means that its check passed, unless
+  // the command line went no further than the help.
+  claim before plan_and_check(planned) {
+    any parse.read_chain(_) returned given { identical(given, planned) }
+  }
+
+  claim if succeeds and result == 0 { check.run_labeled returned _ or cli.read failed _ }
+
   options = cli.read<Options>("overlap", prints_help: false) catch e {
     if e.reason is not :help { return cli.report(e) }
     print(e.help.map(line => "{line}\n").join(""))
@@ -51,7 +59,14 @@ fn run() -> u8 {
 
 fn plan_and_check(chain: Chain) -> u8 {
   // The planner's own plans always pass.
-  claim if succeeds { result == 0 }
+  claim if succeeds { result == 0 and check.run_labeled returned _ }
+
+  // Nothing comes between the planner and what's printed and checked.
+  claim before print_and_check(shown_chain, shown_plan) {
+    identical(shown_chain, chain) and any make_plan(planned) returned made {
+      identical(planned, chain) and identical(made, shown_plan)
+    }
+  }
 
   print_and_check(chain, make_plan(chain))
 }
@@ -64,6 +79,16 @@ fn print_and_check(chain: Chain, plan: Plan) -> u8 {
   }
 
   claim before report.passed_text(_) { check.run_labeled returned _ }
+  claim if succeeds and result == 0 { check.run_labeled returned _ }
+
+  // The plan that's checked is the one that has been printed, even if the check then runs out of
+  // memory.
+  claim before check.run_labeled(checked_chain, checked_plan) {
+    any report.plan_text(shown_chain, shown_plan) returned text {
+      identical((shown_chain, shown_plan), (checked_chain, checked_plan))
+        and print(text + "\n") returned _
+    }
+  }
 
   print(report.plan_text(chain, plan) + "\n")
   steps = check.run_labeled(chain, plan) catch lost {
@@ -78,5 +103,7 @@ fn print_and_check(chain: Chain, plan: Plan) -> u8 {
 fn print(text: Str) { io.with_stdout(add => add(text)) }
 
 fn complain(exit_code: u8, message: Str) -> u8 {
+  claim result == exit_code
+
   io.report(exit_code, "overlap: {system.unquoted_line(message)}")
 }
