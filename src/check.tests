@@ -8,8 +8,8 @@ fn passes(chain: Chain, plan: Plan) -> Bool {
 }
 
 // The plain version tests every read of every step, with labels that never repeat.
-fn plain_passes(chain: Chain, plan: Plan) -> Bool {
-  var memory = List.filled(plan.region, (-1, -1))
+fn plain_losses(chain: Chain, plan: Plan) -> List<Lost> {
+  var memory = List.filled(plan.region, (-1, -1)), losses = List<Lost>()
   for byte in 0..model.size_of(chain.links[0].stage.input) {
     memory[(plan.offsets[0] + byte) % plan.region] = (0, byte)
   }
@@ -17,7 +17,9 @@ fn plain_passes(chain: Chain, plan: Plan) -> Bool {
   for i, link in chain.links {
     for turn in model.turns(link.stage, plan.passes[i].direction) {
       for byte in turn.reads {
-        if memory[(plan.offsets[i] + byte) % plan.region] != (i, byte) { return false }
+        if memory[(plan.offsets[i] + byte) % plan.region] != (i, byte) {
+          losses.push(Lost { buffer: i, byte, reader: turn.step })
+        }
       }
 
       for byte in turn.writes {
@@ -28,15 +30,25 @@ fn plain_passes(chain: Chain, plan: Plan) -> Bool {
 
   last = chain.links.size
   for byte in 0..model.size_of(chain.links[last - 1].stage.output) {
-    if memory[(plan.offsets[last] + byte) % plan.region] != (last, byte) { return false }
+    if memory[(plan.offsets[last] + byte) % plan.region] != (last, byte) {
+      losses.push(Lost { buffer: last, byte, reader: none })
+    }
   }
 
-  true
+  losses
 }
+
+fn plain_passes(chain: Chain, plan: Plan) -> Bool { plain_losses(chain, plan).is_empty() }
 
 test "the planner's plans pass" (sketch: ChainSketch) {
   chain = sketch.chain()
   expect passes(chain, make_plan(chain)) and plain_passes(chain, make_plan(chain))
+}
+
+test "a passed check counts every step" (sketch: ChainSketch) {
+  chain = sketch.chain()
+  expect run_labeled(chain, make_plan(chain))
+    == chain.links.sum(link => model.turns(link.stage, :forward).size)
 }
 
 test "agrees with the plain version wherever a buffer is moved" (sketch: ChainSketch, pick: u8) {
@@ -67,6 +79,25 @@ test "a lead that's a byte short fails" (sketch: ChainSketch) {
     plan.offsets[i + 1] = (plan.offsets[i + 1] + closer).floor_mod(plan.region)
     expect run_labeled(chain, plan) fails Lost { buffer, .. } and buffer == i
   }
+}
+
+test "a failed check names a byte that's really lost, and its last reader" (
+  sketch: ChainSketch,
+  places: [u16; 5],
+  cut: u8,
+) {
+  chain = sketch.chain()
+  planned = make_plan(chain)
+  region = max(planned.region - Int(cut % 4), 1)
+  offsets = List.filled_by(planned.offsets.size, i => Size(Int(places[i]) % region))
+  plan = Plan { ..planned, region, offsets }
+  losses = plain_losses(chain, plan)
+  _ = run_labeled(chain, plan) catch lost {
+    expect lost == losses.last_where(loss => loss.buffer == lost.buffer and loss.byte == lost.byte)
+    return
+  }
+
+  expect losses.is_empty()
 }
 
 test "says which byte was lost, and who needed it" {
