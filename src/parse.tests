@@ -47,6 +47,22 @@ test "any chain reads back from its description" (sketch: ChainSketch) {
   expect read_chain(description_of(sketch.chain())) == sketch.chain()
 }
 
+type Length = Int where 1 <= it <= 4096
+type Several = Int where 1 <= it <= 64
+
+test "with no settings, any number of stages keep their input's pixels, and pack their rows" (
+  width: Length,
+  height: Length,
+  pixel: Several,
+  stages: Several,
+) {
+  image = Image { width, height, pixel, row: width * pixel }
+  single = Window { size: 1, stride: 1, before: 0, after: 0 }
+  stage = Stage { input: image, output: image, across: single, down: single }
+  expect read_chain("input {width}x{height} pixel={pixel}" + "\nstage a".repeat(stages)).links
+    == List.filled(stages, Link { name: "a", stage, direction: none })
+}
+
 test "names may repeat" {
   expect read_chain("input 4x2\nstage a\nstage a").links.map(link => link.name) == ["a", "a"]
 }
