@@ -20,10 +20,11 @@ pub data Lost { buffer: Size, byte: Int, reader: Step? }
 
 // Returns the number of steps that it ran.
 pub fn run_labeled(chain: Chain, plan: Plan) -> Int fails Lost {
-  require plan.passes.size == chain.links.size, plan.offsets.size == chain.links.size + 1
+  require plan.is_shaped_for(chain)
 
   // It never passes a plan that loses a needed byte, and never fails any other.
   claim succeeds == loses_nothing(chain, plan)
+  claim if fails Lost { buffer, .. } { buffer <= chain.links.size }
 
   // The exception is for the count of steps, which would overflow after 2^63 of them.
   claim never panics except [run_labeled]
@@ -66,6 +67,7 @@ fn Region.run(edit self, stage: Stage, direction: Direction, input: Buffer, outp
   claim succeeds
     == (finds_input(old @labels, input, stage)
       and has_no_clash(stage, direction, @labels.size, input.offset, output.offset))
+  claim if fails Lost { buffer, .. } { buffer == input.number }
   claim if succeeds { is_filled(@labels, output, stage.output, direction) }
 
   spec work = Work { stage, direction, input, output, found: @labels }

@@ -61,6 +61,9 @@ fn plan_and_check(chain: Chain) -> u8 {
   // The planner's own plans always pass.
   claim if succeeds { result == 0 and check.run_labeled returned _ }
 
+  // The exception is for the count of steps, which would overflow after 2^63 of them.
+  claim never panics except [check.run_labeled]
+
   // Nothing comes between the planner and what's printed and checked.
   claim before print_and_check(shown_chain, shown_plan) {
     identical(shown_chain, chain) and any make_plan(planned) returned made {
@@ -73,6 +76,8 @@ fn plan_and_check(chain: Chain) -> u8 {
 
 // Returns the exit code. The plan is printed first, since the check takes nearly all of the time.
 fn print_and_check(chain: Chain, plan: Plan) -> u8 {
+  require plan.is_shaped_for(chain)
+
   // The exit code says whether this plan loses a byte, and only a plan that passed is said to.
   claim if succeeds {
     result == if loses_nothing(chain, plan) { 0 } else { 1 }

@@ -20,6 +20,12 @@ pub data Pass { direction: Direction, lead: Lead, needs: Size }
 // `offsets[i + 1]`. A buffer's byte n is at (offset + n) % region.
 pub data Plan { region: Size, passes: List<Pass>, offsets: List<Size> } where region > 0
 
+// Whether the plan has a pass for each of the chain's stages, and an offset for each of its
+// buffers.
+pub fn Plan.is_shaped_for(self, chain: Chain) -> Bool {
+  @passes.size == chain.links.size and @offsets.size == chain.links.size + 1
+}
+
 pub fn make_plan(chain: Chain) -> Plan {
   claim result.passes.size == chain.links.size and result.offsets.size == chain.links.size + 1
   claim result.offsets[0] == 0

@@ -7,6 +7,8 @@ import ./plan { Plan, separate_bytes }
 import ./rules { size_of }
 
 pub fn plan_text(chain: Chain, plan: Plan) -> Text {
+  require plan.is_shaped_for(chain)
+
   // The two figures that are printed first are the ones that `make_plan` compares in its claims.
   spec apart = separate_bytes(chain)
   claim result.starts_with(
@@ -28,6 +30,8 @@ pub fn passed_text(steps: Int) -> Text {
 }
 
 pub fn failed_text(chain: Chain, lost: Lost) -> Text {
+  require lost.buffer <= chain.links.size
+
   what = "Check FAILED: byte {lost.byte} of buffer \"{buffer_name(chain, lost.buffer)}\""
   if lost.reader is some(step) {
     "{what} was written over before {step_text(step)} read it.\n"
@@ -38,6 +42,8 @@ pub fn failed_text(chain: Chain, lost: Lost) -> Text {
 
 // A stage and its output share a name. It's numbered, since a chain may use one name twice.
 fn buffer_name(chain: Chain, buffer: Size) -> Text {
+  require buffer <= chain.links.size
+
   if buffer == 0 { "input" } else { "{buffer} {chain.links[buffer - 1].name}" }
 }
 
@@ -45,12 +51,16 @@ fn buffer_name(chain: Chain, buffer: Size) -> Text {
 const max_name_columns = 32
 
 fn name_cell(chain: Chain, buffer: Size) -> Text {
+  require buffer <= chain.links.size
+
   unicode.truncate(buffer_name(chain, buffer), max_name_columns)
 }
 
 fn step_text(step: Step) -> Text { "step ({step.x},{step.y})" }
 
 fn buffer_table(chain: Chain, plan: Plan) -> Text {
+  require plan.is_shaped_for(chain)
+
   var rows: List<List<Text>> = [["Buffer", "Size", "Pixel", "Row", "Bytes", "Offset", "Wraps at"]]
   for buffer, offset in plan.offsets {
     image = if buffer == 0 { chain.input() } else { chain.links[buffer - 1].stage.output }
@@ -83,6 +93,8 @@ fn wrapping_byte(image: Image, offset: Size, region: Size) -> Int? {
 }
 
 fn stage_table(chain: Chain, plan: Plan) -> Text {
+  require plan.is_shaped_for(chain)
+
   var rows: List<List<Text>> = [["Stage", "Direction", "Lead", "Needs"]]
   for i, pass in plan.passes {
     name = name_cell(chain, i + 1)
@@ -93,6 +105,8 @@ fn stage_table(chain: Chain, plan: Plan) -> Text {
 }
 
 fn forcing_accesses(chain: Chain, plan: Plan) -> Text {
+  require plan.is_shaped_for(chain)
+
   var text = "What forces each lead\n"
   for i, pass in plan.passes {
     is_in_place = plan.offsets[i + 1] == plan.offsets[i]
