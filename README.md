@@ -98,14 +98,15 @@ Proved for the plan of every chain:
 Proved for the labeled check:
 - For any region, offsets and directions, it fails just if a needed byte is lost. A byte is needed if a step reads it, or if it's part of the chain's result. It's lost if its own buffer comes around onto it, or if a stage writes over it before a later step reads it.
 - Once the output is written, the exit code is 0 if the check passed and 1 if it failed. The planner's own plans always pass.
+- The chain that's read is the one that's planned, and its plan is printed and then checked, unchanged. Unless the command line is refused or asks for help, exit code 0 means that the check ran and passed.
 
-Reading any description and planning any chain are proved to end without a panic or an overflow. So is the check, apart from the guards in its outermost function, such as the one on its count of steps. Those, and the guards in printing, are checked as the program runs.
+Reading any description and planning any chain are proved to end without a panic or an overflow. So is the check, apart from the guards in its outermost function, such as the one on its count of steps, which are checked as the program runs. Printing a plan and the result of its check is proved not to panic.
 
 Only tested:
-- That a description is read as the chain that it describes, and which mistake is reported. Generated chains are written out and read back.
-- The printed text after the first line, including that each number is in its own row and column. On generated chains, the tables and the forcing accesses are compared with the plan.
-- Which byte and step a failed check names, and the count of steps that a passed one gives.
-- That the command hands each plan to the printing and the check, and passes their exit code on.
+- That a description is read as the chain that it describes, and which mistake is reported. Generated chains are written out and read back, with comments and mixed line endings too.
+- The printed text after the first line, including that each number is in its own row and column. On generated chains, the tables and the forcing accesses are compared with the plan, and a stage that's said to work in place is run at one address.
+- Which byte and step a failed check names, and the count of steps that a passed one gives. On generated plans, both are compared with a plain check's.
+- That the command reads the file that you name, sends its text to standard output, and exits with the code that was worked out.
 - The exit codes 2, 3 and 141, and that the largest buffers, windows and chains get through. Exit code 102 was only tried by hand.
 
 The tests also compare the planner with a model that lists every access, and the check with a plain one that tests every read. Those share no arithmetic with the claims' terms, so they guard against a slip in the terms themselves.
