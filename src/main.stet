@@ -86,13 +86,12 @@ fn print_and_check(chain: Chain, plan: Plan) -> u8 {
   claim before report.passed_text(_) { check.run_labeled returned _ }
   claim if succeeds and result == 0 { check.run_labeled returned _ }
 
-  // The plan that's checked is the one that has been printed, even if the check then runs out of
-  // memory.
+  // It's this plan that's checked, and it has been printed by then, in case memory runs out.
   claim before check.run_labeled(checked_chain, checked_plan) {
-    any report.plan_text(shown_chain, shown_plan) returned text {
-      identical((shown_chain, shown_plan), (checked_chain, checked_plan))
-        and print(text + "\n") returned _
-    }
+    identical((checked_chain, checked_plan), (chain, plan))
+      and any report.plan_text(shown_chain, shown_plan) returned text {
+        identical((shown_chain, shown_plan), (chain, plan)) and print(text + "\n") returned _
+      }
   }
 
   print(report.plan_text(chain, plan) + "\n")
