@@ -1,26 +1,30 @@
 # Notes
 
 ## Open questions
-SPEC.md leaves these open. Each has the answer that the program uses today.
-
-- **What is a step?** One output pixel. It reads its whole window and then writes, so it may write over bytes that no later step reads, its own included. Code that writes one channel before it has read the others has to hold the pixel in a temporary.
-- **Can a lead be negative?** No. An output placed wholly ahead of its input is always safe, so without a floor there would be no smallest lead. So a lead of 0 is printed without an access, though SPEC.md asks for one with each lead. For some stages -1 would be safe (`window=2 stride=2`), and for others an access rules it out (`window=1`). The alternative is to go on down to the first unsafe lead, and name that access. It would save no memory, since a stage with a lead of 0 needs only its larger buffer.
-- **Does the region have to be the smallest possible?** No, only the smallest with each output at its smallest safe lead. A stage that leaves input unread can sometimes fit in less, with its output placed among the unread bytes: `input 9x1` and `stage s window=1x4 stride=7x1 pad=0,2,0,3` gets 12 bytes, and could run in 9. The alternative is to search every offset, which gives up the smallest lead.
-- **Is the slack at the end of a row written?** Yes, together with the row's last pixel, and it's never read. That's safe for code that clears the slack and for code that skips it, though code that skips it could sometimes do with a smaller lead.
-- **Which directions are there?** Two: forward, in the order of addresses, and backward, its exact reverse. Stages run one after another, and aren't interleaved.
-- **How large can a buffer be?** 1 GiB, which is what the check's labels can number. No number in a chain may be larger either.
+None.
 
 ## Rules that must always hold
 1. No write lands on a byte that a later step still has to read, even where a buffer wraps around the region's end.
 2. Each lead is the smallest safe one for its direction.
 3. The access that's named for a lead is real: with one byte less, that write would land on that read.
-4. The plan never needs more memory than keeping each stage's input and output separate.
-5. A direction that I fix is kept, and one that I leave open is the one that needs less memory at its smallest safe lead.
+4. The plan never needs more memory than the printed figure for separate input and output. That's the largest sum of one stage's two buffers, rounded up to a multiple of the chain's largest `align`.
+5. A direction that I fix is kept, and one that I leave open is the one that needs less memory at its smallest safe lead, before any Extra.
 6. The check never passes a plan that loses a byte that's still needed.
+7. Every row starts at a multiple of its buffer's `align`, and the region's end never cuts what `whole` protects.
+8. Outputs are placed in order, each at its Lead plus the fewest Extra bytes that suit its own `align` and `whole`. The region is the smallest multiple of the largest `align` in which that leaves no Needs above the region's size. If there's none up to the figure in rule 4, the region is that figure, and the buffers alternate between its start and its end.
 
 ## Other rules
+- A step is one output pixel. It reads its whole window and then writes, so it may write over bytes that no later step reads, its own included. Code that writes one channel before it has read the others has to hold the pixel in a temporary.
+- A lead is never negative, even where -1 would be safe, and a lead of 0 is printed without an access.
+- No offsets are tried but those of rule 8, though a stage that leaves input unread could sometimes fit in less.
+- The slack at the end of a row is written together with the row's last pixel, and is never read.
+- There are two directions: forward, in the order of addresses, and backward, its exact reverse. Stages run one after another, and aren't interleaved.
+- A buffer takes at most 1 GiB, with its rows rounded up to its `align`. No number in a chain may be larger either, `align` included.
 - If both directions need the same memory, the one with the smaller lead is chosen, and if those tie too, forward.
-- The input is always at offset 0. Offsets aren't aligned, so a row or a pixel may cross the region's end.
+- The input is always at offset 0.
+- A given `row` has to be a multiple of its buffer's `align`, even if that comes from an earlier line.
+- A stage with a Lead of 0 and an Extra above 0 is said to be moved, even if that brings its output to its input's offset.
+- Planning takes well under a second for 20 stages on a 4000x3000 frame, or for a few on a 1000000x1 signal, whatever `align` and `whole` are.
 - A stage's name is one printable word without `=` or `#`. Names may repeat, so the plan numbers the stages.
 - The tables cut a stage's number and name short at 32 columns. "What forces each lead" gives the whole name.
 - A setting that's given twice on a line is refused. Only the first mistake is reported, with its line.
