@@ -10,9 +10,21 @@ pub type Padding = Int where 0 <= it <= max_bytes
 // Forward is the order of addresses, and backward is its reverse.
 pub type Direction = forward | backward
 
-// The layout of a buffer. `pixel` and `row` are in bytes, and a row may end with some slack.
-pub data Image { width: Count, height: Count, pixel: Count, row: Count }
-  where width * pixel <= row, height * row <= max_bytes
+pub type Align = Int where 1 <= it <= max_bytes, it.is_power_of_two()
+
+// What the region's end may not cut through. A row includes its slack.
+pub type Whole = byte | pixel | row
+
+// The layout of a buffer. `pixel` and `row` are in bytes, and a row may end with some slack. Every
+// row has to start at an address that's a multiple of `align`.
+pub data Image {
+  width: Count,
+  height: Count,
+  pixel: Count,
+  row: Count,
+  align: Align = 1,
+  whole: Whole = :byte,
+} where width * pixel <= row, height * row <= max_bytes, row % align == 0
 
 pub fn Image.bytes(self) -> Count {
   claim result == size_of(self)

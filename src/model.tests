@@ -1,6 +1,6 @@
 // A slow, plain model of a stage that lists every access, and small stages to compare it on. It
 // shares the program's records, but none of its arithmetic.
-import ./chain { Chain, Direction, Image, Link, Stage, Step, Window }
+import ./chain { Chain, Direction, Image, Link, Stage, Step, Whole, Window }
 
 // One step, with the input bytes that it reads and the output bytes that it then writes.
 pub data Turn { step: Step, reads: List<Int>, writes: List<Int> }
@@ -110,6 +110,31 @@ pub fn ChainSketch.chain(self) -> Chain {
     stage = sketch.stage(image)
     links.push(Link { name: "s{links.size}", stage, direction: sketch.direction })
     image = stage.output
+  }
+
+  Chain { links }
+}
+
+pub type Doublings = Int where 0 <= it <= 4
+
+pub data LayoutSketch { doublings: Doublings, whole: Whole }
+
+pub fn LayoutSketch.applied_to(self, image: Image) -> Image {
+  align = 1 << @doublings
+  var row = image.row
+  while row % align != 0 { row += 1 }
+  Image { ..image, row, align, whole: @whole }
+}
+
+// A chain whose buffers each have their own `align` and `whole`.
+pub data LaidOutSketch { plain: ChainSketch, layouts: [LayoutSketch; 5] }
+
+pub fn LaidOutSketch.chain(self) -> Chain {
+  var links = List<Link>()
+  for i, link in @plain.chain().links {
+    input = @layouts[i].applied_to(link.stage.input)
+    output = @layouts[i + 1].applied_to(link.stage.output)
+    links.push(Link { ..link, stage: Stage { ..link.stage, input, output } })
   }
 
   Chain { links }

@@ -1,5 +1,7 @@
 // Reads the description of a chain. README.md gives the format.
-import ./chain { Chain, Count, Direction, Image, Link, Padding, Stage, Window, max_bytes }
+import ./chain {
+  Align, Chain, Count, Direction, Image, Link, Padding, Stage, Whole, Window, max_bytes,
+}
 
 pub type Problem =
   | not_utf8
@@ -14,6 +16,7 @@ pub type Problem =
   | repeated_setting(Text)
   | bad_value(key: Text, expected: Text)
   | row_too_short(needed: Int)
+  | row_not_aligned(align: Int)
   | padding_too_wide
   | window_too_large(width: Int, height: Int)
   | buffer_too_large
@@ -33,6 +36,7 @@ Problem is Shown {
       :repeated_setting(key) => "`{key}` is given twice"
       :bad_value(key, expected) => "`{key}` has to be {expected}"
       :row_too_short(needed) => "`row` is too short for its pixels, which take {needed} bytes"
+      :row_not_aligned(align) => "`row` has to be a multiple of `align`, which is {align}"
       :padding_too_wide => "`pad` has to be smaller than the window"
       :window_too_large(width, height) => "the window doesn't fit in its {width}x{height} input"
       :buffer_too_large => "this buffer would be larger than 1 GiB"
@@ -97,21 +101,24 @@ fn read_input(words: [Str]) -> Image fails Problem {
   if words.first() != "input" { fail :input_not_first }
   size = words.get(1) else fail :bad_size
   (width, height) = pair(size) else fail :bad_size
-  read_settings(words[2..], ["pixel", "row"]).image(width, height, usual_pixel: 1)
+  settings = read_settings(words[2..], ["pixel", "row", "align", "whole"])
+  settings.image(width, height, previous: none)
 }
 
 fn read_stage(words: [Str], input: Image) -> Link fails Problem {
   if words.first() != "stage" { fail :stage_expected }
   name = words.get(1) else fail :bad_name
   if name.has('=') or name.chars.any(c => c.is_unsafe_to_print()) { fail :bad_name }
-  settings = read_settings(words[2..], ["window", "stride", "pad", "pixel", "row", "direction"])
+  settings = read_settings(words[2..], [
+    "window", "stride", "pad", "pixel", "row", "align", "whole", "direction",
+  ])
 
   (across, down) = settings.windows()
   width = across.positions(input.width)
   height = down.positions(input.height)
   if width == 0 or height == 0 { fail :window_too_large(input.width, input.height) }
 
-  output = settings.image(width, height, usual_pixel: input.pixel)
+  output = settings.image(width, height, previous: input)
   Link { name, stage: Stage { input, output, across, down }, direction: settings.direction() }
 }
 
@@ -130,16 +137,20 @@ fn read_settings(words: [Str], keys: [Str]) -> Settings fails Problem {
   Settings { values }
 }
 
-fn Settings.image(self, width: Int, height: Int, usual_pixel: Count) -> Image fails Problem {
+// `previous` is the line before's image, which gives the defaults.
+fn Settings.image(self, width: Int, height: Int, previous: Image?) -> Image fails Problem {
   require width >= 1, height >= 1
 
   if width > max_bytes or height > max_bytes { fail :buffer_too_large }
-  pixel = @bytes("pixel") else usual_pixel
+  pixel = @bytes("pixel") else previous?.pixel else 1
+  align = @align() else previous?.align else 1
+  whole = @whole() else previous?.whole else Whole.byte
   packed = width * pixel
-  row = @bytes("row") else packed
+  row = @bytes("row") else packed.round_up(align)
   if row < packed { fail :row_too_short(packed) }
+  if row % align != 0 { fail :row_not_aligned(align) }
   if row > max_bytes or height * row > max_bytes { fail :buffer_too_large }
-  Image { width, height, pixel, row }
+  Image { width, height, pixel, row, align, whole }
 }
 
 // Returns the window's movement across the image, and down it.
@@ -158,6 +169,18 @@ fn Settings.bytes(self, key: Str) -> Count? fails Problem {
   value = try @values.get(key)
   bytes = count(value) else fail :bad_value(key, "a number of bytes from 1 to {max_bytes}")
   bytes
+}
+
+fn Settings.align(self) -> Align? fails Problem {
+  value = try @values.get("align")
+  align = alignment(value) else fail :bad_value("align", "a power of two from 1 to {max_bytes}")
+  align
+}
+
+fn Settings.whole(self) -> Whole? fails Problem {
+  value = try @values.get("whole")
+  whole = Whole.from_name(value) else fail :bad_value("whole", "byte, pixel or row")
+  whole
 }
 
 fn Settings.extent(self, key: Str) -> (Count, Count) fails Problem {
@@ -180,6 +203,8 @@ fn Settings.direction(self) -> Direction? fails Problem {
 }
 
 fn count(text: Str) -> Count? { Count.of(try text.parse_digits(10)) }
+
+fn alignment(text: Str) -> Align? { Align.of(try text.parse_digits(10)) }
 
 fn padding(text: Str) -> Padding? { Padding.of(try text.parse_digits(10)) }
 

@@ -1,4 +1,4 @@
-import ./model { ChainSketch }
+import ./model { ChainSketch, LaidOutSketch }
 
 const every_setting = """
   # A comment.
@@ -31,11 +31,13 @@ test "one number stands for every side, and a stage keeps its input's pixel size
 
 fn description_of(chain: Chain) -> Text {
   input = chain.links[0].stage.input
-  var text = "input {input.width}x{input.height} pixel={input.pixel} row={input.row}\n"
+  var text = "input {input.width}x{input.height} pixel={input.pixel} row={input.row}"
+  text.add(" align={input.align} whole={input.whole.name}\n")
   for link in chain.links {
     (across, down, output) = (link.stage.across, link.stage.down, link.stage.output)
     direction = if link.direction is some(fixed) { fixed.name } else { "any" }
     text.add("stage {link.name} direction={direction} row={output.row} pixel={output.pixel}")
+    text.add(" whole={output.whole.name} align={output.align}")
     text.add(" window={across.size}x{down.size} stride={across.stride}x{down.stride}")
     text.add(" pad={across.before},{down.before},{across.after},{down.after}\n")
   }
@@ -43,8 +45,22 @@ fn description_of(chain: Chain) -> Text {
   text
 }
 
-test "any chain reads back from its description" (sketch: ChainSketch) {
-  expect read_chain(description_of(sketch.chain())) == sketch.chain()
+test "any chain reads back from its description" (sketch: LaidOutSketch) {
+  chain = each(sketch.plain.chain(), sketch.chain())
+  expect read_chain(description_of(chain)) == chain
+}
+
+test "`align` and `whole` last until a line changes them, and the default row is rounded up" {
+  chain = read_chain("""
+    input 10x4 align=4 whole=row
+    stage a
+    stage b pixel=3 align=16
+    stage c whole=pixel row=48
+    stage d align=1
+    """)
+  images = [chain.input()] + chain.links.map(link => link.stage.output)
+  expect images.map(image => "{image.row} {image.align} {image.whole.name}")
+    == ["12 4 row", "12 4 row", "32 16 row", "48 16 pixel", "30 1 pixel"]
 }
 
 type Length = Int where 1 <= it <= 4096
@@ -139,9 +155,26 @@ test "padding is smaller than the window on every side" {
 }
 
 test "refuses a bad value" {
-  key = each("window", "stride", "pad", "pixel", "row", "direction")
+  key = each("window", "stride", "pad", "pixel", "row", "align", "whole", "direction")
   value = each("", "-1", "1,1", "0x1", "up", "1073741825", "99999999999999999999")
   expect problem_in_stage("a {key}={value}") is some(:bad_value(named, _)) and named == key
+}
+
+test "`align` is a power of two, and a given row is a multiple of it" {
+  value = each("0", "3", "12", "2147483648")
+  expect mistake_in("input 4x2 align={value}")
+    is some(Mistake { line: some(1), problem: :bad_value("align", _) })
+  expect mistake_in("input 4x2 align=4 row=6") == Mistake { line: 1, problem: :row_not_aligned(4) }
+  expect mistake_in("input 4x2 align=8\nstage a row=4")
+    == Mistake { line: 2, problem: :row_not_aligned(8) }
+}
+
+test "the limit of 1 GiB counts the rounded rows" {
+  expect mistake_in("input 1x1 align={max_bytes}\nstage a") is none
+  expect mistake_in("input 32767x32769\nstage a") is none
+  expect mistake_in("input 32767x32769\nstage a align=2")
+    == Mistake { line: 2, problem: :buffer_too_large }
+  expect mistake_in("input 1x2 align={max_bytes}")?.problem == :buffer_too_large
 }
 
 test "a buffer may take 1 GiB and no more" {
