@@ -63,6 +63,29 @@ fn wrapped(address: Int, region: Int?) -> Int {
   if region is some(size) { address.floor_mod(size) } else { address }
 }
 
+// Whether every row is aligned, and every row or pixel that has to stay whole ends in the region.
+pub fn suits_layout(image: Image, region: Int, offset: Int) -> Bool {
+  for y in 0..image.height {
+    row_at = (offset + y * image.row).floor_mod(region)
+    if row_at % image.align != 0 { return false }
+    if image.whole is :row and row_at + image.row > region { return false }
+    if image.whole is not :pixel { continue }
+    for x in 0..image.width {
+      if (row_at + x * image.pixel) % region + image.pixel > region { return false }
+    }
+  }
+
+  true
+}
+
+// Moves an output away from its input a byte at a time, until it suits its layout.
+pub fn fewest_extra(image: Image, direction: Direction, region: Int, offset: Int) -> Int {
+  away = if direction is :forward { -1 } else { 1 }
+  var extra = 0
+  while not suits_layout(image, region, offset + away * extra) { extra += 1 }
+  extra
+}
+
 // What follows turns any generated numbers into a valid stage or chain.
 
 pub type Side = Int where 1 <= it <= 9
