@@ -1,4 +1,4 @@
-import ./model { ChainSketch }
+import ./model { ChainSketch, LaidOutSketch }
 import ./parse
 import ./plan { make_plan }
 
@@ -40,8 +40,8 @@ fn plain_losses(chain: Chain, plan: Plan) -> List<Lost> {
 
 fn plain_passes(chain: Chain, plan: Plan) -> Bool { plain_losses(chain, plan).is_empty() }
 
-test "the planner's plans pass" (sketch: ChainSketch) {
-  chain = sketch.chain()
+test "the planner's plans pass" (sketch: LaidOutSketch) {
+  chain = each(sketch.plain.chain(), sketch.chain())
   expect passes(chain, make_plan(chain)) and plain_passes(chain, make_plan(chain))
 }
 

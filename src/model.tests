@@ -63,6 +63,19 @@ fn wrapped(address: Int, region: Int?) -> Int {
   if region is some(size) { address.floor_mod(size) } else { address }
 }
 
+// The bytes from the edge of the input at which a stage begins, through the farthest that it reads.
+pub fn reach(stage: Stage, direction: Direction) -> Int {
+  var farthest = 0
+  for turn in turns(stage, direction) {
+    for byte in turn.reads {
+      farthest =
+        max(farthest, if direction is :forward { byte + 1 } else { size_of(stage.input) - byte })
+    }
+  }
+
+  farthest
+}
+
 // Whether every row is aligned, and every row or pixel that has to stay whole ends in the region.
 pub fn suits_layout(image: Image, region: Int, offset: Int) -> Bool {
   for y in 0..image.height {

@@ -1,20 +1,24 @@
 // Chooses each stage's direction, and places a chain's buffers in one circular region.
 //
-// Only a stage's own input and output are alive while it runs, and a circle looks the same from
-// every offset. So the stages don't constrain each other, and the hungriest one sets the size.
-import ./chain { Chain, Direction, Image, Link, Stage, Step, Window }
+// Only a stage's own input and output are alive while it runs, so the hungriest stage sets the
+// size. But `align` and `whole` can move an output further than its lead, by an amount that depends
+// on where the region ends. So sizes are tried in turn, from the least that the leads allow.
+import ./chain { Align, Chain, Direction, Image, Link, Stage, Step, Window }
+import ./layout { extra_bytes }
 import ./lead { Access, Lead, reads_its_pixels, smallest_lead }
 import ./rules {
   address_of, clashing_lead, direction_writing, has_no_clash, is_best_direction, is_hazard,
   is_in_window, is_safe_in_region, is_smallest_region, is_smallest_safe, is_step, keeps_input,
   loses_nothing, needs_at_least, output_start, reads, runs_before, shows_its_cause, size_apart,
-  size_of, survives, works_in, writes,
+  alternates, end_of_reads, fits_every_align, has_default_layouts, is_placed_in_order, is_roomy,
+  needs_of, output_offset, reach_of, suits_layout, window_end, size_of, survives, works_in, writes,
 }
 
 part proofs/plan
 
-// How one stage runs, and the size of the region that it would need by itself.
-pub data Pass { direction: Direction, lead: Lead, needs: Size }
+// How one stage runs, and the size of the region that it needs. Its output is `extra` bytes further
+// from its input than the lead alone would put it.
+pub data Pass { direction: Direction, lead: Lead, extra: Size = 0, needs: Size }
 
 // Stage i runs as `passes[i]`. It reads the buffer at `offsets[i]`, and writes the one at
 // `offsets[i + 1]`. A buffer's byte n is at (offset + n) % region.
@@ -51,26 +55,47 @@ pub fn make_plan(chain: Chain) -> Plan {
       and shows_its_cause(chain.links[i].stage, pass.direction, pass.lead)
   }
 
-  // A stage needs all that it's said to and no more, and the region is the most that any needs.
+  // Every row is aligned, and the region's end cuts nothing that has to stay whole.
+  claim every i, link in chain.links {
+    suits_layout(link.stage.input, result.region, result.offsets[i])
+      and suits_layout(link.stage.output, result.region, result.offsets[i + 1])
+  }
+
+  // A stage's needs count its extra bytes. Without those, it needs all of the rest and no more.
   claim every i, pass in result.passes {
-    is_smallest_region(chain.links[i].stage, pass.direction, pass.lead.bytes, pass.needs)
+    pass.needs == needs_of(chain.links[i].stage, pass.direction, pass.lead.bytes + pass.extra)
+  }
+
+  claim every i, pass in result.passes {
+    is_smallest_region(
+      chain.links[i].stage,
+      pass.direction,
+      pass.lead.bytes,
+      needs_of(chain.links[i].stage, pass.direction, pass.lead.bytes),
+    )
   }
 
   claim every pass in result.passes { pass.needs <= result.region }
-  claim any pass in result.passes { pass.needs == result.region }
 
-  // The offsets use just those leads.
+  // The offsets use just those leads and extra bytes.
   claim every i, pass in result.passes {
     result.offsets[i + 1]
-      == (
-        result.offsets[i] + output_start(chain.links[i].stage, pass.direction, pass.lead.bytes)
-      ).floor_mod(result.region)
+      == output_offset(chain.links[i].stage, pass, pass.extra, result.region, result.offsets[i])
   }
 
-  // The plan needs no more memory than one of the stages would with separate input and output, and
-  // so no more than the figure that's printed for that.
-  claim any link in chain.links { result.region <= size_apart(link.stage) }
-  claim result.region <= separate_bytes(chain)
+  // The region is the smallest in which the outputs can be placed in order. If there's none up to
+  // the figure for separate input and output, it's that figure, and the buffers alternate.
+  spec separate = separate_bytes(chain)
+  claim fits_every_align(chain, result.region) and result.region <= separate
+  claim is_placed_in_order(chain, result.passes, result)
+    or (result.region == separate and alternates(chain, result))
+  claim every other: Plan {
+    if is_placed_in_order(chain, result.passes, other)
+        and is_roomy(other)
+        and other.region <= separate {
+      is_placed_in_order(chain, result.passes, result) and result.region <= other.region
+    }
+  }
 
   // A direction that the user fixed is kept.
   claim every i, link in chain.links {
@@ -82,45 +107,39 @@ pub fn make_plan(chain: Chain) -> Plan {
     if link.direction is none { is_best_direction(link.stage, result.passes[i]) }
   }
 
-  // So no other choice of the open directions would fit in a smaller region.
-  claim any link in chain.links { needs_at_least(link, result.region) }
+  // Without `align` and `whole`, nothing is moved, and the region is the most that any stage needs.
+  // No other choice of the open directions would fit in a smaller one.
+  claim if has_default_layouts(chain) {
+    every pass in result.passes { pass.extra == 0 }
+      and any pass in result.passes { pass.needs == result.region }
+      and any link in chain.links { result.region <= size_apart(link.stage) }
+      and any link in chain.links { needs_at_least(link, result.region) }
+  }
 
   // Every chain gets a plan. In particular, no number overflows.
   claim never panics
   claim terminates
 
   passes = chain.links.map(link => choose_pass(link))
-  hungriest = passes.max_by(pass => pass.needs) else panic("a chain has at least one stage")
-  region = hungriest.needs
-
-  var offsets: List<Size> = [0]
-  for i, link in chain.links {
-    invariant offsets.size == i + 1, offsets[0] == 0, every offset in offsets { offset < region }
-    invariant every j in 0..i {
-      offsets[j + 1]
-        == (
-          offsets[j] + output_start(chain.links[j].stage, passes[j].direction, passes[j].lead.bytes)
-        ).floor_mod(region)
-    }
-
-    offsets.push((offsets[i] + output_shift(link.stage, passes[i])).floor_mod(region))
+  most = separate_bytes(chain)
+  plan = match smallest_region(chain, passes, most) {
+    some(region) => place(chain, passes, region, :in_order)
+    none => place(chain, passes, most, :alternating)
   }
 
-  prove every i, link in chain.links {
-    is_safe_in_region(link.stage, passes[i].direction, region, offsets[i], offsets[i + 1])
-  } by {
-    any_offset_is_safe(link.stage, passes[i], region, offsets[i], offsets[i + 1])
-  }
-
-  plan = Plan { region, passes, offsets }
   proof safe_plan_loses_nothing(chain, plan)
   plan
 }
 
 // Returns the memory that the chain would need if no stage's output overlapped its input.
 pub fn separate_bytes(chain: Chain) -> Size {
+  claim fits_every_align(chain, result)
   claim every link in chain.links { size_apart(link.stage) <= result }
-  claim any link in chain.links { size_apart(link.stage) == result }
+  claim every smaller in 0..result {
+    if fits_every_align(chain, smaller) {
+      any link in chain.links { size_apart(link.stage) > smaller }
+    }
+  }
 
   var most = 0
   for i, link in chain.links {
@@ -133,7 +152,70 @@ pub fn separate_bytes(chain: Chain) -> Size {
     most = max(most, link.stage.input.bytes() + link.stage.output.bytes())
   }
 
-  most
+  most.round_up(largest_align(chain))
+}
+
+fn largest_align(chain: Chain) -> Align {
+  var largest = chain.input().align
+  for link in chain.links { largest = max(largest, link.stage.output.align) }
+  largest
+}
+
+// Returns the smallest size, up to `most`, in which the outputs can be placed in order. A size can
+// fail though a smaller one works, so a binary search won't do.
+fn smallest_region(chain: Chain, passes: [Pass], most: Size) -> Size? {
+  align = largest_align(chain)
+  hungriest = passes.max_by(pass => pass.needs) else panic("a chain has at least one stage")
+  var region = hungriest.needs.round_up(align)
+  while region <= most {
+    if fits_in(chain, passes, region) { return region }
+    region += align
+  }
+
+  none
+}
+
+fn fits_in(chain: Chain, passes: [Pass], region: Size) -> Bool {
+  var offset = 0
+  for i, link in chain.links {
+    (stage, pass) = (link.stage, passes[i])
+    at_lead = offset_after(stage, pass, region, offset)
+    moved = with_extra(stage, pass, extra_bytes(stage.output, pass.direction, region, at_lead))
+    if moved.needs > region { return false }
+    offset = offset_after(stage, moved, region, offset)
+  }
+
+  true
+}
+
+// Alternating buffers start at the region's start and end at its end, by turns.
+type Placing = in_order | alternating
+
+fn place(chain: Chain, passes: [Pass], region: Size, placing: Placing) -> Plan {
+  var placed = List<Pass>(), offsets: List<Size> = [0]
+  for i, link in chain.links {
+    (stage, pass) = (link.stage, passes[i])
+    at_lead = offset_after(stage, pass, region, offsets[i])
+    extra = match placing {
+      :in_order => extra_bytes(stage.output, pass.direction, region, at_lead)
+      :alternating => {
+        target = if i % 2 == 0 { region - stage.output.bytes() } else { 0 }
+        (if pass.direction is :forward { at_lead - target } else { target - at_lead }).floor_mod(
+          region
+        )
+      }
+    }
+
+    placed.push(with_extra(stage, pass, extra))
+    offsets.push(offset_after(stage, placed[i], region, offsets[i]))
+  }
+
+  Plan { region, passes: placed, offsets }
+}
+
+fn with_extra(stage: Stage, pass: Pass, extra: Size) -> Pass {
+  needs = max(pass.needs, pass.lead.bytes + extra + reach(stage, pass.direction))
+  Pass { ..pass, extra, needs }
 }
 
 // An open direction goes to the one that needs less memory, then to the one with the smaller lead,
@@ -190,10 +272,16 @@ fn reach(stage: Stage, direction: Direction) -> Int {
   (rows.end - 1) * input.row + columns.end * input.pixel
 }
 
+// Returns the offset of a stage's output, given that of its input.
+fn offset_after(stage: Stage, pass: Pass, region: Size, input_at: Size) -> Size {
+  (input_at + output_shift(stage, pass)).floor_mod(region)
+}
+
 // Returns the distance from the input's first byte to the output's.
 fn output_shift(stage: Stage, pass: Pass) -> Int {
+  gap = pass.lead.bytes + pass.extra
   match pass.direction {
-    :forward => -pass.lead.bytes
-    :backward => stage.input.bytes() + pass.lead.bytes - stage.output.bytes()
+    :forward => -gap
+    :backward => stage.input.bytes() + gap - stage.output.bytes()
   }
 }

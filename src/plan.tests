@@ -1,4 +1,4 @@
-import ./model { ChainSketch }
+import ./model { ChainSketch, LaidOutSketch }
 import ./parse
 
 fn plan_for(description: Str) -> Plan { make_plan(parse.read_chain(description)) }
@@ -135,4 +135,101 @@ fn count_planned(size: Str, window: Str, stride: Int, pad: Str, pixel: Int) -> I
   }
 
   planned
+}
+
+test "a size can fail though a smaller one works" {
+  blur = "stage blur window=9x1 pad=4,0,4,0 direction=backward\n"
+  chain = parse.read_chain("input 8x4\n{blur.repeat(3)}stage copy whole=row")
+  passes = chain.links.map(link => choose_pass(link))
+  expect [35, 36, 37, 38].map(region => fits_in(chain, passes, region))
+    == [false, true, false, true]
+  expect make_plan(chain).region == 36
+}
+
+test "if no size works, the buffers alternate in the memory for separate ones" {
+  plan = plan_for("""
+    input 8x1 whole=row
+    stage smooth window=3x1 pad=1,0,1,0 direction=backward
+    stage widen pixel=2
+    stage narrow pixel=1
+    """)
+  expect plan.region == 24 and plan.offsets == [0, 16, 0, 16]
+  expect plan.passes.map(pass => (pass.extra, pass.needs)) == [(15, 24), (9, 24), (8, 24)]
+}
+
+// Places the outputs in order, or alternately, by moving each one a byte at a time. Only the
+// directions and leads come from `passes`.
+fn model_placing(chain: Chain, passes: [Pass], region: Int, is_alternating: Bool) -> Plan {
+  var plan = Plan { region, passes: [], offsets: [0] }
+  for i, link in chain.links {
+    (stage, direction, lead) = (link.stage, passes[i].direction, passes[i].lead)
+    (input_bytes, output_bytes) = (model.size_of(stage.input), model.size_of(stage.output))
+    var extra = 0
+    loop {
+      offset = (
+        plan.offsets[i] + model.output_start(stage, direction, lead.bytes + extra)
+      ).floor_mod(region)
+      is_there = if not is_alternating {
+        model.suits_layout(stage.output, region, offset)
+      } else if i % 2 == 0 {
+        offset + output_bytes == region
+      } else {
+        offset == 0
+      }
+
+      if is_there {
+        plan.offsets.push(offset)
+        break
+      }
+
+      extra += 1
+    }
+
+    needs = max(max(input_bytes, output_bytes), lead.bytes + extra + model.reach(stage, direction))
+    plan.passes.push(Pass { direction, lead, extra, needs })
+  }
+
+  plan
+}
+
+// Tries every size that holds each buffer, as the rules for placing say.
+fn model_plan(chain: Chain) -> Plan {
+  var align = 1, largest = 0, separate = 0
+  for link in chain.links {
+    (input, output) = (link.stage.input, link.stage.output)
+    align = max(align, max(input.align, output.align))
+    largest = max(largest, max(model.size_of(input), model.size_of(output)))
+    separate = max(separate, model.size_of(input) + model.size_of(output))
+  }
+
+  while separate % align != 0 { separate += 1 }
+  expect separate_bytes(chain) == separate
+
+  passes = chain.links.map(link => choose_pass(link))
+  for region in largest..=separate {
+    if region % align != 0 { continue }
+    plan = model_placing(chain, passes, region, is_alternating: false)
+    if plan.passes.all(pass => pass.needs <= region) { return plan }
+  }
+
+  model_placing(chain, passes, separate, is_alternating: true)
+}
+
+test "the region and the offsets are those that the model finds" (sketch: LaidOutSketch) {
+  chain = each(sketch.plain.chain(), sketch.chain())
+  expect make_plan(chain) == model_plan(chain)
+}
+
+test "at the plan's offsets, every layout is suited and the model finds no clash" (
+  sketch: LaidOutSketch,
+) {
+  chain = sketch.chain()
+  plan = make_plan(chain)
+  for i, link in chain.links {
+    turns = model.turns(link.stage, plan.passes[i].direction)
+    expect not model.has_clash(turns, plan.offsets[i + 1] - plan.offsets[i], plan.region)
+    expect model.suits_layout(link.stage.input, plan.region, plan.offsets[i])
+    expect model.suits_layout(link.stage.output, plan.region, plan.offsets[i + 1])
+    expect plan.passes[i].needs <= plan.region <= separate_bytes(chain)
+  }
 }

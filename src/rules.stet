@@ -132,13 +132,33 @@ pub spec fn is_smallest_region(stage: Stage, direction: Direction, lead: Int, re
     and every smaller in 0..region { not works_in(stage, direction, lead, smaller) }
 }
 
+pub spec fn window_end(window: Window, position: Int, length: Int) -> Int {
+  min(position * window.stride - window.before + window.size, length)
+}
+
+// Just past the last byte in the bottom right step's window.
+pub spec fn end_of_reads(stage: Stage) -> Int {
+  (window_end(stage.down, stage.output.height - 1, stage.input.height) - 1) * stage.input.row
+    + window_end(stage.across, stage.output.width - 1, stage.input.width) * stage.input.pixel
+}
+
+pub spec fn reach_of(stage: Stage, direction: Direction) -> Int {
+  if direction is :forward { end_of_reads(stage) } else { size_of(stage.input) }
+}
+
+// The region that a stage is said to need, with its output this far from its input.
+pub spec fn needs_of(stage: Stage, direction: Direction, gap: Int) -> Int {
+  max(max(size_of(stage.input), size_of(stage.output)), gap + reach_of(stage, direction))
+}
+
 // No direction, with its smallest safe lead, comes before this pass. They're ranked by the memory
-// that they need, then by their leads, and then forward comes first.
+// that they need before any extra bytes, then by their leads, and then forward comes first.
 pub spec fn is_best_direction(stage: Stage, pass: Pass) -> Bool {
+  needs = needs_of(stage, pass.direction, pass.lead.bytes)
   every other: Pass {
     if is_smallest_safe(stage, other.direction, other.lead.bytes)
         and works_in(stage, other.direction, other.lead.bytes, other.needs) {
-      (pass.needs, pass.lead.bytes, pass.direction is :backward)
+      (needs, pass.lead.bytes, pass.direction is :backward)
         <= (other.needs, other.lead.bytes, other.direction is :backward)
     }
   }
@@ -162,6 +182,88 @@ pub spec fn address_of(region: Int, offset: Int, byte: Int) -> Int {
   claim if region > 0 { 0 <= result < region }
 
   if region > 0 { (offset + byte).floor_mod(region) } else { 0 }
+}
+
+// Every row starts at a multiple of `align`.
+pub spec fn is_aligned(image: Image, region: Int, offset: Int) -> Bool {
+  every y in 0..image.height { address_of(region, offset, y * image.row) % image.align == 0 }
+}
+
+// Every pixel or row that has to stay whole ends before the region does, or with it.
+pub spec fn is_uncut(image: Image, region: Int, offset: Int) -> Bool {
+  match image.whole {
+    :byte => true
+    :pixel => every y in 0..image.height {
+      every x in 0..image.width {
+        address_of(region, offset, y * image.row + x * image.pixel) + image.pixel <= region
+      }
+    }
+    :row => every y in 0..image.height {
+      address_of(region, offset, y * image.row) + image.row <= region
+    }
+  }
+}
+
+pub spec fn suits_layout(image: Image, region: Int, offset: Int) -> Bool {
+  is_aligned(image, region, offset) and is_uncut(image, region, offset)
+}
+
+pub spec fn has_default_layouts(chain: Chain) -> Bool {
+  every link in chain.links {
+    link.stage.input.align == 1
+      and link.stage.input.whole is :byte
+      and link.stage.output.align == 1
+      and link.stage.output.whole is :byte
+  }
+}
+
+// They're powers of two, so this is the same as being a multiple of the largest.
+pub spec fn fits_every_align(chain: Chain, region: Int) -> Bool {
+  every link in chain.links {
+    region % link.stage.input.align == 0 and region % link.stage.output.align == 0
+  }
+}
+
+// Where a stage's output starts, if it's this many bytes further than its lead.
+pub spec fn output_offset(stage: Stage, pass: Pass, extra: Int, region: Int, input_at: Int) -> Int {
+  address_of(region, input_at, output_start(stage, pass.direction, pass.lead.bytes + extra))
+}
+
+pub spec fn is_fewest_extra(stage: Stage, pass: Pass, region: Int, input_at: Int) -> Bool {
+  suits_layout(stage.output, region, output_offset(stage, pass, pass.extra, region, input_at))
+    and every fewer in 0..pass.extra {
+      not suits_layout(stage.output, region, output_offset(stage, pass, fewer, region, input_at))
+    }
+}
+
+// The plan has the directions and leads of `passes`, and puts each output at its lead plus the
+// fewest extra bytes that suit it. This doesn't say that the region is large enough.
+pub spec fn is_placed_in_order(chain: Chain, passes: [Pass], plan: Plan) -> Bool {
+  passes.size == chain.links.size
+    and plan.passes.size == chain.links.size
+    and plan.offsets.size == chain.links.size + 1
+    and fits_every_align(chain, plan.region)
+    and plan.offsets[0] == 0
+    and every i, pass in plan.passes {
+      pass.direction == passes[i].direction
+        and pass.lead.bytes == passes[i].lead.bytes
+        and is_fewest_extra(chain.links[i].stage, pass, plan.region, plan.offsets[i])
+        and plan.offsets[i + 1]
+          == output_offset(chain.links[i].stage, pass, pass.extra, plan.region, plan.offsets[i])
+        and pass.needs
+          == needs_of(chain.links[i].stage, pass.direction, pass.lead.bytes + pass.extra)
+    }
+}
+
+pub spec fn is_roomy(plan: Plan) -> Bool {
+  every pass in plan.passes { pass.needs <= plan.region }
+}
+
+// The first output ends at the region's end, the second starts at 0, and so on.
+pub spec fn alternates(chain: Chain, plan: Plan) -> Bool {
+  plan.offsets.size == chain.links.size + 1 and every i, link in chain.links {
+    plan.offsets[i + 1] == if i % 2 == 0 { plan.region - size_of(link.stage.output) } else { 0 }
+  }
 }
 
 // The step that writes a byte of this image.

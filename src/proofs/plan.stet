@@ -17,16 +17,6 @@ spec fn suits(stage: Stage, pass: Pass) -> Bool {
     }
 }
 
-spec fn window_end(window: Window, position: Int, length: Int) -> Int {
-  min(position * window.stride - window.before + window.size, length)
-}
-
-// Just past the last byte in the bottom right step's window.
-spec fn end_of_reads(stage: Stage) -> Int {
-  (window_end(stage.down, stage.output.height - 1, stage.input.height) - 1) * stage.input.row
-    + window_end(stage.across, stage.output.width - 1, stage.input.width) * stage.input.pixel
-}
-
 proof fn read_is_inside(stage: Stage, access: Access) {
   require is_step(stage, access.reader), reads(stage, access.reader, access.read)
   claim access.read < end_of_reads(stage)
@@ -81,10 +71,6 @@ proof fn safe_plan_loses_nothing(chain: Chain, plan: Plan) {
 }
 
 // What follows shows that no smaller circle would do.
-
-spec fn reach_of(stage: Stage, direction: Direction) -> Int {
-  if direction is :forward { end_of_reads(stage) } else { size_of(stage.input) }
-}
 
 spec fn last_step(stage: Stage, direction: Direction) -> Step {
   match direction {
