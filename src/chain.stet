@@ -34,6 +34,8 @@ pub fn Image.bytes(self) -> Count {
 
 pub fn Image.slack(self) -> Padding { @row - @width * @pixel }
 
+pub fn Image.limits_its_offset(self) -> Bool { @align > 1 or @whole is not :byte }
+
 // How a window moves along one axis, in pixels. It may hang over the image's edges by `before` and
 // `after`, where it reads nothing, but it always covers at least one real pixel.
 pub data Window { size: Count, stride: Count = 1, before: Padding = 0, after: Padding = 0 }

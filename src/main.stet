@@ -15,11 +15,15 @@ import ./rules { loses_nothing }
 //
 // FILE, or else standard input, has an input line, and then a line for each stage:
 //
-// input WIDTHxHEIGHT [pixel=BYTES] [row=BYTES]
+// input WIDTHxHEIGHT [pixel=BYTES] [row=BYTES] [align=N] [whole=byte|pixel|row]
 // stage NAME [SETTING...]
 //
 // A stage's settings are window=N|WxH, stride=N|XxY, pad=N|LEFT,TOP,RIGHT,BOTTOM,
-// direction=forward|backward|any, and its output's pixel=BYTES and row=BYTES.
+// direction=forward|backward|any, and its output's pixel=BYTES, row=BYTES, align and whole.
+//
+// With align=N, a power of two, every row of a buffer starts at a multiple of N. With
+// whole=byte|pixel|row, the region's end never cuts through one of those. Each lasts until a
+// later line changes it, and at first they're 1 and byte.
 //
 data Options { file: cli.FileOrDash? }
 

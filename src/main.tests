@@ -87,7 +87,9 @@ test "a mistake is reported with its line, and nothing is planned" with scenario
 
 test "the help gives the format" with scenarios {
   with_tool(() => {
-    expect run_command("--help").stdout.contains("input WIDTHxHEIGHT")
+    help = run_command("--help").stdout
+    expect help.contains("input WIDTHxHEIGHT")
+    expect help.contains("With align=N") and help.contains("whole=byte|pixel|row, the region's end")
   })
 }
 

@@ -2,8 +2,7 @@
 import unicode
 import ./chain { Chain, Image, Step }
 import ./check { Lost }
-import ./lead { Lead }
-import ./plan { Plan, separate_bytes }
+import ./plan { Pass, Plan, separate_bytes }
 import ./rules { size_of }
 
 pub fn plan_text(chain: Chain, plan: Plan) -> Text {
@@ -95,13 +94,19 @@ fn wrapping_byte(image: Image, offset: Size, region: Size) -> Int? {
 fn stage_table(chain: Chain, plan: Plan) -> Text {
   require plan.is_shaped_for(chain)
 
-  var rows: List<List<Text>> = [["Stage", "Direction", "Lead", "Needs"]]
+  has_extra = chain.input().limits_its_offset()
+    or chain.links.any(link => link.stage.output.limits_its_offset())
+  var rows: List<List<Text>> = [["Stage", "Direction", "Lead"]]
+  if has_extra { rows[0].push("Extra") }
+  rows[0].push("Needs")
   for i, pass in plan.passes {
-    name = name_cell(chain, i + 1)
-    rows.push([name, pass.direction.name, "{pass.lead.bytes}", "{pass.needs}"])
+    var row: List<Text> = [name_cell(chain, i + 1), pass.direction.name, "{pass.lead.bytes}"]
+    if has_extra { row.push("{pass.extra}") }
+    row.push("{pass.needs}")
+    rows.push(row)
   }
 
-  unicode.format_table(rows, [:left, :left, :right, :right])
+  unicode.format_table(rows, [:left, :left, :right, :right, :right])
 }
 
 fn forcing_accesses(chain: Chain, plan: Plan) -> Text {
@@ -110,14 +115,18 @@ fn forcing_accesses(chain: Chain, plan: Plan) -> Text {
   var text = "What forces each lead\n"
   for i, pass in plan.passes {
     is_in_place = plan.offsets[i + 1] == plan.offsets[i]
-    text.add("{buffer_name(chain, i + 1)}: {reason(pass.lead, is_in_place)}\n")
+    text.add("{buffer_name(chain, i + 1)}: {reason(pass, is_in_place)}\n")
   }
 
   text
 }
 
-fn reason(lead: Lead, is_in_place: Bool) -> Text {
-  access = lead.forced_by else {
+fn reason(pass: Pass, is_in_place: Bool) -> Text {
+  access = pass.lead.forced_by else {
+    if pass.extra > 0 {
+      return "nothing, though its output is moved to suit the layout."
+    }
+
     if is_in_place { return "nothing, since it works in place." }
 
     // The stage runs backward, and its buffers differ in size.
@@ -126,5 +135,5 @@ fn reason(lead: Lead, is_in_place: Bool) -> Text {
 
   write = "{step_text(access.writer)} would write output byte {access.written}"
   read = "input byte {access.read}, which {step_text(access.reader)} still has to read"
-  "with a lead of {lead.bytes - 1}, {write}\n    over {read}."
+  "with a lead of {pass.lead.bytes - 1}, {write}\n    over {read}."
 }

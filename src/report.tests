@@ -1,5 +1,5 @@
 import ./chain { Link }
-import ./model { ChainSketch }
+import ./model { ChainSketch, LaidOutSketch }
 import ./parse
 import ./plan { make_plan }
 
@@ -21,8 +21,8 @@ fn section(printed: Str, index: Size) -> List<Text> {
   lines[1..].map(line => line.words().list().join(" "))
 }
 
-test "every buffer is printed where the plan puts it" (sketch: ChainSketch) {
-  chain = sketch.chain()
+test "every buffer is printed where the plan puts it" (sketch: LaidOutSketch) {
+  chain = each(sketch.plain.chain(), sketch.chain())
   plan = make_plan(chain)
   var images: List<(Text, Image)> = [("input", chain.links[0].stage.input)]
   for i, link in chain.links { images.push(("{i + 1} {link.name}", link.stage.output)) }
@@ -42,13 +42,16 @@ test "every buffer is printed where the plan puts it" (sketch: ChainSketch) {
   expect section(plan_text(chain, plan), 1) == expected
 }
 
-test "every stage is printed with its own lead and forcing access" (sketch: ChainSketch) {
-  chain = sketch.chain()
+test "every stage is printed with its own lead and forcing access" (sketch: LaidOutSketch) {
+  chain = each(sketch.plain.chain(), sketch.chain())
+  images = [chain.links[0].stage.input] + chain.links.map(link => link.stage.output)
+  is_plain = images.all(image => image.align == 1 and image.whole is :byte)
   plan = make_plan(chain)
   var stages = List<Text>(), causes = List<Text>()
   for i, pass in plan.passes {
     (name, stage) = ("{i + 1} {chain.links[i].name}", chain.links[i].stage)
-    stages.push("{name} {pass.direction.name} {pass.lead.bytes} {pass.needs}")
+    extra = if is_plain { "" } else { " {pass.extra}" }
+    stages.push("{name} {pass.direction.name} {pass.lead.bytes}{extra} {pass.needs}")
     if pass.lead.forced_by is some(access) {
       writer = "step ({access.writer.x},{access.writer.y})"
       reader = "step ({access.reader.x},{access.reader.y})"
@@ -57,6 +60,8 @@ test "every stage is printed with its own lead and forcing access" (sketch: Chai
         "{name}: with a lead of {short}, {writer} would write output byte {access.written}"
       )
       causes.push("over input byte {access.read}, which {reader} still has to read.")
+    } else if pass.extra > 0 {
+      causes.push("{name}: nothing, though its output is moved to suit the layout.")
     } else if model.output_start(stage, pass.direction, lead: 0) == 0 {
       causes.push("{name}: nothing, since it works in place.")
     } else {
@@ -73,9 +78,9 @@ test "every stage is printed with its own lead and forcing access" (sketch: Chai
 }
 
 test "a stage that's said to work in place can be given one address for both buffers" (
-  sketch: ChainSketch,
+  sketch: LaidOutSketch,
 ) {
-  chain = sketch.chain()
+  chain = each(sketch.plain.chain(), sketch.chain())
   plan = make_plan(chain)
   causes = section(plan_text(chain, plan), 3)
   for i, link in chain.links {
@@ -91,6 +96,18 @@ test "a backward stage that shrinks its image with no lead isn't said to work in
   expect plan.passes[0].lead.bytes == 0 and plan.offsets == [0, 153600]
   expect section(plan_text(chain, plan), 3)
     == ["1 gray: nothing, since its output can end where its input ends."]
+}
+
+test "one setting on any one buffer brings the Extra column" {
+  setting = each("align=2", "whole=pixel", "whole=row")
+  chain = parse.read_chain(
+    each(
+      "input 4x2 {setting}\nstage a align=1 whole=byte",
+      "input 4x2\nstage a {setting}\nstage b align=1 whole=byte",
+      "input 4x2\nstage a\nstage b {setting}",
+    )
+  )
+  expect plan_text(chain, make_plan(chain)).contains("  Lead  Extra  Needs\n")
 }
 
 type NameSize = Int where 1 <= it <= 2000
