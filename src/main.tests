@@ -100,3 +100,233 @@ test "a reader that goes away ends the tool with 141" with scenarios {
     expect process.wait_for_exit(1m) == 141
   })
 }
+
+fn expect_report(description: Str, printed: Str) {
+  with_tool(() => {
+    expect run_command("", input: description) == CommandResult { stdout: printed }
+  })
+}
+
+test "an aligned camera chain wraps only between rows" with scenarios {
+  description = """
+    input 320x240 align=32 whole=row
+    stage denoise  window=3 pad=1
+    stage demosaic window=2 pad=1,1,0,0 pixel=3
+    stage sharpen  window=2 pad=1,1,0,0
+    stage shrink   window=2 stride=2 direction=forward
+    stage rgb565   pixel=2 row=384
+    """
+  expect_report(description, """
+    Region size in bytes: 231040 (separate input and output would need 460800)
+
+    Buffer         Size  Pixel  Row   Bytes  Offset  Wraps at
+    input       320x240      1  320   76800       0         -
+    1 denoise   320x240      1  320   76800  230400       640
+    2 demosaic  320x240      3  960  230400       0         -
+    3 sharpen   320x240      3  960  230400       0         -
+    4 shrink    160x120      3  480   57600       0         -
+    5 rgb565    160x120      2  384   46080       0         -
+
+    Stage       Direction    Lead  Extra   Needs
+    1 denoise   forward       321    319   77440
+    2 demosaic  backward   153598    642  231040
+    3 sharpen   backward        0      0  230400
+    4 shrink    forward         0      0  230400
+    5 rgb565    forward         0      0   57600
+
+    What forces each lead
+    1 denoise: with a lead of 320, step (0,1) would write output byte 320
+        over input byte 0, which step (1,1) still has to read.
+    2 demosaic: with a lead of 153597, step (1,0) would write output byte 3
+        over input byte 0, which step (0,0) still has to read.
+    3 sharpen: nothing, since it works in place.
+    4 shrink: nothing, since it works in place.
+    5 rgb565: nothing, since it works in place.
+
+    Check passed: in 268,800 steps on labeled bytes, no needed byte was lost.
+
+    """)
+}
+
+test "each buffer has its own align" with scenarios {
+  description = """
+    input 10x4 align=4
+    stage blur window=3 pad=1
+    stage rgb pixel=3 align=16
+    stage edge window=3 pixel=1 align=1
+    """
+  expect_report(description, """
+    Region size in bytes: 128 (separate input and output would need 176)
+
+    Buffer  Size  Pixel  Row  Bytes  Offset  Wraps at
+    input   10x4      1   12     48       0         -
+    1 blur  10x4      1   12     48     112        16
+    2 rgb   10x4      3   32    128      32        96
+    3 edge   8x2      1    8     16      32         -
+
+    Stage   Direction  Lead  Extra  Needs
+    1 blur  forward      13      3     62
+    2 rgb   forward      78      2    128
+    3 edge  forward       0      0    128
+
+    What forces each lead
+    1 blur: with a lead of 12, step (0,1) would write output byte 12
+        over input byte 0, which step (1,1) still has to read.
+    2 rgb: with a lead of 77, step (8,3) would write output byte 122
+        over input byte 45, which step (9,3) still has to read.
+    3 edge: nothing, since it works in place.
+
+    Check passed: in 96 steps on labeled bytes, no needed byte was lost.
+
+    """)
+}
+
+test "the region's end falls between pixels, or in the slack" with scenarios {
+  description = """
+    input 5x3 pixel=3 whole=pixel align=4
+    stage blur window=3 pad=1
+    stage again window=3 pad=1
+    """
+  expect_report(description, """
+    Region size in bytes: 76 (separate input and output would need 96)
+
+    Buffer   Size  Pixel  Row  Bytes  Offset  Wraps at
+    input     5x3      3   16     48       0         -
+    1 blur    5x3      3   16     48      48        28
+    2 again   5x3      3   16     48      28         -
+
+    Stage    Direction  Lead  Extra  Needs
+    1 blur   forward      19      9     75
+    2 again  forward      19      1     67
+
+    What forces each lead
+    1 blur: with a lead of 18, step (0,1) would write output byte 18
+        over input byte 0, which step (1,1) still has to read.
+    2 again: with a lead of 18, step (0,1) would write output byte 18
+        over input byte 0, which step (1,1) still has to read.
+
+    Check passed: in 30 steps on labeled bytes, no needed byte was lost.
+
+    """)
+}
+
+test "a stage with no lead can be moved to keep its rows whole" with scenarios {
+  description = """
+    input 8x6 whole=row
+    stage blur window=3 pad=1
+    stage crop window=3x1
+    stage copy
+    """
+  expect_report(description, """
+    Region size in bytes: 64 (separate input and output would need 96)
+
+    Buffer  Size  Pixel  Row  Bytes  Offset  Wraps at
+    input    8x6      1    8     48       0         -
+    1 blur   8x6      1    8     48      48        16
+    2 crop   6x6      1    6     36      46        18
+    3 copy   6x6      1    6     36      46        18
+
+    Stage   Direction  Lead  Extra  Needs
+    1 blur  forward       9      7     64
+    2 crop  forward       0      2     50
+    3 copy  forward       0      0     36
+
+    What forces each lead
+    1 blur: with a lead of 8, step (0,1) would write output byte 8
+        over input byte 0, which step (1,1) still has to read.
+    2 crop: nothing, though its output is moved to suit the layout.
+    3 copy: nothing, since it works in place.
+
+    Check passed: in 120 steps on labeled bytes, no needed byte was lost.
+
+    """)
+}
+
+test "if no size works, the buffers alternate" with scenarios {
+  description = """
+    input 8x1 whole=row
+    stage smooth window=3x1 pad=1,0,1,0 direction=backward
+    stage widen pixel=2
+    """
+  expect_report(description, """
+    Region size in bytes: 24 (separate input and output would need 24)
+
+    Buffer    Size  Pixel  Row  Bytes  Offset  Wraps at
+    input      8x1      1    8      8       0         -
+    1 smooth   8x1      1    8      8      16         -
+    2 widen    8x1      2   16     16       0         -
+
+    Stage     Direction  Lead  Extra  Needs
+    1 smooth  backward      1     15     24
+    2 widen   forward       7      9     24
+
+    What forces each lead
+    1 smooth: with a lead of 0, step (1,0) would write output byte 1
+        over input byte 1, which step (0,0) still has to read.
+    2 widen: with a lead of 6, step (6,0) would write output byte 13
+        over input byte 7, which step (7,0) still has to read.
+
+    Check passed: in 16 steps on labeled bytes, no needed byte was lost.
+
+    """)
+}
+
+test "the figure for separate buffers is rounded up" with scenarios {
+  description = """
+    input 7x3
+    stage blur window=3 pad=1 align=16
+    """
+  expect_report(description, """
+    Region size in bytes: 64 (separate input and output would need 80)
+
+    Buffer  Size  Pixel  Row  Bytes  Offset  Wraps at
+    input    7x3      1    7     21       0         -
+    1 blur   7x3      1   16     48      32        32
+
+    Stage   Direction  Lead  Extra  Needs
+    1 blur  forward      26      6     53
+
+    What forces each lead
+    1 blur: with a lead of 25, step (0,2) would write output byte 32
+        over input byte 7, which step (1,2) still has to read.
+
+    Check passed: in 21 steps on labeled bytes, no needed byte was lost.
+
+    """)
+}
+
+test "the default settings bring no Extra column" with scenarios {
+  description = """
+    input 8x4 align=1
+    stage blur window=3 pad=1 whole=byte
+    stage half window=2 stride=2
+    """
+  expect_report(description, """
+    Region size in bytes: 41 (separate input and output would need 64)
+
+    Buffer  Size  Pixel  Row  Bytes  Offset  Wraps at
+    input    8x4      1    8     32       0         -
+    1 blur   8x4      1    8     32      32         9
+    2 half   4x2      1    4      8      32         -
+
+    Stage   Direction  Lead  Needs
+    1 blur  forward       9     41
+    2 half  forward       0     32
+
+    What forces each lead
+    1 blur: with a lead of 8, step (0,1) would write output byte 8
+        over input byte 0, which step (1,1) still has to read.
+    2 half: nothing, since it works in place.
+
+    Check passed: in 40 steps on labeled bytes, no needed byte was lost.
+
+    """)
+}
+
+test "a row that doesn't suit an earlier line's align is refused" with scenarios {
+  with_tool(() => {
+    description = "input 8x4 align=8\nstage blur window=3 pad=1\nstage rgb pixel=3 row=28\n"
+    expect run_command("", input: description)
+      == refusal("line 3: `row` has to be a multiple of `align`, which is 8")
+  })
+}
