@@ -4,7 +4,7 @@
 // size. But `align` and `whole` can move an output further than its lead, by an amount that depends
 // on where the region ends. So sizes are tried in turn, from the least that the leads allow.
 import ./chain { Align, Chain, Direction, Image, Link, Stage, Step, Window }
-import ./layout { extra_bytes }
+import ./layout { Trend, extra_bytes, extra_trend, margin_lasts, max_region }
 import ./lead { Access, Lead, reads_its_pixels, smallest_lead }
 import ./rules {
   address_of, clashing_lead, direction_writing, has_no_clash, is_best_direction, is_hazard,
@@ -168,24 +168,31 @@ fn smallest_region(chain: Chain, passes: [Pass], most: Size) -> Size? {
   hungriest = passes.max_by(pass => pass.needs) else panic("a chain has at least one stage")
   var region = hungriest.needs.round_up(align)
   while region <= most {
-    if fits_in(chain, passes, region) { return region }
-    region += align
+    growth = fails_through(chain, passes, region) else return region
+    region += growth.round_down(align) + align
   }
 
   none
 }
 
-fn fits_in(chain: Chain, passes: [Pass], region: Size) -> Bool {
-  var offset = 0
+// Returns none if the outputs can be placed in order in a region of this size. Otherwise it returns
+// how far the region can grow and still be sure to fail. A long row that has to stay whole can rule
+// out millions of sizes, and this saves trying each one.
+fn fails_through(chain: Chain, passes: [Pass], region: Size) -> Size? {
+  var cut = Trend { now: 0, slope: 0, lasts: max_region - region }
   for i, link in chain.links {
     (stage, pass) = (link.stage, passes[i])
-    at_lead = offset_after(stage, pass, region, offset)
-    moved = with_extra(stage, pass, extra_bytes(stage.output, pass.direction, region, at_lead))
-    if moved.needs > region { return false }
-    offset = offset_after(stage, moved, region, offset)
+    at_lead = Trend { ..cut, now: cut.now - output_shift(stage, pass) }
+    (extra, moved) = extra_trend(stage.output, pass.direction, region, at_lead)
+    shortfall = with_extra(stage, pass, extra.now).needs - region
+    if shortfall > 0 {
+      return margin_lasts(shortfall - 1, extra.slope - 1, extra.lasts)
+    }
+
+    cut = moved
   }
 
-  true
+  none
 }
 
 // Alternating buffers start at the region's start and end at its end, by turns.

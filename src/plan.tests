@@ -1,4 +1,4 @@
-import ./model { ChainSketch, LaidOutSketch }
+import ./model { ChainSketch, Few, LaidOutSketch, LayoutSketch }
 import ./parse
 
 fn plan_for(description: Str) -> Plan { make_plan(parse.read_chain(description)) }
@@ -141,7 +141,7 @@ test "a size can fail though a smaller one works" {
   blur = "stage blur window=9x1 pad=4,0,4,0 direction=backward\n"
   chain = parse.read_chain("input 8x4\n{blur.repeat(3)}stage copy whole=row")
   passes = chain.links.map(link => choose_pass(link))
-  expect [35, 36, 37, 38].map(region => fits_in(chain, passes, region))
+  expect [35, 36, 37, 38].map(region => fails_through(chain, passes, region) is none)
     == [false, true, false, true]
   expect make_plan(chain).region == 36
 }
@@ -231,5 +231,41 @@ test "at the plan's offsets, every layout is suited and the model finds no clash
     expect model.suits_layout(link.stage.input, plan.region, plan.offsets[i])
     expect model.suits_layout(link.stage.output, plan.region, plan.offsets[i + 1])
     expect plan.passes[i].needs <= plan.region <= separate_bytes(chain)
+  }
+}
+
+// Stages that keep their image's size, so that a long chain of them goes around the circle.
+data BlurSketch { before: u8, after: u8, direction: Direction, pixel: Few?, layout: LayoutSketch? }
+
+fn blur_chain(width: Int, height: Int, blurs: [BlurSketch]) -> Chain {
+  var description = "input {width}x{height}"
+  for blur in blurs {
+    (before, after) = (Int(blur.before) % width, Int(blur.after) % width)
+    description.add("\nstage s window={before + 1 + after}x1 pad={before},0,{after},0")
+    description.add(" direction={blur.direction.name}")
+    if blur.pixel is some(bytes) { description.add(" pixel={bytes}") }
+    if blur.layout is some(layout) {
+      description.add(" align={1 << layout.doublings} whole={layout.whole.name}")
+    }
+  }
+
+  parse.read_chain(description)
+}
+
+type Wide = Int where 1 <= it <= 40
+type Short = Int where 1 <= it <= 3
+
+test "no size that works is skipped" (width: Wide, height: Short, blurs: [BlurSketch; 10]) {
+  chain = blur_chain(width, height, blurs)
+  passes = chain.links.map(link => choose_pass(link))
+  (align, most) = (largest_align(chain), separate_bytes(chain))
+  least = passes.max_by(pass => pass.needs)?.needs else panic("a chain has at least one stage")
+  var failing_through = 0
+  for region in least.round_up(align)..=most by align {
+    works = place(chain, passes, region, :in_order).passes.all(pass => pass.needs <= region)
+    growth = fails_through(chain, passes, region)
+    expect works == (growth is none)
+    if growth is some(bytes) { failing_through = max(failing_through, region + bytes) }
+    expect works == (region > failing_through)
   }
 }

@@ -1,0 +1,43 @@
+#!/bin/sh
+# Planning has to be quick, even where millions of sizes fail. The plan is printed before its check,
+# so this waits only for the first line. Each takes under 0.2 s, and the limit allows for a busy machine.
+set -eu
+
+expect_region() {
+  rm -f plan
+  mkfifo plan
+  "$PROGRAM" chain > plan &
+  planner=$!
+  first_line=$(timeout 2 head -n 1 plan) || first_line='nothing in time'
+  kill "$planner" 2> /dev/null || true
+  wait
+  case $first_line in
+    "Region size in bytes: $1 "*) ;;
+    *) echo "expected a region of $1, but got $first_line, for: $(cat chain)"; exit 1 ;;
+  esac
+}
+
+{
+  echo 'input 4000x3000 pixel=3 align=64 whole=row'
+  yes 'stage blur window=3 pad=1' | head -n 20
+} > chain
+expect_region 36120064
+
+# Trying each size in turn would take about ten seconds.
+{
+  echo 'input 1000000x1 pixel=100 whole=pixel'
+  yes 'stage smooth window=3x1 pad=1,0,1,0' | head -n 4
+  echo 'stage last window=3x1 pad=1,0,1,0 whole=row'
+} > chain
+expect_region 199999600
+
+# The slowest that a search found. The region's end moves through the pixels one at a time.
+cat > chain <<'END'
+input 1000000x1 pixel=4
+stage a direction=backward window=1000001x1 pad=500000,0,500000,0 whole=pixel
+stage b direction=backward window=1800001x1 pad=900000,0,900000,0
+stage c direction=backward window=1000001x1 pad=500000,0,500000,0 align=2
+stage d direction=backward window=2001x1 pad=1000,0,1000,0 pixel=8
+stage e direction=backward window=61x1 pad=30,0,30,0 whole=row
+END
+expect_region 15604236
