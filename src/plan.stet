@@ -3,18 +3,26 @@
 // Only a stage's own input and output are alive while it runs, so the hungriest stage sets the
 // size. But `align` and `whole` can move an output further than its lead, by an amount that depends
 // on where the region ends. So sizes are tried in turn, from the least that the leads allow.
-import ./chain { Align, Chain, Direction, Image, Link, Stage, Step, Window }
-import ./layout { Trend, extra_bytes, extra_trend, margin_lasts, max_region }
+import ./chain { Align, Chain, Direction, Image, Link, Stage, Step, Window, max_bytes }
+import ./layout {
+  Trend, after_growth, can_hold, either_end_suits, extra_bytes, extra_trend, follows, is_fewest,
+  margin_lasts, max_region, moved_by, offset_for,
+}
 import ./lead { Access, Lead, reads_its_pixels, smallest_lead }
+import ./proofs/numbers {
+  adding_a_multiple, larger_align_is_multiple, multiple_of_multiple, multiples_are_apart,
+  remainder_is, remainder_of_sum,
+}
 import ./rules {
-  address_of, clashing_lead, direction_writing, has_no_clash, is_best_direction, is_hazard,
-  is_in_window, is_safe_in_region, is_smallest_region, is_smallest_safe, is_step, keeps_input,
-  loses_nothing, needs_at_least, output_start, reads, runs_before, shows_its_cause, size_apart,
-  alternates, end_of_reads, fits_every_align, has_default_layouts, is_placed_in_order, is_roomy,
-  needs_of, output_offset, reach_of, suits_layout, window_end, size_of, survives, works_in, writes,
+  address_of, alternates, clashing_lead, direction_writing, end_of_reads, fits_every_align,
+  has_default_layouts, has_no_clash, is_best_direction, is_fewest_extra, is_hazard, is_in_window,
+  is_needed, is_placed_in_order, is_roomy, is_safe_in_region, is_smallest_region, is_smallest_safe,
+  is_step, keeps_input, loses_nothing, needs_at_least, needs_of, output_offset, output_start,
+  reach_of, reads, runs_before, shows_its_cause, size_apart, size_of, suits_layout, survives,
+  window_end, works_in, writes,
 }
 
-part proofs/plan
+part proofs/plan, proofs/placing
 
 // How one stage runs, and the size of the region that it needs. Its output is `extra` bytes further
 // from its input than the lead alone would put it.
@@ -121,19 +129,42 @@ pub fn make_plan(chain: Chain) -> Plan {
   claim terminates
 
   passes = chain.links.map(link => choose_pass(link))
+  prove are_tight(chain, passes)
   most = separate_bytes(chain)
   plan = match smallest_region(chain, passes, most) {
     some(region) => place(chain, passes, region, :in_order)
     none => place(chain, passes, most, :alternating)
   }
 
+  prove is_laid_out(chain, passes, plan) and is_roomy(plan)
+  proof laid_out_plan_is_safe(chain, passes, plan)
   proof safe_plan_loses_nothing(chain, plan)
+  prove if has_default_layouts(chain) {
+    every i, pass in plan.passes { pass.extra == 0 and pass.needs == passes[i].needs }
+  } by {
+    prove every i, pass in passes { pass.needs <= size_apart(chain.links[i].stage) <= most }
+    prove is_placed_in_order(chain, passes, plan)
+    prove every i, pass in plan.passes { pass.extra == 0 } by {
+      prove suits_layout(
+        chain.links[i].stage.output,
+        plan.region,
+        output_offset(chain.links[i].stage, pass, 0, plan.region, plan.offsets[i]),
+      )
+    }
+  }
+
+  prove every other: Plan {
+    is_placed_in_order(chain, plan.passes, other) == is_placed_in_order(chain, passes, other)
+  } by {
+    only_leads_count(chain, plan.passes, passes, other)
+  }
+
   plan
 }
 
 // Returns the memory that the chain would need if no stage's output overlapped its input.
 pub fn separate_bytes(chain: Chain) -> Size {
-  claim fits_every_align(chain, result)
+  claim fits_every_align(chain, result) and result <= max_region
   claim every link in chain.links { size_apart(link.stage) <= result }
   claim every smaller in 0..result {
     if fits_every_align(chain, smaller) {
@@ -143,6 +174,7 @@ pub fn separate_bytes(chain: Chain) -> Size {
 
   var most = 0
   for i, link in chain.links {
+    invariant every j in 0..i { size_apart(chain.links[j].stage) <= most }
     invariant if i == 0 {
       most == 0
     } else {
@@ -152,23 +184,64 @@ pub fn separate_bytes(chain: Chain) -> Size {
     most = max(most, link.stage.input.bytes() + link.stage.output.bytes())
   }
 
-  most.round_up(largest_align(chain))
+  align = largest_align(chain)
+  proof larger_align_is_multiple(max_bytes, align)
+  proof multiple_of_multiple(max_region, max_bytes, align)
+  proof rounds_to_least(most, align)
+  most.round_up(align)
 }
 
 fn largest_align(chain: Chain) -> Align {
+  claim every size: Int { fits_every_align(chain, size) == (size % result == 0) }
+  claim if has_default_layouts(chain) { result == 1 }
+
   var largest = chain.input().align
-  for link in chain.links { largest = max(largest, link.stage.output.align) }
+  for i, link in chain.links {
+    invariant largest >= chain.links[0].stage.input.align,
+      every j in 0..i { largest >= chain.links[j].stage.output.align }
+    invariant largest == chain.links[0].stage.input.align
+      or any j in 0..i { largest == chain.links[j].stage.output.align }
+
+    largest = max(largest, link.stage.output.align)
+  }
+
+  prove every size: Int {
+    if size % largest == 0 { fits_every_align(chain, size) }
+  } by {
+    largest_align_decides(chain, largest, size)
+  }
+
   largest
 }
 
 // Returns the smallest size, up to `most`, in which the outputs can be placed in order. A size can
 // fail though a smaller one works, so a binary search won't do.
 fn smallest_region(chain: Chain, passes: [Pass], most: Size) -> Size? {
+  proved require are_tight(chain, passes), most <= max_region
+  claim if result is some(region) {
+    region <= most and holds_each(chain, passes, region) and works_at(chain, passes, region)
+  }
+
+  claim if has_default_layouts(chain) and every pass in passes { pass.needs <= most } {
+    any pass in passes { result == pass.needs }
+  }
+
+  claim fails_below(chain, passes, result else most + 1)
+
   align = largest_align(chain)
   hungriest = passes.max_by(pass => pass.needs) else panic("a chain has at least one stage")
   var region = hungriest.needs.round_up(align)
+  proof rounds_to_least(hungriest.needs, align)
+  prove fails_below(chain, passes, hungriest.needs)
   while region <= most {
+    invariant region % align == 0,
+      hungriest.needs <= region <= 2 * max_region,
+      fails_below(chain, passes, region)
+    invariant if has_default_layouts(chain) { region == hungriest.needs }
+    decreases most - region
+
     growth = fails_through(chain, passes, region) else return region
+    proof next_multiple(region, growth, align)
     region += growth.round_down(align) + align
   }
 
@@ -179,14 +252,68 @@ fn smallest_region(chain: Chain, passes: [Pass], most: Size) -> Size? {
 // how far the region can grow and still be sure to fail. A long row that has to stay whole can rule
 // out millions of sizes, and this saves trying each one.
 fn fails_through(chain: Chain, passes: [Pass], region: Size) -> Size? {
+  proved require are_tight(chain, passes), holds_each(chain, passes, region), region <= max_region
+  claim if has_default_layouts(chain) { result is none }
+  claim if result is none { works_at(chain, passes, region) }
+  claim if result is some(growth) {
+    region + growth <= max_region and every other: Plan {
+      if is_grown(chain, passes, other, region, growth) { not is_roomy(other) }
+    }
+  }
+
   var cut = Trend { now: 0, slope: 0, lasts: max_region - region }
   for i, link in chain.links {
+    invariant 0 <= cut.now <= region, cut.slope.abs() <= 3 * i, region + cut.lasts <= max_region
+    invariant every other: Plan {
+      if is_grown(chain, passes, other, region, cut.lasts) {
+        other.offsets[i] == offset_for(other.region, after_growth(cut, other.region - region))
+      }
+    }
+
+    invariant every other: Plan {
+      if is_grown(chain, passes, other, region, 0) {
+        every j in 0..i { other.passes[j].needs <= region }
+      }
+    }
+
     (stage, pass) = (link.stage, passes[i])
     at_lead = Trend { ..cut, now: cut.now - output_shift(stage, pass) }
     (extra, moved) = extra_trend(stage.output, pass.direction, region, at_lead)
+    prove every other: Plan {
+      if is_grown(chain, passes, other, region, extra.lasts) {
+        other.passes[i].extra == after_growth(extra, other.region - region)
+          and other.offsets[i + 1]
+            == offset_for(other.region, after_growth(moved, other.region - region))
+      }
+    } by {
+      growth = other.region - region
+      adding_a_multiple(growth, region, stage.output.align)
+      prove follows(stage.output, pass.direction, region, at_lead, extra, moved, growth)
+      shifted_cut(
+        other.region,
+        after_growth(cut, growth),
+        output_start(stage, pass.direction, pass.lead.bytes),
+      )
+      one_fewest_extra(
+        stage,
+        other.passes[i],
+        other.region,
+        other.offsets[i],
+        after_growth(extra, growth),
+      )
+    }
+
     shortfall = with_extra(stage, pass, extra.now).needs - region
     if shortfall > 0 {
-      return margin_lasts(shortfall - 1, extra.slope - 1, extra.lasts)
+      growth = margin_lasts(shortfall - 1, extra.slope - 1, extra.lasts)
+      prove every other: Plan {
+        if is_grown(chain, passes, other, region, growth) { other.passes[i].needs > other.region }
+      } by {
+        prove is_grown(chain, passes, other, region, extra.lasts)
+        prove shortfall - 1 + (extra.slope - 1) * (other.region - region) >= 0
+      }
+
+      return growth
     }
 
     cut = moved
@@ -199,22 +326,73 @@ fn fails_through(chain: Chain, passes: [Pass], region: Size) -> Size? {
 type Placing = in_order | alternating
 
 fn place(chain: Chain, passes: [Pass], region: Size, placing: Placing) -> Plan {
+  proved require are_tight(chain, passes), holds_each(chain, passes, region), region <= max_region
+  proved require placing is :in_order
+    or every link in chain.links { size_apart(link.stage) <= region }
+  claim result.region == region and is_laid_out(chain, passes, result)
+  claim if placing is :in_order { is_placed_in_order(chain, passes, result) }
+  claim if placing is :alternating { alternates(chain, result) and is_roomy(result) }
+
   var placed = List<Pass>(), offsets: List<Size> = [0]
   for i, link in chain.links {
+    invariant placed.size == i,
+      offsets.size == i + 1,
+      offsets[0] == 0,
+      every offset in offsets { offset < region }
+    invariant every j in 0..i {
+      is_moved(chain.links[j].stage, passes[j], placed[j], region, offsets[j], offsets[j + 1])
+    }
+
+    invariant if placing is :in_order {
+      every j in 0..i {
+        is_fewest_extra(chain.links[j].stage, placed[j], region, offsets[j])
+      }
+    }
+
+    invariant if placing is :alternating {
+      every j in 0..i {
+        placed[j].needs <= region
+          and offsets[j + 1]
+            == if j % 2 == 0 { region - size_of(chain.links[j].stage.output) } else { 0 }
+      }
+    }
+
     (stage, pass) = (link.stage, passes[i])
     at_lead = offset_after(stage, pass, region, offsets[i])
     extra = match placing {
       :in_order => extra_bytes(stage.output, pass.direction, region, at_lead)
       :alternating => {
         target = if i % 2 == 0 { region - stage.output.bytes() } else { 0 }
-        (if pass.direction is :forward { at_lead - target } else { target - at_lead }).floor_mod(
-          region
-        )
+        away = if pass.direction is :forward { at_lead - target } else { target - at_lead }
+        away.floor_mod(region)
       }
     }
 
-    placed.push(with_extra(stage, pass, extra))
-    offsets.push(offset_after(stage, placed[i], region, offsets[i]))
+    moved = with_extra(stage, pass, extra)
+    output_at = offset_after(stage, moved, region, offsets[i])
+    prove if placing is :in_order { is_fewest_extra(stage, moved, region, offsets[i]) } by {
+      one_fewest_extra(stage, moved, region, offsets[i], extra)
+    }
+
+    prove if placing is :alternating {
+      moved.needs <= region
+        and output_at == (if i % 2 == 0 { region - size_of(stage.output) } else { 0 })
+        and suits_layout(stage.output, region, output_at)
+    } by {
+      opposite_ends_fit(
+        stage,
+        pass,
+        region,
+        offsets[i],
+        if i % 2 == 0 { region - size_of(stage.output) } else { 0 },
+        extra,
+      )
+      either_end_suits(stage.output, region)
+    }
+
+    prove is_moved(stage, pass, moved, region, offsets[i], output_at)
+    placed.push(moved)
+    offsets.push(output_at)
   }
 
   Plan { region, passes: placed, offsets }
@@ -228,8 +406,7 @@ fn with_extra(stage: Stage, pass: Pass, extra: Size) -> Pass {
 // An open direction goes to the one that needs less memory, then to the one with the smaller lead,
 // and then to forward.
 fn choose_pass(link: Link) -> Pass {
-  claim suits(link.stage, result)
-  claim is_smallest_region(link.stage, result.direction, result.lead.bytes, result.needs)
+  claim is_tight(link.stage, result)
   claim link.direction is none or link.direction == result.direction
   claim if link.direction is none { is_best_direction(link.stage, result) }
   claim needs_at_least(link, result.needs)
@@ -245,8 +422,7 @@ fn choose_pass(link: Link) -> Pass {
 // Each buffer has to fit. So does the lead, in the part of the circle that the stage never reads,
 // or the first writes would come around onto the last reads.
 fn pass_going(stage: Stage, direction: Direction) -> Pass {
-  claim result.direction == direction and suits(stage, result)
-  claim is_smallest_region(stage, direction, result.lead.bytes, result.needs)
+  claim result.direction == direction and is_tight(stage, result)
 
   lead = smallest_lead(stage, direction)
   largest_buffer = max(stage.input.bytes(), stage.output.bytes())

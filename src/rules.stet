@@ -189,14 +189,16 @@ pub spec fn is_aligned(image: Image, region: Int, offset: Int) -> Bool {
   every y in 0..image.height { address_of(region, offset, y * image.row) % image.align == 0 }
 }
 
+pub spec fn is_pixel_whole(image: Image, region: Int, offset: Int, x: Int, y: Int) -> Bool {
+  address_of(region, offset, y * image.row + x * image.pixel) + image.pixel <= region
+}
+
 // Every pixel or row that has to stay whole ends before the region does, or with it.
 pub spec fn is_uncut(image: Image, region: Int, offset: Int) -> Bool {
   match image.whole {
     :byte => true
     :pixel => every y in 0..image.height {
-      every x in 0..image.width {
-        address_of(region, offset, y * image.row + x * image.pixel) + image.pixel <= region
-      }
+      every x in 0..image.width { is_pixel_whole(image, region, offset, x, y) }
     }
     :row => every y in 0..image.height {
       address_of(region, offset, y * image.row) + image.row <= region

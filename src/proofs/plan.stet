@@ -3,7 +3,7 @@ part of plan
 
 // How far a write's address is behind a later read's, on a line.
 spec fn distance(stage: Stage, pass: Pass, access: Access) -> Int {
-  pass.lead.bytes - clashing_lead(stage, pass.direction, access)
+  pass.lead.bytes + pass.extra - clashing_lead(stage, pass.direction, access)
 }
 
 // All that the plan relies on in a pass.
@@ -11,7 +11,6 @@ spec fn suits(stage: Stage, pass: Pass) -> Bool {
   is_smallest_safe(stage, pass.direction, pass.lead.bytes)
     and shows_its_cause(stage, pass.direction, pass.lead)
     and max(size_of(stage.input), size_of(stage.output)) <= pass.needs
-    and pass.needs <= size_apart(stage)
     and every access: Access {
       if is_hazard(stage, pass.direction, access) { 0 < distance(stage, pass, access) < pass.needs }
     }
@@ -39,10 +38,13 @@ proof fn stay_apart(first: Int, second: Int, turns: Int, region: Int) {
 proof fn any_offset_is_safe(stage: Stage, pass: Pass, region: Int, input_at: Int, output_at: Int) {
   require suits(stage, pass), region >= pass.needs, region > 0, input_at >= 0
   require output_at
-    == (input_at + output_start(stage, pass.direction, pass.lead.bytes)).floor_mod(region)
+    == (input_at + output_start(stage, pass.direction, pass.lead.bytes + pass.extra)).floor_mod(
+      region
+    )
   claim is_safe_in_region(stage, pass.direction, region, input_at, output_at)
 
-  turns = (input_at + output_start(stage, pass.direction, pass.lead.bytes)).floor_div(region)
+  turns =
+    (input_at + output_start(stage, pass.direction, pass.lead.bytes + pass.extra)).floor_div(region)
   prove every access: Access {
     if is_hazard(stage, pass.direction, access) {
       (output_at + access.written) % region != (input_at + access.read) % region
@@ -92,6 +94,25 @@ proof fn last_step_reads_deepest(stage: Stage, direction: Direction) {
   reads_its_pixels(stage, last_step(stage, :forward), x, y, stage.input.pixel - 1)
 }
 
+// A stage's reach runs from the edge of its input where it begins, through the farthest byte it
+// reads.
+pub proof fn reach_ends_at_the_farthest_read(
+  stage: Stage,
+  direction: Direction,
+  step: Step,
+  byte: Int,
+) {
+  spec depth = if direction is :forward { byte + 1 } else { size_of(stage.input) - byte }
+  claim if is_step(stage, step) and reads(stage, step, byte) { depth <= reach_of(stage, direction) }
+  claim if depth == reach_of(stage, direction) { is_needed(stage, byte) }
+
+  last_step_reads_deepest(stage, direction)
+  prove is_step(stage, last_step(stage, direction))
+  if is_step(stage, step) and reads(stage, step, byte) {
+    read_is_inside(stage, Access { writer: step, written: 0, reader: step, read: byte })
+  }
+}
+
 // In a smaller circle, one of the bytes in the lead comes around onto the last step's deepest read.
 proof fn smaller_region_clashes(stage: Stage, pass: Pass, region: Int) {
   require shows_its_cause(stage, pass.direction, pass.lead)
@@ -119,7 +140,7 @@ proof fn smaller_region_clashes(stage: Stage, pass: Pass, region: Int) {
 }
 
 proof fn needs_are_exact(stage: Stage, pass: Pass) {
-  require suits(stage, pass)
+  require suits(stage, pass), pass.extra == 0
   require pass.needs == max(
     max(size_of(stage.input), size_of(stage.output)),
     pass.lead.bytes + reach_of(stage, pass.direction),

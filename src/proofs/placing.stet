@@ -1,0 +1,266 @@
+// Why the search finds the smallest region, and why either way of placing the outputs is safe.
+part of plan
+
+// A pass at its lead, before any extra bytes.
+spec fn is_tight(stage: Stage, pass: Pass) -> Bool {
+  suits(stage, pass)
+    and pass.extra == 0
+    and pass.lead.bytes <= size_of(stage.output)
+    and 0 < reach_of(stage, pass.direction) <= size_of(stage.input)
+    and pass.needs == needs_of(stage, pass.direction, pass.lead.bytes)
+    and is_smallest_region(stage, pass.direction, pass.lead.bytes, pass.needs)
+}
+
+spec fn are_tight(chain: Chain, passes: [Pass]) -> Bool {
+  passes.size == chain.links.size
+    and every i, link in chain.links { is_tight(link.stage, passes[i]) }
+}
+
+// The size is one that the search may try.
+spec fn holds_each(chain: Chain, passes: [Pass], region: Int) -> Bool {
+  region > 0 and fits_every_align(chain, region) and every pass in passes { pass.needs <= region }
+}
+
+// Placing the outputs in order, in a region at most `growth` bytes larger, gives this plan.
+spec fn is_grown(chain: Chain, passes: [Pass], plan: Plan, region: Int, growth: Int) -> Bool {
+  is_placed_in_order(chain, passes, plan) and region <= plan.region <= region + growth
+}
+
+spec fn works_at(chain: Chain, passes: [Pass], region: Int) -> Bool {
+  every other: Plan {
+    if is_grown(chain, passes, other, region, 0) { is_roomy(other) }
+  }
+}
+
+spec fn fails_below(chain: Chain, passes: [Pass], region: Int) -> Bool {
+  every other: Plan {
+    if is_placed_in_order(chain, passes, other) and other.region < region { not is_roomy(other) }
+  }
+}
+
+proof fn only_leads_count(chain: Chain, first: [Pass], second: [Pass], plan: Plan) {
+  require first.size == second.size,
+    every i, pass in first {
+      pass.direction == second[i].direction and pass.lead.bytes == second[i].lead.bytes
+    }
+
+  claim is_placed_in_order(chain, first, plan) == is_placed_in_order(chain, second, plan)
+}
+
+proof fn largest_align_decides(chain: Chain, largest: Align, size: Int) {
+  require size % largest == 0, largest >= chain.links[0].stage.input.align
+  require every link in chain.links { largest >= link.stage.output.align }
+  claim fits_every_align(chain, size)
+
+  prove every link in chain.links {
+    size % link.stage.input.align == 0 and size % link.stage.output.align == 0
+  } by {
+    larger_align_is_multiple(largest, link.stage.input.align)
+    larger_align_is_multiple(largest, link.stage.output.align)
+    multiple_of_multiple(size, largest, link.stage.input.align)
+    multiple_of_multiple(size, largest, link.stage.output.align)
+  }
+}
+
+proof fn rounds_to_least(bytes: Size, align: Align) {
+  claim every size: Int {
+    if size >= bytes and size % align == 0 { size >= bytes.round_up(align) }
+  }
+
+  prove every size: Int {
+    if bytes <= size < bytes.round_up(align) { size % align != 0 }
+  } by {
+    if size % align == 0 { multiples_are_apart(size, bytes.round_up(align), align) }
+  }
+}
+
+proof fn next_multiple(region: Size, growth: Size, align: Align) {
+  spec next = region + growth.round_down(align) + align
+
+  require region % align == 0
+
+  claim next % align == 0 and every size in region + growth + 1..next { size % align != 0 }
+
+  adding_a_multiple(region, growth.round_down(align), align)
+  adding_a_multiple(region + growth.round_down(align), align, align)
+  prove every size in region + growth + 1..next { size % align != 0 } by {
+    if size % align == 0 { multiples_are_apart(size, next, align) }
+  }
+}
+
+proof fn shifted_cut(region: Int, cut: Int, shift: Int) {
+  require region > 0
+  claim address_of(region, offset_for(region, cut), shift) == offset_for(region, cut - shift)
+
+  remainder_of_sum(-cut, shift, region)
+}
+
+proof fn moves_add_up(stage: Stage, pass: Pass, region: Int, input_at: Int, extra: Int) {
+  require region > 0
+  claim output_offset(stage, pass, extra, region, input_at)
+    == moved_by(pass.direction, region, output_offset(stage, pass, 0, region, input_at), extra)
+
+  remainder_of_sum(
+    input_at + output_start(stage, pass.direction, pass.lead.bytes),
+    if pass.direction is :forward { -extra } else { extra },
+    region,
+  )
+}
+
+// The fewest bytes from where the lead puts the output are the stage's fewest extra bytes.
+proof fn one_fewest_extra(stage: Stage, pass: Pass, region: Int, input_at: Int, extra: Int) {
+  spec at_lead = output_offset(stage, pass, 0, region, input_at)
+
+  require region > 0, is_fewest(stage.output, pass.direction, region, at_lead, extra)
+
+  claim is_fewest_extra(stage, pass, region, input_at) == (pass.extra == extra)
+  claim output_offset(stage, pass, extra, region, input_at)
+    == moved_by(pass.direction, region, at_lead, extra)
+
+  moves_add_up(stage, pass, region, input_at, extra)
+  moves_add_up(stage, pass, region, input_at, pass.extra)
+  prove every fewer in 0..extra {
+    not suits_layout(stage.output, region, output_offset(stage, pass, fewer, region, input_at))
+  } by {
+    moves_add_up(stage, pass, region, input_at, fewer)
+  }
+}
+
+// With its buffers at opposite ends of a region that holds both, a stage needs no more than that.
+proof fn opposite_ends_fit(
+  stage: Stage,
+  pass: Pass,
+  region: Int,
+  input_at: Int,
+  output_at: Int,
+  extra: Int,
+) {
+  spec at_lead = output_offset(stage, pass, 0, region, input_at)
+  spec (input_bytes, output_bytes) = (size_of(stage.input), size_of(stage.output))
+
+  require pass.lead.bytes <= output_bytes,
+    reach_of(stage, pass.direction) <= input_bytes,
+    size_apart(stage) <= region
+  require (input_at == 0 and output_at == region - output_bytes)
+    or (input_at == region - input_bytes and output_at == 0)
+  require extra
+    == (if pass.direction is :forward {
+      at_lead - output_at
+    } else {
+      output_at - at_lead
+    }).floor_mod(region)
+
+  claim needs_of(stage, pass.direction, pass.lead.bytes + extra) <= region
+  claim output_offset(stage, pass, extra, region, input_at) == output_at
+
+  unreduced = input_at + output_start(stage, pass.direction, pass.lead.bytes)
+  gap = if (pass.direction is :forward) == (input_at == 0) {
+    output_bytes
+  } else {
+    region - input_bytes
+  }
+
+  prove -region < unreduced < 2 * region
+  prove at_lead
+    == if unreduced < 0 {
+      unreduced + region
+    } else if unreduced >= region {
+      unreduced - region
+    } else {
+      unreduced
+    }
+
+  prove extra == gap - pass.lead.bytes
+}
+
+// `moved` is `pass` with some extra bytes, which put its output at a suitable offset.
+spec fn is_moved(
+  stage: Stage,
+  pass: Pass,
+  moved: Pass,
+  region: Int,
+  input_at: Int,
+  output_at: Int,
+) -> Bool {
+  moved.direction == pass.direction
+    and moved.lead == pass.lead
+    and moved.needs == needs_of(stage, moved.direction, moved.lead.bytes + moved.extra)
+    and output_at == output_offset(stage, moved, moved.extra, region, input_at)
+    and suits_layout(stage.output, region, output_at)
+}
+
+// What both ways of placing the outputs have in common.
+spec fn is_laid_out(chain: Chain, passes: [Pass], plan: Plan) -> Bool {
+  passes.size == chain.links.size
+    and plan.passes.size == chain.links.size
+    and plan.offsets.size == chain.links.size + 1
+    and plan.offsets[0] == 0
+    and every offset in plan.offsets { offset < plan.region }
+    and every i, link in chain.links {
+      is_moved(
+        link.stage,
+        passes[i],
+        plan.passes[i],
+        plan.region,
+        plan.offsets[i],
+        plan.offsets[i + 1],
+      )
+    }
+}
+
+// Extra bytes only put each write further behind the reads, and they count in the stage's needs.
+proof fn moved_pass_suits(stage: Stage, pass: Pass, moved: Pass) {
+  require is_tight(stage, pass), moved.direction == pass.direction, moved.lead == pass.lead
+  require moved.needs == needs_of(stage, moved.direction, moved.lead.bytes + moved.extra)
+  claim suits(stage, moved)
+
+  prove every access: Access {
+    if is_hazard(stage, moved.direction, access) {
+      0 < distance(stage, moved, access) < moved.needs
+    }
+  } by {
+    read_is_inside(stage, access)
+    write_is_inside(stage, access)
+  }
+}
+
+proof fn laid_out_plan_is_safe(chain: Chain, passes: [Pass], plan: Plan) {
+  require are_tight(chain, passes),
+    is_laid_out(chain, passes, plan),
+    is_roomy(plan),
+    fits_every_align(chain, plan.region)
+  claim every i, link in chain.links {
+    is_safe_in_region(
+      link.stage,
+      plan.passes[i].direction,
+      plan.region,
+      plan.offsets[i],
+      plan.offsets[i + 1],
+    )
+  }
+
+  claim every i, link in chain.links {
+    suits_layout(link.stage.input, plan.region, plan.offsets[i])
+  }
+
+  prove every i, link in chain.links {
+    is_safe_in_region(
+      link.stage,
+      plan.passes[i].direction,
+      plan.region,
+      plan.offsets[i],
+      plan.offsets[i + 1],
+    )
+  } by {
+    moved_pass_suits(link.stage, passes[i], plan.passes[i])
+    any_offset_is_safe(
+      link.stage,
+      plan.passes[i],
+      plan.region,
+      plan.offsets[i],
+      plan.offsets[i + 1],
+    )
+  }
+
+  either_end_suits(chain.links[0].stage.input, plan.region)
+}
