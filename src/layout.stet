@@ -26,8 +26,6 @@ pub fn extra_bytes(image: Image, direction: Direction, region: Size, offset: Siz
   byte = if direction is :forward { region - 1 - offset } else { (region - offset) % region }
   run = run_holding(image, byte)
   block = run.block_holding(byte)
-  proof block_of_run(image, run, block.start)
-  proof remainder_is(offset - region, region, -1, offset)
   proof nearest_edge_is_fewest(image, direction, region, offset, byte, block.start, block.end)
   if direction is :forward { block.end - 1 - byte } else { byte - block.start }
 }
@@ -40,44 +38,27 @@ fn run_holding(image: Image, byte: Size) -> Run {
   claim result.start <= byte < result.end and is_run(image, result)
 
   proof larger_align_is_multiple(max_bytes, image.align)
-  proof multiple_of_multiple(max_region, max_bytes, image.align)
   proof product_is_multiple(image.height, image.row, image.align)
   if image.whole is :byte {
     return Run { start: 0, end: max_region, block_size: image.align }
   }
 
   if byte >= image.bytes() {
-    run = Run { start: image.bytes(), end: max_region, block_size: image.align }
-    prove every cut in run.start..run.end {
-      is_edge(image, cut) == ((cut - run.start) % run.block_size == 0)
-    } by {
-      edges_are_aligned(image, run.start, cut)
-    }
-
-    return run
+    return Run { start: image.bytes(), end: max_region, block_size: image.align }
   }
 
   if image.whole is :row {
-    prove every cut in 0..image.bytes() {
-      if cut % image.row == 0 { is_edge(image, cut) }
-    } by {
-      row_starts_are_edges(image, cut)
-    }
-
     return Run { start: 0, end: image.bytes(), block_size: image.row }
   }
 
   row_start = byte.round_down(image.row)
   free_slack = row_start + (image.width * image.pixel).round_up(image.align)
   if byte >= free_slack {
-    run = Run { start: free_slack, end: row_start + image.row, block_size: image.align }
-    proof slack_is_a_run(image, row_start, run)
-    return run
+    return Run { start: free_slack, end: row_start + image.row, block_size: image.align }
   }
 
   // The fewest pixels that make a multiple of `align`.
   block_size = image.align / image.align.gcd(image.pixel) * image.pixel
-  proof common_multiples(image.align, image.pixel, 0)
   run = Run { start: row_start, end: free_slack, block_size }
   proof pixels_are_a_run(image, run)
   run
@@ -157,11 +138,7 @@ pub fn extra_trend(image: Image, direction: Direction, region: Size, cut: Trend)
     (size, from) = (region + growth, after_growth(cut, growth))
     (byte_then, shift) = (byte + slope * growth, edge_slope * growth)
     prove bounds.start <= byte_then < bounds.end and byte_then < size
-    adding_a_multiple(region, growth, image.align)
-    if run.block_size == image.align {
-      product_is_multiple(slope, growth, image.align)
-      block_slides(image, run, block.start, byte, shift)
-    }
+    if run.block_size == image.align { block_slides(image, run, block.start, byte, shift) }
 
     same_offset(
       size,

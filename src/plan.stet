@@ -129,14 +129,12 @@ pub fn make_plan(chain: Chain) -> Plan {
   claim terminates
 
   passes = chain.links.map(link => choose_pass(link))
-  prove are_tight(chain, passes)
   most = separate_bytes(chain)
   plan = match smallest_region(chain, passes, most) {
     some(region) => place(chain, passes, region, :in_order)
     none => place(chain, passes, most, :alternating)
   }
 
-  prove is_laid_out(chain, passes, plan) and is_roomy(plan)
   proof laid_out_plan_is_safe(chain, passes, plan)
   proof safe_plan_loses_nothing(chain, plan)
   prove if has_default_layouts(chain) {
@@ -185,7 +183,6 @@ pub fn separate_bytes(chain: Chain) -> Size {
   }
 
   align = largest_align(chain)
-  proof larger_align_is_multiple(max_bytes, align)
   proof multiple_of_multiple(max_region, max_bytes, align)
   proof rounds_to_least(most, align)
   most.round_up(align)
@@ -237,7 +234,6 @@ fn smallest_region(chain: Chain, passes: [Pass], most: Size) -> Size? {
     invariant region % align == 0,
       hungriest.needs <= region <= 2 * max_region,
       fails_below(chain, passes, region)
-    invariant if has_default_layouts(chain) { region == hungriest.needs }
     decreases most - region
 
     growth = fails_through(chain, passes, region) else return region
@@ -339,9 +335,6 @@ fn place(chain: Chain, passes: [Pass], region: Size, placing: Placing) -> Plan {
       offsets.size == i + 1,
       offsets[0] == 0,
       every offset in offsets { offset < region }
-    invariant every j in 0..i {
-      is_moved(chain.links[j].stage, passes[j], placed[j], region, offsets[j], offsets[j + 1])
-    }
 
     invariant if placing is :in_order {
       every j in 0..i {

@@ -24,9 +24,6 @@ proof fn address_after_cut(region: Int, cut: Int, byte: Int) {
   require 0 <= byte < region, 0 <= cut <= region
   claim address_of(region, offset_for(region, cut), byte)
     == if byte < cut { region - cut + byte } else { byte - cut }
-
-  remainder_of_sum(-cut, byte, region)
-  if byte < cut { remainder_is(byte - cut, region, -1, region - cut + byte) }
 }
 
 proof fn aligned_at_edge(image: Image, region: Int, cut: Int) {
@@ -36,15 +33,9 @@ proof fn aligned_at_edge(image: Image, region: Int, cut: Int) {
   prove every y in 0..image.height {
     (address_of(region, offset_for(region, cut), y * image.row) % image.align == 0)
       == (cut % image.align == 0)
-  } by {
-    mul_monotonic(y + 1, image.height, image.row)
-    address_after_cut(region, cut, y * image.row)
-    product_is_multiple(y, image.row, image.align)
-    adding_a_multiple(-cut, y * image.row, image.align)
-    adding_a_multiple(y * image.row - cut, region, image.align)
   }
 
-  prove (address_of(region, offset_for(region, cut), 0 * image.row) % image.align == 0)
+  prove (address_of(region, offset_for(region, cut), 0) % image.align == 0)
     == (cut % image.align == 0)
 }
 
@@ -53,29 +44,7 @@ proof fn row_is_cut(image: Image, region: Int, cut: Int, y: Int) {
   claim (address_of(region, offset_for(region, cut), y * image.row) + image.row > region)
     == (y == cut / image.row and cut % image.row != 0)
 
-  mul_monotonic(y + 1, image.height, image.row)
   address_after_cut(region, cut, y * image.row)
-  if y * image.row < cut < (y + 1) * image.row {
-    division_is_unique(cut, image.row, y, cut - y * image.row)
-  }
-}
-
-proof fn pixel_is_cut(image: Image, region: Int, cut: Int, x: Int, y: Int) {
-  require can_hold(region, image), 0 <= cut <= region, 0 <= x < image.width, 0 <= y < image.height
-  claim (address_of(region, offset_for(region, cut), y * image.row + x * image.pixel) + image.pixel
-      > region)
-    == (y == cut / image.row
-      and x == cut % image.row / image.pixel
-      and cut % image.row % image.pixel != 0)
-
-  start = y * image.row + x * image.pixel
-  mul_monotonic(y + 1, image.height, image.row)
-  mul_monotonic(x + 1, image.width, image.pixel)
-  address_after_cut(region, cut, start)
-  if start < cut < start + image.pixel {
-    division_is_unique(cut, image.row, y, cut - y * image.row)
-    division_is_unique(cut % image.row, image.pixel, x, cut - start)
-  }
 }
 
 proof fn suits_at_edge(image: Image, region: Int, cut: Int) {
@@ -88,27 +57,10 @@ proof fn suits_at_edge(image: Image, region: Int, cut: Int) {
   quotient_bound(cut, image.row, image.height)
   quotient_bound(cut % image.row, image.pixel, image.width)
   if image.whole is :row {
-    if cut_y < image.height and cut % image.row != 0 {
-      row_is_cut(image, region, cut, cut_y)
-      prove not is_uncut(image, region, offset)
-    } else {
-      prove every y in 0..image.height {
-        address_of(region, offset, y * image.row) + image.row <= region
-      } by {
-        row_is_cut(image, region, cut, y)
-      }
-    }
+    if cut_y < image.height and cut % image.row != 0 { row_is_cut(image, region, cut, cut_y) }
   } else if image.whole is :pixel {
     if cut_y < image.height and cut_x < image.width and cut % image.row % image.pixel != 0 {
-      pixel_is_cut(image, region, cut, cut_x, cut_y)
       prove not is_pixel_whole(image, region, offset, cut_x, cut_y)
-      prove not is_uncut(image, region, offset)
-    } else {
-      prove every y in 0..image.height {
-        every x in 0..image.width { is_pixel_whole(image, region, offset, x, y) }
-      } by {
-        pixel_is_cut(image, region, cut, x, y)
-      }
     }
   }
 }
@@ -130,22 +82,7 @@ proof fn edges_are_aligned(image: Image, start: Int, cut: Int) {
   adding_a_multiple(cut - start, start, image.align)
 }
 
-proof fn row_starts_are_edges(image: Image, cut: Int) {
-  require cut % image.row == 0
-  claim is_edge(image, cut)
-
-  multiple_of_multiple(cut, image.row, image.align)
-}
-
 spec fn pixels_end(image: Image) -> Int { (image.width * image.pixel).round_up(image.align) }
-
-proof fn pixels_end_in_row(image: Image) {
-  claim pixels_end(image) <= image.row
-
-  if pixels_end(image) > image.row {
-    multiples_are_apart(image.row, pixels_end(image), image.align)
-  }
-}
 
 // Within a row that may be cut between its pixels, only the column counts.
 proof fn edges_in_row(image: Image, row_start: Int, column: Int) {
@@ -155,32 +92,10 @@ proof fn edges_in_row(image: Image, row_start: Int, column: Int) {
   claim is_edge(image, row_start + column)
     == (column % image.align == 0 and (column % image.pixel == 0 or column >= pixels_end(image)))
 
-  pixels_end_in_row(image)
-  multiple_of_multiple(row_start, image.row, image.align)
   adding_a_multiple(column, row_start, image.align)
   adding_a_multiple(column, row_start, image.row)
-  product_is_multiple(image.height, image.row, image.row)
-  multiples_are_apart(row_start, size_of(image), image.row)
   if column % image.align == 0 and column < pixels_end(image) {
     multiples_are_apart(column, pixels_end(image), image.align)
-  }
-}
-
-proof fn slack_is_a_run(image: Image, row_start: Int, run: Run) {
-  require image.whole is :pixel, 0 <= row_start < size_of(image), row_start % image.row == 0
-  require run.start == row_start + pixels_end(image),
-    run.end == row_start + image.row,
-    run.block_size == image.align
-  claim is_run(image, run)
-
-  pixels_end_in_row(image)
-  edges_in_row(image, row_start, pixels_end(image))
-  edges_in_row(image, row_start, image.row)
-  prove every cut in run.start..run.end {
-    is_edge(image, cut) == ((cut - run.start) % run.block_size == 0)
-  } by {
-    edges_in_row(image, row_start, cut - row_start)
-    edges_are_aligned(image, run.start, cut)
   }
 }
 
@@ -190,8 +105,6 @@ proof fn pixels_are_a_run(image: Image, run: Run) {
     run.block_size == image.align / image.align.gcd(image.pixel) * image.pixel
   claim is_run(image, run)
 
-  pixels_end_in_row(image)
-  edges_in_row(image, run.start, 0)
   edges_in_row(image, run.start, pixels_end(image))
   prove every cut in run.start..run.end {
     is_edge(image, cut) == ((cut - run.start) % run.block_size == 0)
@@ -212,13 +125,6 @@ proof fn block_of_run(image: Image, run: Run, start: Int) {
     run.start <= start < run.end,
     (start - run.start) % run.block_size == 0
   claim is_block(image, start, min(start + run.block_size, run.end))
-
-  adding_a_multiple(run.block_size, start - run.start, run.block_size)
-  prove every cut in start + 1..min(start + run.block_size, run.end) {
-    not is_edge(image, cut)
-  } by {
-    adding_a_multiple(cut - start, start - run.start, run.block_size)
-  }
 }
 
 // Where an image starts, if it's moved from `offset` by so many bytes, away from its input.
@@ -271,7 +177,6 @@ proof fn nearest_edge_is_fewest(
     not suits_layout(image, region, moved_by(direction, region, offset, fewer))
   } by {
     moved = if direction is :forward { cut + fewer } else { cut - fewer }
-    remainder_of_sum(-cut, cut - moved, region)
     suits_at_edge(image, region, moved)
   }
 }
@@ -281,8 +186,6 @@ pub proof fn either_end_suits(image: Image, region: Int) {
   require can_hold(region, image)
   claim suits_layout(image, region, 0) and suits_layout(image, region, region - size_of(image))
 
-  product_is_multiple(image.height, image.row, image.align)
-  remainder_is(-size_of(image), region, -1, region - size_of(image))
   suits_at_edge(image, region, 0)
   suits_at_edge(image, region, size_of(image))
 }
@@ -325,10 +228,6 @@ proof fn block_slides(image: Image, run: Run, start: Int, byte: Int, shift: Int)
   claim is_block(image, start + shift, start + shift + image.align)
 
   edges_are_aligned(image, run.start, start)
-  adding_a_multiple(start, shift, image.align)
-  edges_are_aligned(image, run.start, start + shift)
-  multiples_are_apart(start, run.end, image.align)
   multiples_are_apart(start + shift, run.end, image.align)
   if start + shift < run.start { multiples_are_apart(start + shift, run.start, image.align) }
-  block_of_run(image, run, start + shift)
 }

@@ -6,46 +6,26 @@ pub proof fn remainder_is(n: Int, divisor: Int, quotient: Int, remainder: Int) {
   claim n.floor_mod(divisor) == remainder and n.floor_div(divisor) == quotient
 }
 
-// Adding the same amount to two numbers with the same remainder keeps them so.
 pub proof fn remainder_of_sum(first: Int, second: Int, divisor: Int) {
   require divisor > 0
   claim (first.floor_mod(divisor) + second).floor_mod(divisor)
     == (first + second).floor_mod(divisor)
-
-  rest = first.floor_mod(divisor) + second
-  remainder_is(
-    first + second,
-    divisor,
-    first.floor_div(divisor) + rest.floor_div(divisor),
-    rest.floor_mod(divisor),
-  )
 }
 
 pub proof fn product_is_multiple(factor: Int, n: Int, divisor: Int) {
   require divisor > 0, n % divisor == 0
   claim (factor * n) % divisor == 0
-
-  remainder_is(factor * n, divisor, factor * (n / divisor), 0)
 }
 
 pub proof fn adding_a_multiple(n: Int, multiple: Int, divisor: Int) {
   require divisor > 0, multiple % divisor == 0
   claim (n + multiple).floor_mod(divisor) == n.floor_mod(divisor)
   claim ((n + multiple) % divisor == 0) == (n % divisor == 0)
-
-  remainder_is(
-    n + multiple,
-    divisor,
-    n.floor_div(divisor) + multiple / divisor,
-    n.floor_mod(divisor),
-  )
 }
 
 pub proof fn multiple_of_multiple(n: Int, large: Int, small: Int) {
   require large > 0, small > 0, n % large == 0, large % small == 0
   claim n % small == 0
-
-  product_is_multiple(n / large, large, small)
 }
 
 pub proof fn multiples_are_apart(low: Int, high: Int, divisor: Int) {

@@ -57,20 +57,12 @@ proof fn largest_align_decides(chain: Chain, largest: Align, size: Int) {
   } by {
     larger_align_is_multiple(largest, link.stage.input.align)
     larger_align_is_multiple(largest, link.stage.output.align)
-    multiple_of_multiple(size, largest, link.stage.input.align)
-    multiple_of_multiple(size, largest, link.stage.output.align)
   }
 }
 
 proof fn rounds_to_least(bytes: Size, align: Align) {
   claim every size: Int {
     if size >= bytes and size % align == 0 { size >= bytes.round_up(align) }
-  }
-
-  prove every size: Int {
-    if bytes <= size < bytes.round_up(align) { size % align != 0 }
-  } by {
-    if size % align == 0 { multiples_are_apart(size, bytes.round_up(align), align) }
   }
 }
 
@@ -80,12 +72,6 @@ proof fn next_multiple(region: Size, growth: Size, align: Align) {
   require region % align == 0
 
   claim next % align == 0 and every size in region + growth + 1..next { size % align != 0 }
-
-  adding_a_multiple(region, growth.round_down(align), align)
-  adding_a_multiple(region + growth.round_down(align), align, align)
-  prove every size in region + growth + 1..next { size % align != 0 } by {
-    if size % align == 0 { multiples_are_apart(size, next, align) }
-  }
 }
 
 proof fn shifted_cut(region: Int, cut: Int, shift: Int) {
@@ -118,12 +104,6 @@ proof fn one_fewest_extra(stage: Stage, pass: Pass, region: Int, input_at: Int, 
     == moved_by(pass.direction, region, at_lead, extra)
 
   moves_add_up(stage, pass, region, input_at, extra)
-  moves_add_up(stage, pass, region, input_at, pass.extra)
-  prove every fewer in 0..extra {
-    not suits_layout(stage.output, region, output_offset(stage, pass, fewer, region, input_at))
-  } by {
-    moves_add_up(stage, pass, region, input_at, fewer)
-  }
 }
 
 // With its buffers at opposite ends of a region that holds both, a stage needs no more than that.
@@ -220,7 +200,6 @@ proof fn moved_pass_suits(stage: Stage, pass: Pass, moved: Pass) {
     }
   } by {
     read_is_inside(stage, access)
-    write_is_inside(stage, access)
   }
 }
 

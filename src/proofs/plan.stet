@@ -107,7 +107,6 @@ pub proof fn reach_ends_at_the_farthest_read(
   claim if depth == reach_of(stage, direction) { is_needed(stage, byte) }
 
   last_step_reads_deepest(stage, direction)
-  prove is_step(stage, last_step(stage, direction))
   if is_step(stage, step) and reads(stage, step, byte) {
     read_is_inside(stage, Access { writer: step, written: 0, reader: step, read: byte })
   }
