@@ -100,11 +100,10 @@ pub fn extra_trend(image: Image, direction: Direction, region: Size, cut: Trend)
     }
   }
 
-  // This is the byte at the last address going forward, and at the first going backward.
+  // As in `extra_bytes`. Each turn of the circle that's taken off is longer in a larger region.
   beside_cut = if direction is :forward { cut.now - 1 } else { cut.now }
   byte = beside_cut.floor_mod(region)
   slope = cut.slope - beside_cut.floor_div(region)
-
   prove -3 <= beside_cut.floor_div(region) <= 2
 
   run = run_holding(image, byte)
@@ -124,6 +123,7 @@ pub fn extra_trend(image: Image, direction: Direction, region: Size, cut: Trend)
     (block, 0)
   }
 
+  // The byte has to stay within one turn of the circle, and within those bounds.
   var lasts = margin_lasts(region - 1 - byte, 1 - slope, cut.lasts)
   lasts = margin_lasts(byte - bounds.start, slope, lasts)
   lasts = margin_lasts(bounds.end - 1 - byte, -slope, lasts)
@@ -140,21 +140,10 @@ pub fn extra_trend(image: Image, direction: Direction, region: Size, cut: Trend)
     prove bounds.start <= byte_then < bounds.end and byte_then < size
     if run.block_size == image.align { block_slides(image, run, block.start, byte, shift) }
 
-    same_offset(
-      size,
-      from,
-      if direction is :forward { byte_then + 1 } else { byte_then },
-      beside_cut.floor_div(region),
-    )
-    nearest_edge_is_fewest(
-      image,
-      direction,
-      size,
-      offset_for(size, from),
-      byte_then,
-      block.start + shift,
-      block.end + shift,
-    )
+    cut_then = if direction is :forward { byte_then + 1 } else { byte_then }
+    same_offset(size, from, cut_then, beside_cut.floor_div(region))
+    (start, end) = (block.start + shift, block.end + shift)
+    nearest_edge_is_fewest(image, direction, size, offset_for(size, from), byte_then, start, end)
   }
 
   trends

@@ -137,26 +137,9 @@ pub fn make_plan(chain: Chain) -> Plan {
 
   proof laid_out_plan_is_safe(chain, passes, plan)
   proof safe_plan_loses_nothing(chain, plan)
-  prove if has_default_layouts(chain) {
-    every i, pass in plan.passes { pass.extra == 0 and pass.needs == passes[i].needs }
-  } by {
-    prove every i, pass in passes { pass.needs <= size_apart(chain.links[i].stage) <= most }
-    prove is_placed_in_order(chain, passes, plan)
-    prove every i, pass in plan.passes { pass.extra == 0 } by {
-      prove suits_layout(
-        chain.links[i].stage.output,
-        plan.region,
-        output_offset(chain.links[i].stage, pass, 0, plan.region, plan.offsets[i]),
-      )
-    }
-  }
-
-  prove every other: Plan {
-    is_placed_in_order(chain, plan.passes, other) == is_placed_in_order(chain, passes, other)
-  } by {
-    only_leads_count(chain, plan.passes, passes, other)
-  }
-
+  prove every i, pass in passes { pass.needs <= size_apart(chain.links[i].stage) <= most }
+  proof default_layouts_move_nothing(chain, passes, plan)
+  proof only_leads_count(chain, plan.passes, passes)
   plan
 }
 
@@ -260,12 +243,7 @@ fn fails_through(chain: Chain, passes: [Pass], region: Size) -> Size? {
   var cut = Trend { now: 0, slope: 0, lasts: max_region - region }
   for i, link in chain.links {
     invariant 0 <= cut.now <= region, cut.slope.abs() <= 3 * i, region + cut.lasts <= max_region
-    invariant every other: Plan {
-      if is_grown(chain, passes, other, region, cut.lasts) {
-        other.offsets[i] == offset_for(other.region, after_growth(cut, other.region - region))
-      }
-    }
-
+    invariant is_cut_of(chain, passes, region, i, cut)
     invariant every other: Plan {
       if is_grown(chain, passes, other, region, 0) {
         every j in 0..i { other.passes[j].needs <= region }
@@ -275,30 +253,7 @@ fn fails_through(chain: Chain, passes: [Pass], region: Size) -> Size? {
     (stage, pass) = (link.stage, passes[i])
     at_lead = Trend { ..cut, now: cut.now - output_shift(stage, pass) }
     (extra, moved) = extra_trend(stage.output, pass.direction, region, at_lead)
-    prove every other: Plan {
-      if is_grown(chain, passes, other, region, extra.lasts) {
-        other.passes[i].extra == after_growth(extra, other.region - region)
-          and other.offsets[i + 1]
-            == offset_for(other.region, after_growth(moved, other.region - region))
-      }
-    } by {
-      growth = other.region - region
-      adding_a_multiple(growth, region, stage.output.align)
-      prove follows(stage.output, pass.direction, region, at_lead, extra, moved, growth)
-      shifted_cut(
-        other.region,
-        after_growth(cut, growth),
-        output_start(stage, pass.direction, pass.lead.bytes),
-      )
-      one_fewest_extra(
-        stage,
-        other.passes[i],
-        other.region,
-        other.offsets[i],
-        after_growth(extra, growth),
-      )
-    }
-
+    proof plans_follow_trends(chain, passes, region, i, cut, at_lead, extra, moved)
     shortfall = with_extra(stage, pass, extra.now).needs - region
     if shortfall > 0 {
       growth = margin_lasts(shortfall - 1, extra.slope - 1, extra.lasts)
@@ -357,6 +312,8 @@ fn place(chain: Chain, passes: [Pass], region: Size, placing: Placing) -> Plan {
       :alternating => {
         target = if i % 2 == 0 { region - stage.output.bytes() } else { 0 }
         away = if pass.direction is :forward { at_lead - target } else { target - at_lead }
+        proof opposite_ends_fit(stage, pass, region, offsets[i], target, away.floor_mod(region))
+        proof either_end_suits(stage.output, region)
         away.floor_mod(region)
       }
     }
@@ -365,22 +322,6 @@ fn place(chain: Chain, passes: [Pass], region: Size, placing: Placing) -> Plan {
     output_at = offset_after(stage, moved, region, offsets[i])
     prove if placing is :in_order { is_fewest_extra(stage, moved, region, offsets[i]) } by {
       one_fewest_extra(stage, moved, region, offsets[i], extra)
-    }
-
-    prove if placing is :alternating {
-      moved.needs <= region
-        and output_at == (if i % 2 == 0 { region - size_of(stage.output) } else { 0 })
-        and suits_layout(stage.output, region, output_at)
-    } by {
-      opposite_ends_fit(
-        stage,
-        pass,
-        region,
-        offsets[i],
-        if i % 2 == 0 { region - size_of(stage.output) } else { 0 },
-        extra,
-      )
-      either_end_suits(stage.output, region)
     }
 
     prove is_moved(stage, pass, moved, region, offsets[i], output_at)
