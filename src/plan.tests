@@ -220,6 +220,41 @@ test "the region and the offsets are those that the model finds" (sketch: LaidOu
   expect make_plan(chain) == model_plan(chain)
 }
 
+// A generated chain hardly ever has to alternate, but some of these do.
+test "the model agrees on short signals whose rows stay whole" {
+  var stages = List<Text>()
+  for settings in ["pixel=1", "pixel=2", "pixel=3 align=4", "window=3x1 pad=1,0,1,0"] {
+    for direction in Direction.all {
+      stages.push("\nstage s {settings} direction={direction.name}")
+    }
+  }
+
+  var alternating = 0
+  for first in stages {
+    for second in stages {
+      for third in stages {
+        chain = parse.read_chain("input 5x1 whole=row{first}{second}{third}")
+        expect make_plan(chain) == model_plan(chain)
+        passes = chain.links.map(link => choose_pass(link))
+        if smallest_region(chain, passes, separate_bytes(chain)) is none { alternating += 1 }
+      }
+    }
+  }
+
+  expect alternating == 10
+}
+
+test "the largest rows, pixels and alignments are planned" {
+  layout =
+    each("1024x1 pixel=1048576", "2x1 pixel=536870912", "2x1 pixel=357913941 align=1073741824")
+  (whole, direction) = (each("pixel", "row"), each(Direction.all))
+  smooth = "\nstage s window=3x1 pad=1,0,1,0 direction={direction.name}"
+  chain = parse.read_chain("input {layout} whole={whole}{smooth.repeat(3)}")
+  plan = make_plan(chain)
+  expect plan.passes.all(pass => pass.needs <= plan.region) and plan.region <= 1 << 31
+  expect plan.offsets.all(offset => model.suits_layout(chain.input(), plan.region, offset))
+}
+
 test "at the plan's offsets, every layout is suited and the model finds no clash" (
   sketch: LaidOutSketch,
 ) {
