@@ -56,17 +56,26 @@ The first line is `input WIDTHxHEIGHT`, in pixels. Each further line is `stage N
 | `pad=N` or `LEFT,TOP,RIGHT,BOTTOM` | How far the window may hang over each edge, where it reads nothing. Less than the window | 0 |
 | `direction=forward`, `backward` or `any` | In the order of addresses, in reverse, or the planner's choice | any |
 | `pixel=BYTES` | The size of an output pixel. The input line takes it too | The line before's, or 1 |
-| `row=BYTES` | The size of an output row, with any slack at its end. The input line takes it too | Width times pixel |
+| `row=BYTES` | The size of an output row, with any slack at its end. The input line takes it too | Width times pixel, rounded up to a multiple of `align` |
+| `align=N` | A power of two. Every row starts at an address that's a multiple of N, so a given `row` has to be one. The input line takes it too | The line before's, or 1 |
+| `whole=byte`, `pixel` or `row` | What the region's end may not cut through. With `pixel` it falls between pixels or in a row's slack, and with `row` only between rows, slack included. The input line takes it too | The line before's, or byte |
 
-The output has a pixel for each place where the window fits. A buffer may take up to 1 GiB.
+The output has a pixel for each place where the window fits. A buffer may take up to 1 GiB, slack included.
 
 ## Reading a plan
 - Stages run one after another. **Step (x,y)** reads its whole window, and then writes output pixel (x,y). A row's last pixel is written together with the row's slack.
 - Byte n of a buffer is at `(Offset + n) % region size`. **Wraps at** is the n that lands at address 0, if the buffer crosses the region's end.
-- Going forward, the output starts **Lead** bytes before the input starts. Going backward, it ends Lead bytes after the input ends. A lead is never negative.
-- A stage works **in place** if its lead is 0 and its output has its input's offset. Going backward, that takes buffers of the same size.
-- **Needs** is the region that the stage would need by itself. The largest of those is the region's size.
-- "Separate input and output" is the largest sum of one stage's input and output.
+- Going forward, the output starts **Lead** + **Extra** bytes before the input starts. Going backward, it ends that many bytes after the input ends. A lead is never negative. Extra is 0, and has no column, unless some buffer has an `align` above 1 or a `whole` other than `byte`.
+- A stage works **in place** if its Lead and Extra are 0 and its output has its input's offset. Going backward, that takes buffers of the same size.
+- **Needs** is the largest of the stage's input, its output, and Lead + Extra + its reach. The reach runs from the edge of the input where the stage begins, through the farthest byte that it reads. With no Extra, that's the region that the stage would need by itself.
+- "Separate input and output" is the largest sum of one stage's input and output, rounded up to a multiple of the chain's largest `align`.
+
+## How the buffers are placed
+Directions and leads are chosen first, and the input is at offset 0. In a region of a given size, the outputs are placed in order, and each Extra is the fewest bytes that suit that output's `align` and `whole`. The region is the smallest multiple of the largest `align` in which no Needs is then above the region's size. Without those settings, that's just the largest Needs.
+
+If no size works, up to the figure for separate input and output, the region is that figure and the buffers alternate. The first output ends at the region's end, the second starts at 0, and so on. Each Extra is then whatever puts its output there.
+
+With `input 320x240 align=32 whole=row`, the camera's chain takes 231040 bytes, which is 640 more. Only one buffer wraps, and it does so between two rows.
 
 | Exit code | Meaning |
 |-|-|
@@ -80,7 +89,9 @@ The output has a pixel for each place where the window fits. A buffer may take u
 
 A system that promises more memory than it has may kill the check instead of refusing it. So take a plan as checked only if the exit code is 0.
 
-Planning takes the same time for any image. The check takes 4 bytes of memory for each byte of the region, and time in proportion to the buffers, whatever the windows: about 0.3 s for two stages on a 12-megapixel frame, and about 12 s and 8 GiB for a stage at the limit.
+Without `align` and `whole`, planning takes the same time for any image. With them it has to search, but it skips the sizes that are sure to fail. Twenty stages on a 4000x3000 frame take about a millisecond. So do most chains of five on a 1000000x1 signal, and the slowest that was found takes 0.14 s.
+
+The check takes 4 bytes of memory for each byte of the region, and time in proportion to the buffers, whatever the windows: about 0.3 s for two stages on a 12-megapixel frame, and up to about 20 s and 8 GiB for a stage at the limit.
 
 ## What's proved, and what's tested
 The claims are stated for single bytes, in the terms of src/rules.stet. They assume that your stages read and write as "Reading a plan" says, and that this program doesn't run out of memory.
@@ -88,14 +99,17 @@ The claims are stated for single bytes, in the terms of src/rules.stet. They ass
 Proved for the plan of every chain:
 - An output has a pixel for each place where the window fits, and no others.
 - At the plan's offsets, each buffer fits in the region, and no write lands on a byte that a later step of its stage reads. The input is at offset 0.
-- Each lead is safe, every smaller one down to 0 is unsafe, and the offsets use exactly those leads.
+- Every row starts at a multiple of its buffer's `align`, and the region's end cuts no pixel or row that `whole` protects.
+- Each lead is safe, every smaller one down to 0 is unsafe, and the offsets use exactly those leads plus the Extras.
 - Each lead above 0 comes with a write and a later read that the stage really makes, and that would share an address with one byte less.
-- With its direction and lead, a stage is safe in the region that it needs, and in no smaller one. The plan's region is the largest of those.
-- A direction that you fix is kept. An open one is the one that needs less memory, then the one with the smaller lead, and then forward. So no other choice of the open directions would fit in a smaller region. This compares the directions at their smallest safe leads, and says nothing about other ways to place an output.
-- The plan's first line gives the region's size and the largest sum of one stage's input and output, and the first is never larger than the second.
+- Each Needs is the figure that "Reading a plan" gives, and none is above the region's size. Leaving out its Extra, a stage is safe in that much, with its direction and lead, and in no less.
+- The region and the Extras are those that "How the buffers are placed" gives. So the search skips no size that works, and the buffers alternate only if none does.
+- A direction that you fix is kept. An open one is the one that needs less memory before any Extra, then the one with the smaller lead, and then forward.
+- Without `align` and `whole`, every Extra is 0, the region is the largest Needs, and no other choice of the open directions would fit in a smaller one. This compares the directions at their smallest safe leads, and says nothing about other ways to place an output. With those settings, other directions may fit in less.
+- The plan's first line gives the region's size and the figure for separate input and output, and the first is never larger than the second.
 - The "Wraps at" that's worked out for a buffer is the byte that lands at address 0, and there's none unless the buffer crosses the region's end.
 
-Proved for the labeled check:
+Proved for the labeled check, which looks for lost bytes, and not at `align` or `whole`:
 - For any region, offsets and directions, it fails just if a needed byte is lost. A byte is needed if a step reads it, or if it's part of the chain's result. It's lost if its own buffer comes around onto it, or if a stage writes over it before a later step reads it.
 - Once the output is written, the exit code is 0 if the check passed and 1 if it failed. The planner's own plans always pass.
 - The chain that's read is the one that's planned, and its plan is printed and then checked, unchanged. Unless the command line is refused or asks for help, exit code 0 means that the check ran and passed.
@@ -103,10 +117,11 @@ Proved for the labeled check:
 Reading any description and planning any chain are proved to end without a panic or an overflow. So is the check, apart from the guards in its outermost function, such as the one on its count of steps, which are checked as the program runs. Printing a plan and the result of its check is proved not to panic.
 
 Only tested:
-- That a description is read as the chain that it describes, and which mistake is reported. Generated chains are written out and read back, with comments and mixed line endings too.
-- The printed text after the first line, including that each number is in its own row and column. On generated chains, the tables and the forcing accesses are compared with the plan, and a stage that's said to work in place is run at one address.
+- That a description is read as the chain that it describes, with its defaults and rounded rows, and which mistake is reported. Generated chains are written out and read back, with comments and mixed line endings too.
+- The printed text after the first line, including when there's an Extra column, and that each number is in its own row and column. On generated chains, the tables and the forcing accesses are compared with the plan, and a stage that's said to work in place is run at one address.
 - Which byte and step a failed check names, and the count of steps that a passed one gives. On generated plans, both are compared with a plain check's.
 - That the command reads the file that you name, sends its text to standard output, and exits with the code that was worked out.
+- How long planning takes.
 - The exit codes 2, 3 and 141, and that the largest buffers, windows and chains get through. Exit code 102 was only tried by hand.
 
-The tests also compare the planner with a model that lists every access, and the check with a plain one that tests every read. Those share no arithmetic with the claims' terms, so they guard against a slip in the terms themselves.
+The tests also compare the planner with a model that lists every access and tries every size and offset, and the check with a plain one that tests every read. Those share no arithmetic with the claims' terms, so they guard against a slip in the terms themselves.
