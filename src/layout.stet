@@ -38,7 +38,6 @@ fn run_holding(image: Image, byte: Size) -> Run {
   claim result.start <= byte < result.end and is_run(image, result)
 
   proof larger_align_is_multiple(max_bytes, image.align)
-  proof product_is_multiple(image.height, image.row, image.align)
   if image.whole is :byte {
     return Run { start: 0, end: max_region, block_size: image.align }
   }

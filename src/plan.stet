@@ -243,6 +243,8 @@ fn fails_through(chain: Chain, passes: [Pass], region: Size) -> Size? {
   var cut = Trend { now: 0, slope: 0, lasts: max_region - region }
   for i, link in chain.links {
     invariant 0 <= cut.now <= region, cut.slope.abs() <= 3 * i, region + cut.lasts <= max_region
+
+    // `cut` says where this stage's input lies, in every size that it lasts for.
     invariant is_cut_of(chain, passes, region, i, cut)
     invariant every other: Plan {
       if is_grown(chain, passes, other, region, 0) {

@@ -229,5 +229,4 @@ proof fn block_slides(image: Image, run: Run, start: Int, byte: Int, shift: Int)
 
   edges_are_aligned(image, run.start, start)
   multiples_are_apart(start + shift, run.end, image.align)
-  if start + shift < run.start { multiples_are_apart(start + shift, run.start, image.align) }
 }

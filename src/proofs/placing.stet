@@ -185,7 +185,6 @@ proof fn plans_follow_trends(
   } by {
     (size, growth) = (other.region, other.region - region)
     adding_a_multiple(growth, region, stage.output.align)
-    prove follows(stage.output, pass.direction, region, at_lead, extra, moved, growth)
     shifted_cut(size, after_growth(cut, growth), cut.now - at_lead.now)
     one_fewest_extra(stage, other.passes[i], size, other.offsets[i], after_growth(extra, growth))
   }
