@@ -1,7 +1,7 @@
 # Notes
 
 ## Open questions
-None.
+- **What should `--result-at-zero` do when turning the plan would break rule 7?** Turning moves every buffer, so it can misalign an earlier buffer whose `align` is larger than the result's, or bring the region's end into a row or pixel that `whole` protects. With `input 8x4 align=8` and `stage blur window=3 pad=1 align=1`, the input would be at offset 9. For now, just those chains are refused (rule 10). They could be placed afresh instead, but then the Extras, and perhaps the region's size, would differ from those without the option, which its ticket rules out.
 
 ## Rules that must always hold
 1. No write lands on a byte that a later step still has to read, even where a buffer wraps around the region's end.
@@ -11,7 +11,9 @@ None.
 5. A direction that I fix is kept, and one that I leave open is the one that needs less memory at its smallest safe lead, before any Extra.
 6. The check never passes a plan that loses a byte that's still needed.
 7. Every row starts at a multiple of its buffer's `align`, and the region's end never cuts what `whole` protects.
-8. Outputs are placed in order, each at its Lead plus the fewest Extra bytes that suit its own `align` and `whole`. The region is the smallest multiple of the largest `align` in which that leaves no Needs above the region's size. If there's none up to the figure in rule 4, the region is that figure, and the buffers alternate between its start and its end.
+8. Outputs are placed in order, each at its Lead plus the fewest Extra bytes that suit its own `align` and `whole`. The region is the smallest multiple of the largest `align` in which that leaves no Needs above the region's size. If there's none up to the figure in rule 4, the region is that figure, and the buffers alternate between its start and its end. All of this is worked out with the input at offset 0, before any turning.
+9. Every plan that's printed with `--result-at-zero` has its result at offset 0, in one piece. It's the plan without the option, turned: the result's offset is taken from every offset, modulo the region's size, and nothing else changes.
+10. `--result-at-zero` is refused if the turned plan would break rule 7, and only then. No plan is printed, and the exit code is 2.
 
 ## Other rules
 - A step is one output pixel. It reads its whole window and then writes, so it may write over bytes that no later step reads, its own included. Code that writes one channel before it has read the others has to hold the pixel in a temporary.
@@ -21,7 +23,8 @@ None.
 - There are two directions: forward, in the order of addresses, and backward, its exact reverse. Stages run one after another, and aren't interleaved.
 - A buffer takes at most 1 GiB, with its rows rounded up to its `align`. No number in a chain may be larger either, `align` included.
 - If both directions need the same memory, the one with the smaller lead is chosen, and if those tie too, forward.
-- The input is always at offset 0.
+- The input is at offset 0, unless `--result-at-zero` turns the plan. Then it may be anywhere, and may wrap.
+- A refusal of `--result-at-zero` names the first buffer that wouldn't be suited, and its `align` if both settings would be broken.
 - A given `row` has to be a multiple of its buffer's `align`, even if that comes from an earlier line.
 - A stage with a Lead of 0 and an Extra above 0 is said to be moved, even if that brings its output to its input's offset.
 - Planning takes well under a second for 20 stages on a 4000x3000 frame, or for a few on a 1000000x1 signal, whatever `align` and `whole` are.
