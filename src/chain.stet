@@ -91,3 +91,10 @@ pub data Chain { links: List<Link> }
 pub fn Chain.input(self) -> Image { @links[0].stage.input }
 
 pub fn Chain.output(self) -> Image { @links[@links.size - 1].stage.output }
+
+// Buffer 0 is the chain's input, and buffer n is the output of its nth stage.
+pub fn Chain.image(self, buffer: Size) -> Image {
+  require buffer <= @links.size
+
+  if buffer == 0 { @input() } else { @links[buffer - 1].stage.output }
+}

@@ -62,8 +62,7 @@ fn buffer_table(chain: Chain, plan: Plan) -> Text {
 
   var rows: List<List<Text>> = [["Buffer", "Size", "Pixel", "Row", "Bytes", "Offset", "Wraps at"]]
   for buffer, offset in plan.offsets {
-    image = if buffer == 0 { chain.input() } else { chain.links[buffer - 1].stage.output }
-    rows.push([name_cell(chain, buffer)] + buffer_cells(image, offset, plan.region))
+    rows.push([name_cell(chain, buffer)] + buffer_cells(chain.image(buffer), offset, plan.region))
   }
 
   unicode.format_table(rows, [:left, :right, :right, :right, :right, :right, :right])

@@ -1,0 +1,90 @@
+import ./model { ChainSketch, LaidOutSketch }
+import ./parse
+import ./plan { make_plan }
+
+fn turned_offsets(description: Str) -> List<Size> {
+  chain = parse.read_chain(description)
+  result_at_zero(chain, make_plan(chain)).offsets
+}
+
+test "a turn that would misalign an earlier buffer is refused" {
+  expect turned_offsets("input 8x4 align=8\nstage blur window=3 pad=1") == [16, 0]
+  expect turned_offsets("input 8x4 align=8\nstage blur window=3 pad=1 align=1") fails Unsuited {
+    buffer: 0,
+    offset: 9,
+  }
+}
+
+test "a turn is refused only if the region's end would cut what has to stay whole" {
+  gray = "stage gray window=2 pad=1,1,0,0 pixel=1"
+
+  // The input would wrap at byte 16, which is within a pixel.
+  expect turned_offsets("input 4x2 pixel=3\n{gray}") == [8, 0]
+  expect turned_offsets("input 4x2 pixel=3 whole={each("pixel", "row")}\n{gray}") fails Unsuited {
+    buffer: 0,
+    offset: 8,
+  }
+
+  // At byte 12, between two pixels of a row.
+  expect turned_offsets("input 6x1 pixel=3 whole=pixel\n{gray}") == [6, 0]
+  expect turned_offsets("input 6x1 pixel=3 whole=row\n{gray}") fails Unsuited {
+    buffer: 0,
+    offset: 6,
+  }
+}
+
+test "alternating buffers are turned too" {
+  expect turned_offsets("""
+    input 8x1 whole=row
+    stage smooth window=3x1 pad=1,0,1,0 direction=backward
+    stage widen pixel=2
+    stage narrow pixel=1
+    """)
+    == [8, 0, 8, 0]
+}
+
+// Moves every buffer on by a byte at a time, until the result is at 0.
+fn model_turned(plan: Plan) -> Plan {
+  var offsets = copy plan.offsets
+  while offsets.last() != 0 {
+    for edit offset in offsets {
+      offset = if offset + 1 == plan.region { 0 } else { offset + 1 }
+    }
+  }
+
+  Plan { ..plan, offsets }
+}
+
+test "a plan is turned as the model turns it, unless that doesn't suit a buffer" (
+  sketch: LaidOutSketch,
+) {
+  chain = sketch.chain()
+  plan = make_plan(chain)
+  expected = model_turned(plan)
+  images = [chain.links[0].stage.input] + chain.links.map(link => link.stage.output)
+  var unsuited = List<Unsuited>()
+  for buffer, offset in expected.offsets {
+    if not model.suits_layout(images[buffer], plan.region, offset) {
+      unsuited.push(Unsuited { buffer, offset })
+    }
+  }
+
+  turned = result_at_zero(chain, plan) catch refusal {
+    expect refusal == unsuited.first()
+    return
+  }
+
+  expect turned == expected and unsuited.is_empty()
+}
+
+test "without align and whole, every plan can be turned, and the model finds no clash" (
+  sketch: ChainSketch,
+) {
+  chain = sketch.chain()
+  plan = result_at_zero(chain, make_plan(chain))
+  expect plan == model_turned(make_plan(chain))
+  for i, link in chain.links {
+    turns = model.turns(link.stage, plan.passes[i].direction)
+    expect not model.has_clash(turns, plan.offsets[i + 1] - plan.offsets[i], plan.region)
+  }
+}
