@@ -1,4 +1,4 @@
-// overlap [FILE]
+// overlap [--result-at-zero] [FILE]
 //
 // Reads a chain of stages, prints a plan for it, and then checks the plan with labeled bytes.
 import cli
@@ -10,6 +10,7 @@ import ./parse
 import ./plan { Plan, make_plan }
 import ./report
 import ./rules { loses_nothing }
+import ./turn
 
 // Fits a chain of image stages into one circular region, with each output overlapping its input.
 //
@@ -25,7 +26,14 @@ import ./rules { loses_nothing }
 // whole=byte|pixel|row, the region's end never cuts through one of those. Each lasts until a
 // later line changes it, and at first they're 1 and byte.
 //
-data Options { file: cli.FileOrDash? }
+// With --result-at-zero, the plan is turned around the region until the last stage's output is at
+// offset 0. The input may then start anywhere, and may wrap. If turning would break a buffer's
+// align or whole, no plan is printed.
+//
+data Options {
+  file: cli.FileOrDash?,
+  result_at_zero: Bool,  // put the result at offset 0, so that it never wraps
+}
 
 Options is cli.Cli { file as "FILE" }
 
@@ -41,7 +49,7 @@ fn main() -> u8 {
 fn run() -> u8 {
   // What's planned is the chain that was read, and exit code 0 means that its check passed, unless
   // the command line went no further than the help.
-  claim before plan_and_check(planned) {
+  claim before plan_and_check(planned, _) {
     any parse.read_chain(_) returned given { identical(given, planned) }
   }
 
@@ -58,10 +66,10 @@ fn run() -> u8 {
   }
 
   chain = parse.read_chain(description) catch e { return complain(bad_input, "{e}") }
-  plan_and_check(chain)
+  plan_and_check(chain, options.result_at_zero)
 }
 
-fn plan_and_check(chain: Chain) -> u8 {
+fn plan_and_check(chain: Chain, should_turn: Bool) -> u8 {
   // The planner's own plans always pass.
   claim if succeeds { result == 0 and check.run_labeled returned _ }
 
@@ -75,7 +83,14 @@ fn plan_and_check(chain: Chain) -> u8 {
     }
   }
 
-  print_and_check(chain, make_plan(chain))
+  plan = make_plan(chain)
+  if not should_turn { return print_and_check(chain, plan) }
+
+  turned = turn.result_at_zero(chain, plan) catch unsuited {
+    return complain(bad_input, report.unsuited_text(chain, unsuited))
+  }
+
+  print_and_check(chain, turned)
 }
 
 // Returns the exit code. The plan is printed first, since the check takes nearly all of the time.

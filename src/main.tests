@@ -1,5 +1,5 @@
 // These tests run the real main on a simulated machine.
-import server/scenarios { CommandResult, run_command, start_command }
+import server/scenarios { CommandResult, run_command, start_command, write_file }
 
 const small_chain = """
   input 8x4
@@ -66,7 +66,8 @@ test "a failed check is reported after the plan, and exits with 1" with scenario
 
 test "a mistake in the command line exits with 2" with scenarios {
   with_tool(() => {
-    ended = run_command(each("--unknown", "small.chain small.chain"))
+    ended =
+      run_command(each("--unknown", "small.chain small.chain", "--result-at-zero=1 small.chain"))
     expect ended.exit_code == 2 and ended.stdout == "" and ended.stderr != ""
   })
 }
@@ -90,6 +91,7 @@ test "the help gives the format" with scenarios {
     help = run_command("--help").stdout
     expect help.contains("input WIDTHxHEIGHT")
     expect help.contains("With align=N") and help.contains("whole=byte|pixel|row, the region's end")
+    expect help.contains("With --result-at-zero, the plan is turned")
   })
 }
 
@@ -328,5 +330,231 @@ test "a row that doesn't suit an earlier line's align is refused" with scenarios
     description = "input 8x4 align=8\nstage blur window=3 pad=1\nstage rgb pixel=3 row=28\n"
     expect run_command("", input: description)
       == refusal("line 3: `row` has to be a multiple of `align`, which is 8")
+  })
+}
+
+// The option may come before or after the file's name, or with standard input.
+fn expect_turned_report(description: Str, printed: Str) {
+  with_tool(() => {
+    write_file("a.chain", description)
+    expected = CommandResult { stdout: printed }
+    expect run_command("--result-at-zero a.chain") == expected
+    expect run_command("a.chain --result-at-zero") == expected
+    expect run_command("--result-at-zero", input: description) == expected
+    expect run_command("--result-at-zero -", input: description) == expected
+  })
+}
+
+test "the camera's result is turned to offset 0" with scenarios {
+  description = """
+    # A QVGA sensor's raw frame, on its way to a small display.
+    input 320x240
+
+    stage denoise  window=3 pad=1
+    stage demosaic window=2 pad=1,1,0,0 pixel=3
+    stage sharpen  window=2 pad=1,1,0,0
+    stage shrink   window=2 stride=2 direction=forward
+    stage rgb565   pixel=2 row=384
+    """
+  expect_turned_report(description, """
+    Region size in bytes: 230400 (separate input and output would need 460800)
+
+    Buffer         Size  Pixel  Row   Bytes  Offset  Wraps at
+    input       320x240      1  320   76800     323         -
+    1 denoise   320x240      1  320   76800       2         -
+    2 demosaic  320x240      3  960  230400       0         -
+    3 sharpen   320x240      3  960  230400       0         -
+    4 shrink    160x120      3  480   57600       0         -
+    5 rgb565    160x120      2  384   46080       0         -
+
+    Stage       Direction    Lead   Needs
+    1 denoise   forward       321   77121
+    2 demosaic  backward   153598  230400
+    3 sharpen   backward        0  230400
+    4 shrink    forward         0  230400
+    5 rgb565    forward         0   57600
+
+    What forces each lead
+    1 denoise: with a lead of 320, step (0,1) would write output byte 320
+        over input byte 0, which step (1,1) still has to read.
+    2 demosaic: with a lead of 153597, step (1,0) would write output byte 3
+        over input byte 0, which step (0,0) still has to read.
+    3 sharpen: nothing, since it works in place.
+    4 shrink: nothing, since it works in place.
+    5 rgb565: nothing, since it works in place.
+
+    Check passed: in 268,800 steps on labeled bytes, no needed byte was lost.
+
+    """)
+}
+
+test "a chain from standard input is turned" with scenarios {
+  description = """
+    input 8x4
+    stage blur window=3 pad=1
+    """
+  expect_turned_report(description, """
+    Region size in bytes: 41 (separate input and output would need 64)
+
+    Buffer  Size  Pixel  Row  Bytes  Offset  Wraps at
+    input    8x4      1    8     32       9         -
+    1 blur   8x4      1    8     32       0         -
+
+    Stage   Direction  Lead  Needs
+    1 blur  forward       9     41
+
+    What forces each lead
+    1 blur: with a lead of 8, step (0,1) would write output byte 8
+        over input byte 0, which step (1,1) still has to read.
+
+    Check passed: in 32 steps on labeled bytes, no needed byte was lost.
+
+    """)
+}
+
+test "a buffer that didn't wrap may wrap once it's turned" with scenarios {
+  description = """
+    input 6x4
+    stage blur window=3 pad=1 direction=backward
+    stage half window=2 stride=2 direction=backward
+    """
+  expect_turned_report(description, """
+    Region size in bytes: 31 (separate input and output would need 48)
+
+    Buffer  Size  Pixel  Row  Bytes  Offset  Wraps at
+    input    6x4      1    6     24       6         -
+    1 blur   6x4      1    6     24      13        18
+    2 half   3x2      1    3      6       0         -
+
+    Stage   Direction  Lead  Needs
+    1 blur  backward      7     31
+    2 half  backward      0     24
+
+    What forces each lead
+    1 blur: with a lead of 6, step (1,0) would write output byte 1
+        over input byte 7, which step (0,0) still has to read.
+    2 half: nothing, since its output can end where its input ends.
+
+    Check passed: in 30 steps on labeled bytes, no needed byte was lost.
+
+    """)
+}
+
+test "a result that's already at 0 stays there" with scenarios {
+  description = """
+    input 8x4 pixel=3
+    stage gray pixel=1
+    stage half window=2 stride=2
+    """
+  expect_turned_report(description, """
+    Region size in bytes: 96 (separate input and output would need 128)
+
+    Buffer  Size  Pixel  Row  Bytes  Offset  Wraps at
+    input    8x4      3   24     96       0         -
+    1 gray   8x4      1    8     32       0         -
+    2 half   4x2      1    4      8       0         -
+
+    Stage   Direction  Lead  Needs
+    1 gray  forward       0     96
+    2 half  forward       0     32
+
+    What forces each lead
+    1 gray: nothing, since it works in place.
+    2 half: nothing, since it works in place.
+
+    Check passed: in 40 steps on labeled bytes, no needed byte was lost.
+
+    """)
+}
+
+test "a turned input may wrap, and its rows are still aligned" with scenarios {
+  description = """
+    input 10x4 align=4
+    stage blur window=3 pad=1
+    stage edge window=3 pad=1
+    """
+  expect_turned_report(description, """
+    Region size in bytes: 64 (separate input and output would need 96)
+
+    Buffer  Size  Pixel  Row  Bytes  Offset  Wraps at
+    input   10x4      1   12     48      32        32
+    1 blur  10x4      1   12     48      16         -
+    2 edge  10x4      1   12     48       0         -
+
+    Stage   Direction  Lead  Extra  Needs
+    1 blur  forward      13      3     62
+    2 edge  forward      13      3     62
+
+    What forces each lead
+    1 blur: with a lead of 12, step (0,1) would write output byte 12
+        over input byte 0, which step (1,1) still has to read.
+    2 edge: with a lead of 12, step (0,1) would write output byte 12
+        over input byte 0, which step (1,1) still has to read.
+
+    Check passed: in 80 steps on labeled bytes, no needed byte was lost.
+
+    """)
+}
+
+test "a turned plan keeps its Extras" with scenarios {
+  description = """
+    input 8x6 whole=row
+    stage blur window=3 pad=1
+    stage copy
+    """
+  expect_turned_report(description, """
+    Region size in bytes: 64 (separate input and output would need 96)
+
+    Buffer  Size  Pixel  Row  Bytes  Offset  Wraps at
+    input    8x6      1    8     48      16         -
+    1 blur   8x6      1    8     48       0         -
+    2 copy   8x6      1    8     48       0         -
+
+    Stage   Direction  Lead  Extra  Needs
+    1 blur  forward       9      7     64
+    2 copy  forward       0      0     48
+
+    What forces each lead
+    1 blur: with a lead of 8, step (0,1) would write output byte 8
+        over input byte 0, which step (1,1) still has to read.
+    2 copy: nothing, since it works in place.
+
+    Check passed: in 96 steps on labeled bytes, no needed byte was lost.
+
+    """)
+}
+
+test "a mistake in the chain is reported in the same way with the option" with scenarios {
+  with_tool(() => {
+    expect run_command(
+      each("", "--result-at-zero"),
+      input: "input 8x4\nstage blur window=3 pad=3\n",
+    ) == refusal("line 2: `pad` has to be smaller than the window")
+  })
+}
+
+test "a turn that would break align or whole is refused, and no plan is printed" with scenarios {
+  (description, what) = each(
+    (
+      "input 8x4 align=8\nstage blur window=3 pad=1 align=1",
+      "\"input\" at offset 9, which breaks its `align=8`",
+    ),
+    (
+      "input 4x2 pixel=3 whole=pixel\nstage gray window=2 pad=1,1,0,0 pixel=1",
+      "\"input\" at offset 8, where the region's end breaks its `whole=pixel`",
+    ),
+    (
+      "input 4x2 pixel=3\nstage copy whole=row\nstage gray window=2 pad=1,1,0,0 pixel=1",
+      "\"1 copy\" at offset 8, where the region's end breaks its `whole=row`",
+    ),
+    (
+      "input 4x2 pixel=3 align=4 whole=row\nstage gray window=2x1 pixel=1 align=1 direction=backward",
+      "\"input\" at offset 6, which breaks its `align=4`",
+    ),
+  )
+  with_tool(() => {
+    expect run_command("", input: description).exit_code == 0
+    expect run_command("--result-at-zero", input: description)
+      == refusal("--result-at-zero would put buffer {what}")
   })
 }

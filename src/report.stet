@@ -4,6 +4,7 @@ import ./chain { Chain, Image, Step }
 import ./check { Lost }
 import ./plan { Pass, Plan, separate_bytes }
 import ./rules { size_of }
+import ./turn { Unsuited }
 
 pub fn plan_text(chain: Chain, plan: Plan) -> Text {
   require plan.is_shaped_for(chain)
@@ -36,6 +37,18 @@ pub fn failed_text(chain: Chain, lost: Lost) -> Text {
     "{what} was written over before {step_text(step)} read it.\n"
   } else {
     "{what} is missing from the result.\n"
+  }
+}
+
+pub fn unsuited_text(chain: Chain, unsuited: Unsuited) -> Text {
+  require unsuited.buffer <= chain.links.size
+
+  (name, image) = (buffer_name(chain, unsuited.buffer), chain.image(unsuited.buffer))
+  what = "--result-at-zero would put buffer \"{name}\" at offset {unsuited.offset}"
+  if unsuited.offset % image.align != 0 {
+    "{what}, which breaks its `align={image.align}`"
+  } else {
+    "{what}, where the region's end breaks its `whole={image.whole.name}`"
   }
 }
 
