@@ -1,5 +1,5 @@
 // What a chain of stages looks like, and which bytes each step of a stage reads and writes.
-import ./rules { size_of, window_fits, writes }
+import ./rules { image_in, size_of, window_fits, writes }
 
 // The check's labels have 30 bits for a byte's position in its buffer.
 pub const max_bytes = 1 << 30
@@ -95,6 +95,7 @@ pub fn Chain.output(self) -> Image { @links[@links.size - 1].stage.output }
 // Buffer 0 is the chain's input, and buffer n is the output of its nth stage.
 pub fn Chain.image(self, buffer: Size) -> Image {
   require buffer <= @links.size
+  claim result == image_in(self, buffer)
 
   if buffer == 0 { @input() } else { @links[buffer - 1].stage.output }
 }

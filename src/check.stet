@@ -7,9 +7,9 @@ import ./chain { Chain, Count, Direction, Image, Span, Stage, Step, Window, max_
 import ./lead { Access }
 import ./plan { Plan }
 import ./rules {
-  address_of, direction_writing, has_no_clash, is_hazard, is_in_window, is_needed, is_step,
-  is_written_before, keeps_input, loses_nothing, reads, runs_before, size_of, survives, writer_of,
-  writes,
+  address_of, direction_writing, has_no_clash, image_in, is_hazard, is_in_window, is_needed,
+  is_step, is_written_before, keeps_input, loses_nothing, reads, runs_before, size_of, survives,
+  writer_of, writes,
 }
 
 part proofs/check

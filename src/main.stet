@@ -9,7 +9,7 @@ import ./check
 import ./parse
 import ./plan { Plan, make_plan }
 import ./report
-import ./rules { loses_nothing }
+import ./rules { has_result_at_zero, loses_nothing, suits_every_layout }
 import ./turn
 
 // Fits a chain of image stages into one circular region, with each output overlapping its input.
@@ -53,6 +53,10 @@ fn run() -> u8 {
     any parse.read_chain(_) returned given { identical(given, planned) }
   }
 
+  claim before plan_and_check(_, should_turn) {
+    any cli.read<Options> returned given { should_turn == given.result_at_zero }
+  }
+
   claim if succeeds and result == 0 { check.run_labeled returned _ or cli.read failed _ }
 
   options = cli.read<Options>("overlap", prints_help: false) catch e {
@@ -70,17 +74,37 @@ fn run() -> u8 {
 }
 
 fn plan_and_check(chain: Chain, should_turn: Bool) -> u8 {
-  // The planner's own plans always pass.
-  claim if succeeds { result == 0 and check.run_labeled returned _ }
+  // The planner's own plans always pass, turned or not. If a turn is refused, no plan is printed.
+  claim if succeeds {
+    if turn.result_at_zero failed _ {
+      should_turn and result == 2 and print never called
+    } else {
+      result == 0 and check.run_labeled returned _
+    }
+  }
 
   // The exception is for the count of steps, which would overflow after 2^63 of them.
   claim never panics except [check.run_labeled]
 
-  // Nothing comes between the planner and what's printed and checked.
+  // Nothing comes between the planner and what's printed and checked, but a turn that was asked
+  // for.
   claim before print_and_check(shown_chain, shown_plan) {
     identical(shown_chain, chain) and any make_plan(planned) returned made {
-      identical(planned, chain) and identical(made, shown_plan)
+      identical(planned, chain)
+        and if should_turn {
+          any turn.result_at_zero(turned_chain, unturned) returned turned_plan {
+            identical((turned_chain, unturned, turned_plan), (chain, made, shown_plan))
+          }
+        } else {
+          identical(made, shown_plan)
+        }
     }
+  }
+
+  // No plan is printed that breaks a layout, or whose result would have to be copied out after all.
+  claim before print_and_check(_, shown_plan) {
+    suits_every_layout(chain, shown_plan)
+      and if should_turn { has_result_at_zero(chain, shown_plan) }
   }
 
   plan = make_plan(chain)

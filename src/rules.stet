@@ -9,6 +9,15 @@ pub spec fn size_of(image: Image) -> Int { image.height * image.row }
 // The memory that a stage takes with its input and output kept separate.
 pub spec fn size_apart(stage: Stage) -> Int { size_of(stage.input) + size_of(stage.output) }
 
+// Buffer 0 is the chain's input, and buffer n is the output of its nth stage.
+pub spec fn image_in(chain: Chain, buffer: Int) -> Image {
+  if 0 < buffer <= chain.links.size {
+    chain.links[buffer - 1].stage.output
+  } else {
+    chain.links[0].stage.input
+  }
+}
+
 pub spec fn is_step(stage: Stage, step: Step) -> Bool {
   0 <= step.x < stage.output.width and 0 <= step.y < stage.output.height
 }
@@ -266,6 +275,43 @@ pub spec fn alternates(chain: Chain, plan: Plan) -> Bool {
   plan.offsets.size == chain.links.size + 1 and every i, link in chain.links {
     plan.offsets[i + 1] == if i % 2 == 0 { plan.region - size_of(link.stage.output) } else { 0 }
   }
+}
+
+// Where a buffer starts, once the result's offset is taken from its own.
+pub spec fn turned_offset(plan: Plan, buffer: Int) -> Int {
+  if not (0 <= buffer < plan.offsets.size) { return 0 }
+  address_of(plan.region, plan.offsets[buffer], -plan.offsets[plan.offsets.size - 1])
+}
+
+// Every stage is safe at the plan's offsets.
+pub spec fn is_safe_plan(chain: Chain, plan: Plan) -> Bool {
+  plan.passes.size == chain.links.size
+    and plan.offsets.size == chain.links.size + 1
+    and every i, link in chain.links {
+      is_safe_in_region(
+        link.stage,
+        plan.passes[i].direction,
+        plan.region,
+        plan.offsets[i],
+        plan.offsets[i + 1],
+      )
+    }
+}
+
+pub spec fn suits_every_layout(chain: Chain, plan: Plan) -> Bool {
+  plan.offsets.size == chain.links.size + 1 and every buffer, offset in plan.offsets {
+    suits_layout(image_in(chain, buffer), plan.region, offset)
+  }
+}
+
+// The result can be taken as one plain block of memory, from address 0.
+pub spec fn has_result_at_zero(chain: Chain, plan: Plan) -> Bool {
+  last = chain.links.size
+  last < plan.offsets.size
+    and plan.offsets[last] == 0
+    and every byte in 0..size_of(image_in(chain, last)) {
+      address_of(plan.region, plan.offsets[last], byte) == byte
+    }
 }
 
 // The step that writes a byte of this image.

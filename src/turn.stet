@@ -2,29 +2,78 @@
 //
 // The buffers keep their distances, so the plan stays safe. But address 0 and the region's end stay
 // where they are, so a buffer may no longer suit its `align` or `whole`.
-import ./chain { Chain }
-import ./layout { extra_bytes }
-import ./plan { Plan }
+import ./chain { Chain, Direction, Image, Stage }
+import ./layout { can_hold, extra_bytes, max_region, moved_by }
+import ./lead { Access }
+import ./plan { Plan, safe_plan_loses_nothing }
+import ./proofs/numbers { remainder_of_sum }
+import ./rules {
+  address_of, fits_every_align, has_default_layouts, has_result_at_zero, image_in, is_hazard,
+  is_safe_in_region, is_safe_plan, loses_nothing, output_offset, output_start, suits_every_layout,
+  suits_layout, turned_offset,
+}
+
+part proofs/turn
 
 // The first buffer that the turned plan wouldn't suit, and where it would be. Buffer 0 is the
 // chain's input.
 pub data Unsuited { buffer: Size, offset: Size }
 
 pub fn result_at_zero(chain: Chain, plan: Plan) -> Plan fails Unsuited {
-  require plan.is_shaped_for(chain)
+  proved require is_safe_plan(chain, plan),
+    fits_every_align(chain, plan.region),
+    plan.region <= max_region
+
+  // It's the same plan, with the result's offset taken from every offset.
+  claim if succeeds {
+    result.region == plan.region
+      and identical(result.passes, plan.passes)
+      and result.offsets.size == plan.offsets.size
+      and every buffer, offset in result.offsets { offset == turned_offset(plan, buffer) }
+  }
+
+  claim if succeeds { has_result_at_zero(chain, result) }
+
+  // Turning loses no byte, misaligns no row, and cuts nothing that has to stay whole.
+  claim if succeeds { is_safe_plan(chain, result) and loses_nothing(chain, result) }
+  claim if succeeds { suits_every_layout(chain, result) }
+
+  // It's refused only for a buffer that really wouldn't be suited.
+  claim if fails Unsuited { buffer, offset } {
+    buffer <= chain.links.size
+      and offset == turned_offset(plan, buffer)
+      and not suits_layout(image_in(chain, buffer), plan.region, offset)
+  }
+
+  claim if has_default_layouts(chain) { succeeds }
+  claim never panics
+  claim terminates
 
   result_at = plan.offsets[chain.links.size]
   var offsets = List<Size>()
   for buffer, unturned in plan.offsets {
+    invariant offsets.size == buffer,
+      every earlier, at in offsets {
+        at == turned_offset(plan, earlier)
+          and suits_layout(image_in(chain, earlier), plan.region, at)
+      }
+
     offset = (unturned - result_at).floor_mod(plan.region)
-
-    // A buffer is suited where it is if it needn't move, whichever way it would go.
-    if extra_bytes(chain.image(buffer), :forward, plan.region, offset) > 0 {
-      fail Unsuited { buffer, offset }
-    }
-
+    if not is_suited(chain.image(buffer), plan.region, offset) { fail Unsuited { buffer, offset } }
     offsets.push(offset)
   }
 
-  Plan { ..plan, offsets }
+  turned = Plan { ..plan, offsets }
+  proof turned_plan_is_safe(chain, plan, turned)
+  proof safe_plan_loses_nothing(chain, turned)
+  turned
+}
+
+// A buffer is suited where it is if it needn't move, whichever way it would go.
+fn is_suited(image: Image, region: Size, offset: Size) -> Bool {
+  proved require can_hold(region, image), offset < region <= max_region
+  claim result == suits_layout(image, region, offset)
+
+  prove moved_by(:forward, region, offset, 0) == offset
+  extra_bytes(image, :forward, region, offset) == 0
 }

@@ -325,14 +325,6 @@ proof fn last_reads_decide(work: Work) {
   }
 }
 
-spec fn image_in(chain: Chain, buffer: Int) -> Image {
-  if 0 < buffer <= chain.links.size {
-    chain.links[buffer - 1].stage.output
-  } else {
-    chain.links[0].stage.input
-  }
-}
-
 // The chain's input is written in one run, which is the order that forward steps would use.
 proof fn input_is_filled(before: [u32], after: [u32], buffer: Buffer, image: Image) {
   require has_written(before, after, buffer, 0, size_of(image))

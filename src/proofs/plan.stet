@@ -55,7 +55,7 @@ proof fn any_offset_is_safe(stage: Stage, pass: Pass, region: Int, input_at: Int
   }
 }
 
-proof fn safe_plan_loses_nothing(chain: Chain, plan: Plan) {
+pub proof fn safe_plan_loses_nothing(chain: Chain, plan: Plan) {
   require plan.passes.size == chain.links.size, plan.offsets.size == chain.links.size + 1
   require every i, link in chain.links {
     is_safe_in_region(
