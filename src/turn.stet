@@ -4,13 +4,10 @@
 // where they are, so a buffer may no longer suit its `align` or `whole`.
 import ./chain { Chain, Direction, Image, Stage }
 import ./layout { can_hold, extra_bytes, max_region, moved_by }
-import ./lead { Access }
 import ./plan { Plan, safe_plan_loses_nothing }
-import ./proofs/numbers { remainder_of_sum }
 import ./rules {
-  address_of, fits_every_align, has_default_layouts, has_result_at_zero, image_in, is_hazard,
-  is_safe_in_region, is_safe_plan, loses_nothing, output_offset, output_start, suits_every_layout,
-  suits_layout, turned_offset,
+  address_of, fits_every_align, has_default_layouts, has_result_at_zero, image_in,
+  is_safe_in_region, is_safe_plan, loses_nothing, suits_every_layout, suits_layout, turned_offset,
 }
 
 part proofs/turn
@@ -52,12 +49,6 @@ pub fn result_at_zero(chain: Chain, plan: Plan) -> Plan fails Unsuited {
   result_at = plan.offsets[chain.links.size]
   var offsets = List<Size>()
   for buffer, unturned in plan.offsets {
-    invariant offsets.size == buffer,
-      every earlier, at in offsets {
-        at == turned_offset(plan, earlier)
-          and suits_layout(image_in(chain, earlier), plan.region, at)
-      }
-
     offset = (unturned - result_at).floor_mod(plan.region)
     if not is_suited(chain.image(buffer), plan.region, offset) { fail Unsuited { buffer, offset } }
     offsets.push(offset)

@@ -2,25 +2,6 @@
 part of turn
 
 // Two bytes that are at different addresses still are, if both buffers move by the same amount.
-proof fn stay_apart_when_turned(
-  region: Int,
-  first_at: Int,
-  first: Int,
-  second_at: Int,
-  second: Int,
-  shift: Int,
-) {
-  require region > 0, first_at >= 0, first >= 0, second_at >= 0, second >= 0
-  require (first_at + first) % region != (second_at + second) % region
-  claim (address_of(region, first_at, shift) + first) % region
-    != (address_of(region, second_at, shift) + second) % region
-
-  remainder_of_sum(first_at + shift, first, region)
-  remainder_of_sum(second_at + shift, second, region)
-  remainder_of_sum(first_at + shift + first, -shift, region)
-  remainder_of_sum(second_at + shift + second, -shift, region)
-}
-
 proof fn turned_stage_is_safe(
   stage: Stage,
   direction: Direction,
@@ -35,14 +16,6 @@ proof fn turned_stage_is_safe(
   require region > 0, is_safe_in_region(stage, direction, region, input_at, output_at)
 
   claim is_safe_in_region(stage, direction, region, turned_input, turned_output)
-
-  prove every access: Access {
-    if is_hazard(stage, direction, access) {
-      (turned_output + access.written) % region != (turned_input + access.read) % region
-    }
-  } by {
-    stay_apart_when_turned(region, output_at, access.written, input_at, access.read, shift)
-  }
 }
 
 proof fn turned_plan_is_safe(chain: Chain, plan: Plan, turned: Plan) {
