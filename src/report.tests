@@ -2,6 +2,7 @@ import ./chain { Link }
 import ./model { ChainSketch, LaidOutSketch }
 import ./parse
 import ./plan { make_plan }
+import ./turn { result_at_zero }
 
 test "a buffer wraps only if it passes the region's end" {
   image = Image { width: 4, height: 2, pixel: 1, row: 5 }
@@ -21,9 +22,7 @@ fn section(printed: Str, index: Size) -> List<Text> {
   lines[1..].map(line => line.words().list().join(" "))
 }
 
-test "every buffer is printed where the plan puts it" (sketch: LaidOutSketch) {
-  chain = each(sketch.plain.chain(), sketch.chain())
-  plan = make_plan(chain)
+fn expect_buffers_printed(chain: Chain, plan: Plan) {
   var images: List<(Text, Image)> = [("input", chain.links[0].stage.input)]
   for i, link in chain.links { images.push(("{i + 1} {link.name}", link.stage.output)) }
 
@@ -40,6 +39,28 @@ test "every buffer is printed where the plan puts it" (sketch: LaidOutSketch) {
   }
 
   expect section(plan_text(chain, plan), 1) == expected
+}
+
+test "every buffer is printed where the plan puts it" (sketch: LaidOutSketch) {
+  chain = each(sketch.plain.chain(), sketch.chain())
+  expect_buffers_printed(chain, make_plan(chain))
+}
+
+test "turning a plan changes only its table of buffers, where the result doesn't wrap" (
+  sketch: LaidOutSketch,
+) {
+  chain = each(sketch.plain.chain(), sketch.chain())
+  plan = make_plan(chain)
+  turned = result_at_zero(chain, plan) catch _ { return }  // turn.tests says when that's right.
+  expect_buffers_printed(chain, turned)
+
+  (before, after) = (plan_text(chain, plan), plan_text(chain, turned))
+  expect section(after, 1)[chain.links.size].ends_with(" 0 -")
+  for index in [0, 2, 3] {
+    expect after.split_text("\n\n").get(index) == before.split_text("\n\n").get(index)
+  }
+
+  if plan.offsets.last() == 0 { expect after == before }
 }
 
 test "every stage is printed with its own lead and forcing access" (sketch: LaidOutSketch) {

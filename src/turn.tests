@@ -88,3 +88,9 @@ test "without align and whole, every plan can be turned, and the model finds no 
     expect not model.has_clash(turns, plan.offsets[i + 1] - plan.offsets[i], plan.region)
   }
 }
+
+test "the largest region can be turned" {
+  smooth = "\nstage s window=3x1 pad=1,0,1,0"
+  expect turned_offsets("input 2x1 pixel=536870912 align=1073741824 whole=row{smooth.repeat(3)}")
+    == [1 << 30, 0, 1 << 30, 0]
+}

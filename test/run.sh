@@ -29,6 +29,10 @@ expect_exit 0 "$PROGRAM" large.chain
 expect_text out 'Region size in bytes: 36012003 (separate input and output would need 72000000)'
 expect_text out 'Check passed: in 27,000,000 steps'
 
+expect_exit 0 "$PROGRAM" --result-at-zero large.chain
+expect_text out '3 shrink    2000x1500      3   6000   9000000         0         -'
+expect_text out 'Check passed: in 27,000,000 steps'
+
 # The check's time mustn't grow with the window. Testing each read here would take hours.
 printf 'input 2000x2000\nstage box window=1999 pad=999\n' > wide.chain
 expect_exit 0 timeout 60 "$PROGRAM" wide.chain
@@ -37,6 +41,8 @@ expect_text out 'Check passed: in 4,000,000 steps'
 { echo 'input 8x8'; yes 'stage blur window=3 pad=1' | head -n 100000; } > long.chain
 expect_exit 0 timeout 60 "$PROGRAM" long.chain
 expect_text out 'Region size in bytes: 73 '
+expect_exit 0 timeout 60 "$PROGRAM" long.chain --result-at-zero
+expect_text out '100000 blur   8x8      1    8     64       0         -'
 
 expect_exit 2 "$PROGRAM" missing
 expect_text err 'no such file or folder'
