@@ -101,6 +101,13 @@ fn plan_and_check(chain: Chain, should_turn: Bool) -> u8 {
     }
   }
 
+  // A refusal is about the planner's plan too.
+  claim before turn.result_at_zero(turned_chain, unturned) {
+    any make_plan(planned) returned made {
+      identical((planned, turned_chain, unturned), (chain, chain, made))
+    }
+  }
+
   // No plan is printed that breaks a layout, or whose result would have to be copied out after all.
   claim before print_and_check(_, shown_plan) {
     suits_every_layout(chain, shown_plan)

@@ -89,6 +89,20 @@ test "without align and whole, every plan can be turned, and the model finds no 
   }
 }
 
+test "without whole, a plan can be turned if its result has the largest align" (
+  sketch: LaidOutSketch,
+) {
+  last = sketch.chain().links.size
+  var layouts = sketch.layouts
+  for edit layout in layouts {
+    layout.whole = :byte
+    layout.doublings = min(layout.doublings, sketch.layouts[last].doublings)
+  }
+
+  chain = LaidOutSketch { ..sketch, layouts }.chain()
+  expect result_at_zero(chain, make_plan(chain)).offsets.last() == 0
+}
+
 test "the largest region can be turned" {
   smooth = "\nstage s window=3x1 pad=1,0,1,0"
   expect turned_offsets("input 2x1 pixel=536870912 align=1073741824 whole=row{smooth.repeat(3)}")
