@@ -3,6 +3,7 @@ Fits a chain of image stages into one circular region of memory, by letting each
 
     stet build -o tmp/overlap
     tmp/overlap examples/camera.chain
+    tmp/overlap --result-at-zero examples/camera.chain
     printf 'input 8x4\nstage blur window=3 pad=1\n' | tmp/overlap
 
 examples/camera.chain is this:
@@ -71,17 +72,30 @@ The output has a pixel for each place where the window fits. A buffer may take u
 - "Separate input and output" is the largest sum of one stage's input and output, rounded up to a multiple of the chain's largest `align`.
 
 ## How the buffers are placed
-Directions and leads are chosen first, and the input is at offset 0. In a region of a given size, the outputs are placed in order, and each Extra is the fewest bytes that suit that output's `align` and `whole`. The region is the smallest multiple of the largest `align` in which no Needs is then above the region's size. Without those settings, that's just the largest Needs.
+Directions and leads are chosen first, and the input is at offset 0, though `--result-at-zero` may move it afterward. In a region of a given size, the outputs are placed in order, and each Extra is the fewest bytes that suit that output's `align` and `whole`. The region is the smallest multiple of the largest `align` in which no Needs is then above the region's size. Without those settings, that's just the largest Needs.
 
 If no size works, up to the figure for separate input and output, the region is that figure and the buffers alternate. The first output ends at the region's end, the second starts at 0, and so on. Each Extra is then whatever puts its output there.
 
 With `input 320x240 align=32 whole=row`, the camera's chain takes 231040 bytes, which is 640 more. Only one buffer wraps, and it does so between two rows.
 
+## Putting the result at offset 0
+A display or a library may need the result as one plain block of memory. With `--result-at-zero`, the last stage's output has offset 0, so it never wraps. The option takes no value, may come before or after the file's name, and works with standard input too.
+
+The region is a circle, so this is the same plan, turned: the result's offset is taken from every buffer's offset, modulo the region's size. The camera's offsets become 323, 2, 0, 0, 0 and 0. The input is turned like the others, so it needn't be at 0, and it may wrap. Only "Offset" and "Wraps at" change, and the check runs on the offsets that are printed.
+
+Turning can misalign a buffer whose `align` is larger than the result's, or bring the region's end into a row or pixel that `whole` protects. If it would, no plan is printed, and the exit code is 2:
+
+    $ printf 'input 8x4 align=8\nstage blur window=3 pad=1 align=1\n' | tmp/overlap --result-at-zero
+    overlap: --result-at-zero would put buffer "input" at offset 9, which breaks its `align=8`
+
+No other placing is tried. A chain can always be turned if it doesn't use `whole` and no buffer has a larger `align` than its result.
+
+## Exit codes, time and memory
 | Exit code | Meaning |
 |-|-|
 | 0 | The check passed, or `--help` was printed |
 | 1 | The check failed, which would be a bug in this program |
-| 2 | The command line or the chain has a mistake, or the file couldn't be read |
+| 2 | The command line or the chain has a mistake, the file couldn't be read, or `--result-at-zero` would break an `align` or a `whole` |
 | 3 | The output couldn't be written |
 | 101 | The program panicked, which would be a bug in it too |
 | 102 | Memory ran out. If it was the check that couldn't get its memory, the plan has been printed, but not checked |
@@ -96,7 +110,7 @@ The check takes 4 bytes of memory for each byte of the region, and time in propo
 ## What's proved, and what's tested
 The claims are stated for single bytes, in the terms of src/rules.stet. They assume that your stages read and write as "Reading a plan" says, and that this program doesn't run out of memory.
 
-Proved for the plan of every chain:
+Proved for the plan of every chain, before any turning:
 - An output has a pixel for each place where the window fits, and no others.
 - At the plan's offsets, each buffer fits in the region, and no write lands on a byte that a later step of its stage reads. The input is at offset 0.
 - Every row starts at a multiple of its buffer's `align`, and the region's end cuts no pixel or row that `whole` protects.
@@ -109,16 +123,23 @@ Proved for the plan of every chain:
 - The plan's first line gives the region's size and the figure for separate input and output, and the first is never larger than the second.
 - The "Wraps at" that's worked out for a buffer is the byte that lands at address 0, and there's none unless the buffer crosses the region's end.
 
+Proved for `--result-at-zero`:
+- Every plan that's printed has its result at offset 0, in one piece.
+- It has the region, directions, leads, Extras and Needs of the plan without the option, and each offset is that plan's, less the result's, modulo the region's size.
+- At the turned offsets, each buffer still fits, no write lands on a byte that a later step of its stage reads, and every `align` and `whole` is kept. The last of those holds because the layouts are checked on every turn.
+- The option is refused only if the turned plan would break an `align` or a `whole`, so never for a chain without them. No plan is printed then, and the exit code is 2.
+
 Proved for the labeled check, which looks for lost bytes, and not at `align` or `whole`:
 - For any region, offsets and directions, it fails just if a needed byte is lost. A byte is needed if a step reads it, or if it's part of the chain's result. It's lost if its own buffer comes around onto it, or if a stage writes over it before a later step reads it.
-- Once the output is written, the exit code is 0 if the check passed and 1 if it failed. The planner's own plans always pass.
-- The chain that's read is the one that's planned, and its plan is printed and then checked, unchanged. Unless the command line is refused or asks for help, exit code 0 means that the check ran and passed.
+- Once the output is written, the exit code is 0 if the check passed and 1 if it failed. The planner's own plans always pass, turned or not.
+- The chain that's read is the one that's planned, and its plan is printed and then checked, unchanged but for the turn that `--result-at-zero` asks for. Unless the command line is refused or asks for help, exit code 0 means that the check ran and passed.
 
-Reading any description and planning any chain are proved to end without a panic or an overflow. So is the check, apart from the guards in its outermost function, such as the one on its count of steps, which are checked as the program runs. Printing a plan and the result of its check is proved not to panic.
+Reading any description, planning any chain and turning its plan are proved to end without a panic or an overflow. So is the check, apart from the guards in its outermost function, such as the one on its count of steps, which are checked as the program runs. Printing a plan and the result of its check is proved not to panic.
 
 Only tested:
 - That a description is read as the chain that it describes, with its defaults and rounded rows, and which mistake is reported. Generated chains are written out and read back, with comments and mixed line endings too.
 - The printed text after the first line, including when there's an Extra column, and that each number is in its own row and column. On generated chains, the tables and the forcing accesses are compared with the plan, and a stage that's said to work in place is run at one address.
+- That turning changes no printed text outside the table of buffers, that a refusal names the first buffer at fault and the right setting, and that a chain without `whole` can be turned if its result has the largest `align`.
 - Which byte and step a failed check names, and the count of steps that a passed one gives. On generated plans, both are compared with a plain check's.
 - That the command reads the file that you name, sends its text to standard output, and exits with the code that was worked out.
 - How long planning takes.
