@@ -108,41 +108,53 @@ Without `align` and `whole`, planning takes the same time for any image. With th
 The check takes 4 bytes of memory for each byte of the region, and time in proportion to the buffers, whatever the windows: about 0.3 s for two stages on a 12-megapixel frame, and up to about 20 s and 8 GiB for a stage at the limit.
 
 ## What's proved, and what's tested
-The claims are stated for single bytes, in the terms of src/rules.stet. They assume that your stages read and write as "Reading a plan" says, and that this program doesn't run out of memory.
+The proofs are about the chain once it has been read, and the plan's numbers before they're printed. Reading your description correctly, printing each number in its place, and exiting with the code that was worked out are only tested.
 
-Proved for the plan of every chain, before any turning:
+A plan is safe only if your code does its part, which this program can't see:
+- Each step reads and writes as "Reading a plan" says, and reads nothing outside its window. Mirroring the image at an edge can break that, as with `window=2 pad=1,1,0,0`.
+- The region itself starts at a multiple of the chain's largest `align`, since addresses here are counted from its start.
+
+Proved for every chain's plan, before `--result-at-zero` turns it:
 - An output has a pixel for each place where the window fits, and no others.
-- At the plan's offsets, each buffer fits in the region, and no write lands on a byte that a later step of its stage reads. The input is at offset 0.
+- Each buffer fits in the region, and no write lands on a byte that a later step of its stage reads. The input is at offset 0.
 - Every row starts at a multiple of its buffer's `align`, and the region's end cuts no pixel or row that `whole` protects.
-- Each lead is safe, every smaller one down to 0 is unsafe, and the offsets use exactly those leads plus the Extras.
+- Each lead is safe, and every smaller one down to 0 is unsafe. The offsets use exactly those leads plus the Extras.
 - Each lead above 0 comes with a write and a later read that the stage really makes, and that would share an address with one byte less.
-- Each Needs is the figure that "Reading a plan" gives, and none is above the region's size. Leaving out its Extra, a stage is safe in that much, with its direction and lead, and in no less.
-- The region and the Extras are those that "How the buffers are placed" gives. So the search skips no size that works, and the buffers alternate only if none does.
-- A direction that you fix is kept. An open one is the one that needs less memory before any Extra, then the one with the smaller lead, and then forward.
-- Without `align` and `whole`, every Extra is 0, the region is the largest Needs, and no other choice of the open directions would fit in a smaller one. This compares the directions at their smallest safe leads, and says nothing about other ways to place an output. With those settings, other directions may fit in less.
+- Each Needs is the figure that "Reading a plan" gives, and none is above the region's size. If a stage has no Extra, its Needs is the smallest region in which it's safe with that direction and lead.
+- The region and the Extras are those that "How the buffers are placed" gives. The search skips no size that works, and the buffers alternate only if none does.
+- A direction that you fix is kept. An open one is the one that needs less memory before any Extra. A tie goes to the smaller lead, and then to forward.
+- Without `align` and `whole`, every Extra is 0 and the region is the largest Needs. No other choice of the open directions, each at its smallest safe lead, would fit in less.
 - The plan's first line gives the region's size and the figure for separate input and output, and the first is never larger than the second.
-- The "Wraps at" that's worked out for a buffer is the byte that lands at address 0, and there's none unless the buffer crosses the region's end.
+- "Wraps at" is the byte that lands at address 0, and there's none unless the buffer crosses the region's end.
+
+The region isn't always the smallest possible. With `align` or `whole`, fixing a direction yourself can sometimes save nearly half. And a stage that leaves some input unread might fit in less at an offset that isn't tried.
 
 Proved for `--result-at-zero`:
 - Every plan that's printed has its result at offset 0, in one piece.
-- It has the region, directions, leads, Extras and Needs of the plan without the option, and each offset is that plan's, less the result's, modulo the region's size.
-- At the turned offsets, each buffer still fits, no write lands on a byte that a later step of its stage reads, and every `align` and `whole` is kept. The last of those holds because the layouts are checked on every turn.
-- The option is refused only if the turned plan would break an `align` or a `whole`, so never for a chain without them. No plan is printed then, and the exit code is 2.
+- Only the offsets change: the result's is taken from each, modulo the region's size.
+- Each buffer still fits, and no write lands on a byte that a later step of its stage reads.
+- A turn that would break an `align` or a `whole` is refused, and no plan is printed. That's checked on every turn.
+- No other turn is refused, so a chain without those settings can always be turned.
 
 Proved for the labeled check, which looks for lost bytes, and not at `align` or `whole`:
-- For any region, offsets and directions, it fails just if a needed byte is lost. A byte is needed if a step reads it, or if it's part of the chain's result. It's lost if its own buffer comes around onto it, or if a stage writes over it before a later step reads it.
-- Once the output is written, the exit code is 0 if the check passed and 1 if it failed. The planner's own plans always pass, turned or not.
-- The chain that's read is the one that's planned, and its plan is printed and then checked, unchanged but for the turn that `--result-at-zero` asks for. Unless the command line is refused or asks for help, exit code 0 means that the check ran and passed.
+- Whatever the region, offsets and directions, it fails if a needed byte is lost, and passes otherwise. A byte is needed if a step reads it, or if it's part of the chain's result. It's lost if its own buffer wraps around onto it, or if a stage writes over it before a later step reads it.
+- The planner's own plans always pass, turned or not.
+- The plan that's checked is the one that was printed, for the chain that was read.
+- Exit code 0 means that the check ran and passed, unless you asked for help or the command line was refused. A failed check gives 1, if its report can be written.
 
-Reading any description, planning any chain and turning its plan are proved to end without a panic or an overflow. So is the check, apart from the guards in its outermost function, such as the one on its count of steps, which are checked as the program runs. Printing a plan and the result of its check is proved not to panic.
+Proved about crashes, as long as memory doesn't run out:
+- Reading any description, planning any chain and turning its plan always finish, without a panic or an overflow.
+- The check always finishes too. It could panic only in its loop over the stages, as it would if its count of steps reached 2^63.
+- Printing a plan and the result of its check never panics.
 
 Only tested:
+- That the command reads the file that you name, and sends its text to standard output.
 - That a description is read as the chain that it describes, with its defaults and rounded rows, and which mistake is reported. Generated chains are written out and read back, with comments and mixed line endings too.
-- The printed text after the first line, including when there's an Extra column, and that each number is in its own row and column. On generated chains, the tables and the forcing accesses are compared with the plan, and a stage that's said to work in place is run at one address.
-- That turning changes no printed text outside the table of buffers, that a refusal names the first buffer at fault and the right setting, and that a chain without `whole` can be turned if its result has the largest `align`.
-- Which byte and step a failed check names, and the count of steps that a passed one gives. On generated plans, both are compared with a plain check's.
-- That the command reads the file that you name, sends its text to standard output, and exits with the code that was worked out.
-- How long planning takes.
-- The exit codes 2, 3 and 141, and that the largest buffers, windows and chains get through. Exit code 102 was only tried by hand.
+- The printed text after the first line, including when there's an Extra column. On generated chains, the tables and the forcing accesses are compared with the plan, and a stage that's said to work in place is run at one address.
+- That turning changes no printed text outside the table of buffers, and that a refusal names the first buffer at fault and the right setting.
+- That a chain without `whole` can be turned if its result has the largest `align`.
+- Which byte and step a failed check names, and the count of steps that a passed one gives.
+- The exit codes 2, 3 and 141. Exit code 102 was only tried by hand.
+- How long planning takes, and that the largest buffers, windows and chains get through.
 
-The tests also compare the planner with a model that lists every access and tries every size and offset, and the check with a plain one that tests every read. Those share no arithmetic with the claims' terms, so they guard against a slip in the terms themselves.
+The proofs' terms, such as "reads" and "safe", are defined for single bytes in src/rules.stet. In case those have a slip, the tests also compare the planner with a separate model that lists every access and tries every size and offset, and the check with a plain one that tests every read.
