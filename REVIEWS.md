@@ -20,3 +20,32 @@ These follow the written rules, but could hurt a user. The worst is first.
 5. **A stage can be hidden in a comment.** A lone CR there is refused, but U+2028, U+0085 and a form feed aren't, and some editors show those as line breaks. With U+2028 between `stage a # x` and `stage b pixel=3`, only `a` is planned, and the exit code is 0.
 
 Also seen, and already settled by the owner: a stage that leaves input unread may get more than it could fit in. `input 9x1` and `stage s window=1x4 stride=7x1 pad=0,2,0,3` gets 12 bytes.
+
+## 2027-01-09, second review, at 4233c52
+**One bug was found, and it's a mild one:** some chains take seconds to plan. No wrong or unsafe plan was found.
+
+### Bug: 20 stages on a 4000x3000 frame can take seconds to plan
+The input is a chain with `whole=pixel` whose last stage makes one block from the whole frame, as an encoder does:
+
+    {
+      echo 'input 4000x3000 pixel=4 whole=pixel'
+      printf 'stage gray pixel=1\nstage color window=3 pad=1 pixel=4\n%.0s' 1 2
+      yes 'stage blur window=3 pad=1' | head -n 15
+      echo 'stage pack window=4000x3000 pixel=48000000'
+    } | tmp/main
+
+- **The right answer** is a plan that's printed at once. NOTES.md says that planning takes "well under a second for 20 stages on a 4000x3000 frame", "whatever `align` and `whole` are". README.md says about a millisecond.
+- **The program** prints nothing for 2.4 s, in each of three runs on an idle machine. Then it gives a region of 72248058 bytes, and the check passes. With `whole=row` or `whole=byte` in the first line, the plan comes in under 0.01 s.
+- **It can be worse.** With `pixel=12` in place of each `pixel=4`, and `pixel=144000000` in the last stage, it takes 5 s. A search among 20-stage chains that end this way found one that takes 6 s with just 3x3 and 5x5 windows, pixels of 1 to 4 bytes before the last stage, and open directions. Its slowest took 16 s.
+
+Without such a last stage, the same search found nothing above 0.01 s for 20 stages on that frame. Five stages on 1000000x1 took at most 0.21 s.
+
+### What else was tried
+These were chosen because the first review left them out. None showed a bug.
+- 18,880 random chains of 2 to 25 stages, on images up to 48x32, 500x1 and 1x300, and the 8,872 of them that `--result-at-zero` accepted. Each was run as firmware would run it, with real bytes and addresses taken from the printed Offset and "Wraps at". Every read matched a run in separate buffers, and every `align` and `whole` held.
+- Streams: a terminal, one that hangs up, a named pipe, non-blocking pipes that are fed and drained slowly, and a file that's replaced again and again while it's read. Also a limit on the output file's size, and signals during reading and during the check. No run that was cut short exited with 0.
+- Names in right-to-left and joining scripts, emoji and invisible characters. Settings that are nearly right, such as `window=3×3`, `row=1k` or two joined by a no-break space, were all refused.
+- File names that look like options, with and without `--`.
+- A chain of a million stages, which took under 4 s and about 740 MiB.
+
+There's nothing new for the owner to decide. The first review's five cases still stand.
