@@ -86,6 +86,20 @@ test "a mistake is reported with its line, and nothing is planned" with scenario
   })
 }
 
+test "a comment that could hide a stage is refused, and nothing is planned" with scenarios {
+  (character, name) = each(
+    ("\u{2028}", "U+2028 (line separator)"),
+    ("\u{2029}", "U+2029 (paragraph separator)"),
+    ("\u{85}", "U+0085 (next line)"),
+    ("\u{c}", "U+000C (form feed)"),
+    ("\u{b}", "U+000B (vertical tab)"),
+  )
+  with_tool(() => {
+    expect run_command("", input: "input 8x4\nstage a # x{character}stage b pixel=3\n")
+      == refusal("line 2: a comment can't hold {name}, which an editor may show as a line break")
+  })
+}
+
 test "the help gives the format" with scenarios {
   with_tool(() => {
     help = run_command("--help").stdout
@@ -107,6 +121,27 @@ fn expect_report(description: Str, printed: Str) {
   with_tool(() => {
     expect run_command("", input: description) == CommandResult { stdout: printed }
   })
+}
+
+test "other comments are accepted, and so is a form feed outside one" with scenarios {
+  description = "# Ångström … 3×3\ninput 8x4\n\u{c}\nstage blur window=3 pad=1 # 光\tsmooth\r\n"
+  expect_report(description, """
+    Region size in bytes: 41 (separate input and output would need 64)
+
+    Buffer  Size  Pixel  Row  Bytes  Offset  Wraps at
+    input    8x4      1    8     32       0         -
+    1 blur   8x4      1    8     32      32         9
+
+    Stage   Direction  Lead  Needs
+    1 blur  forward       9     41
+
+    What forces each lead
+    1 blur: with a lead of 8, step (0,1) would write output byte 8
+        over input byte 0, which step (1,1) still has to read.
+
+    Check passed: in 32 steps on labeled bytes, no needed byte was lost.
+
+    """)
 }
 
 test "an aligned camera chain wraps only between rows" with scenarios {
