@@ -1,3 +1,4 @@
+import extra/ucd/breaks
 import ./model { ChainSketch, LaidOutSketch }
 
 const every_setting = """
@@ -121,6 +122,63 @@ test "however its lines end, a chain is read whole, or refused where that's in d
 test "a stage after a lone carriage return isn't taken for part of a comment" {
   expect mistake_in("input 8x4\nstage a  # First.\rstage b pixel=4\n")
     == Mistake { line: 2, problem: :lone_carriage_return }
+}
+
+// Whether Unicode's own rules for showing text would start a new line within this comment.
+fn shows_as_two_lines(comment: [u8]) -> Bool {
+  shown = "#{comment.utf8_lossy()}x"
+  breaks.line_segments(shown).filter(segment => segment.break_kind is :mandatory).size > 1
+}
+
+// The comment has no LF or CR, which the tests above cover.
+fn expect_ignored_or_refused(before: Str, comment: [u8], after: Str) {
+  description = concat([before, "#", comment, after])
+  if shows_as_two_lines(comment) {
+    expect mistake_in(description)?.line == before.count("\n") + 1
+  } else {
+    expect read_chain(description) == read_chain("{before}{after}")
+  }
+}
+
+test "a character in a comment is refused if it's shown as a line break, and otherwise ignored" {
+  for code in 0..=0xffff {
+    character = Char.of(u32(code)) else continue
+    if character is '\n' | '\r' { continue }
+    expect_ignored_or_refused("input 8x4\nstage a ", "{character}stage b pixel=3", "\n")
+  }
+}
+
+// Pieces of these make line breaks, other characters, and bytes that aren't UTF-8.
+const comment_pieces: List<Text> = [
+  "\u{2028}",
+  "\u{2029}",
+  "\u{85}",
+  "\u{c}\u{b}",
+  "Å",
+  "…",
+  "😅",
+  "# a",
+]
+
+data Piece { which: u8, skipped: u8, dropped: u8 }
+
+test "wherever a comment is, and whatever its bytes, it's ignored unless it's shown as two lines" (
+  pieces: [Piece?; 4],
+) {
+  var comment = List<u8>()
+  for piece in pieces.filter_map(piece => piece) {
+    bytes = comment_pieces[Int(piece.which) % comment_pieces.size].bytes
+    rest = bytes[Int(piece.skipped) % bytes.size..]
+    comment.extend(rest[..rest.size - Int(piece.dropped) % rest.size])
+  }
+
+  (before, after) = each(
+    ("", "\ninput 8x4\nstage a"),
+    ("input 8x4 ", "\r\nstage a"),
+    ("input 8x4\n\u{c}\nstage a", "\nstage b"),
+    ("input 8x4\nstage a\n", ""),
+  )
+  expect_ignored_or_refused(before, comment, after)
 }
 
 fn problem_in_stage(rest: Str) -> Problem? { mistake_in("input 4x2\nstage {rest}")?.problem }
