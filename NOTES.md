@@ -32,3 +32,4 @@
 - The tables cut a stage's number and name short at 32 columns. "What forces each lead" gives the whole name.
 - A setting that's given twice on a line is refused. Only the first mistake is reported, with its line.
 - Lines end with LF or CR LF. A line with a lone CR inside it is refused, even if that's in a comment.
+- A refused comment is named by its first line break, even if its line has another mistake before the `#`. Only a lone CR is reported ahead of it.

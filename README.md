@@ -50,6 +50,8 @@ and its plan is this:
 ## Describing a chain
 The first line is `input WIDTHxHEIGHT`, in pixels. Each further line is `stage NAME`, and reads the output of the line before it. Settings follow in any order, and `#` starts a comment.
 
+A comment may hold any bytes, except what an editor may show as a line break, since that could hide a stage. So U+2028, U+2029, U+0085, a form feed, a vertical tab and a lone CR are refused there. Lines are counted by LF.
+
 | Setting | Meaning | Default |
 |-|-|-|
 | `window=N` or `WxH` | The input pixels that are read for one output pixel | 1 |
@@ -150,6 +152,7 @@ Proved about crashes, as long as memory doesn't run out:
 Only tested:
 - That the command reads the file that you name, and sends its text to standard output.
 - That a description is read as the chain that it describes, with its defaults and rounded rows, and which mistake is reported. Generated chains are written out and read back, with comments and mixed line endings too.
+- Which comments are refused. That's compared with Unicode's own rules for breaking lines.
 - The printed text after the first line, including when there's an Extra column. On generated chains, the tables and the forcing accesses are compared with the plan, and a stage that's said to work in place is run at one address.
 - That turning changes no printed text outside the table of buffers, and that a refusal names the first buffer at fault and the right setting.
 - That a chain without `whole` can be turned if its result has the largest `align`.

@@ -3,9 +3,19 @@ import ./chain {
   Align, Chain, Count, Direction, Image, Link, Padding, Stage, Whole, Window, max_bytes,
 }
 
+// Besides LF and CR, these are what an editor may show as a line break.
+pub table LineBreak   | character: Char | title: Str {
+  vertical_tab        | '\u{b}'         | "U+000B (vertical tab)"
+  form_feed           | '\u{c}'         | "U+000C (form feed)"
+  next_line           | '\u{85}'        | "U+0085 (next line)"
+  line_separator      | '\u{2028}'      | "U+2028 (line separator)"
+  paragraph_separator | '\u{2029}'      | "U+2029 (paragraph separator)"
+}
+
 pub type Problem =
   | not_utf8
   | lone_carriage_return
+  | break_in_comment(LineBreak)
   | input_not_first
   | stage_expected
   | no_stages
@@ -26,6 +36,8 @@ Problem is Shown {
     match self {
       :not_utf8 => "this isn't UTF-8"
       :lone_carriage_return => "a line has to end with LF or CR LF, and not with CR alone"
+      :break_in_comment(found) =>
+        "a comment can't hold {found.title}, which an editor may show as a line break"
       :input_not_first => "a chain begins with its input, as in `input 320x240`"
       :stage_expected => "expected a stage, as in `stage blur window=3x3`"
       :no_stages => "a chain needs an input and at least one stage"
@@ -84,7 +96,10 @@ fn read_line(line: [u8], edit latest: Image?, edit links: List<Link>) fails Prob
   // An editor may show a lone CR as a line break, and then a comment would hide the lines after it.
   if line.trim().has('\r') { fail :lone_carriage_return }
 
-  text = line.cut('#').0.utf8() else fail :not_utf8
+  (before_comment, comment) = line.cut('#')
+  if comment is some(bytes) and first_break(bytes) is some(found) { fail :break_in_comment(found) }
+
+  text = before_comment.utf8() else fail :not_utf8
   words = text.words().list()
   if words.is_empty() { return }
 
@@ -95,6 +110,18 @@ fn read_line(line: [u8], edit latest: Image?, edit links: List<Link>) fails Prob
   } else {
     latest = read_input(words)
   }
+}
+
+// A comment needn't be UTF-8, and bytes that aren't are no line break.
+fn first_break(comment: [u8]) -> LineBreak? {
+  for at in 0..comment.size {
+    (character, _) = comment.decode_char(at) else continue
+    if LineBreak.all.first_where(each => each.character == character) is some(found) {
+      return found
+    }
+  }
+
+  none
 }
 
 fn read_input(words: [Str]) -> Image fails Problem {

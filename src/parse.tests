@@ -124,6 +124,16 @@ test "a stage after a lone carriage return isn't taken for part of a comment" {
     == Mistake { line: 2, problem: :lone_carriage_return }
 }
 
+test "a comment's first line break is named, and lines are still counted by LF" {
+  expect mistake_in("input 8x4\n\u{c}\nstage a # \u{2029}\u{b}\n")
+    == Mistake { line: 3, problem: :break_in_comment(:paragraph_separator) }
+}
+
+test "a lone 0x85 in a comment is no line break" {
+  lone: [u8; 1] = [0x85]
+  expect mistake_in(concat(["input 8x4\nstage a # ", lone, "stage b"])) is none
+}
+
 // Whether Unicode's own rules for showing text would start a new line within this comment.
 fn shows_as_two_lines(comment: [u8]) -> Bool {
   shown = "#{comment.utf8_lossy()}x"
