@@ -4,12 +4,12 @@
 import cli
 import io
 import system
-import ./chain { Chain }
+import ./chain { Chain, Direction }
 import ./check
 import ./parse
 import ./plan { Plan, make_plan }
 import ./report
-import ./rules { has_result_at_zero, loses_nothing, suits_every_layout }
+import ./rules { has_result_at_zero, is_unbeaten, loses_nothing, suits_every_layout }
 import ./turn
 
 // Fits a chain of image stages into one circular region, with each output overlapping its input.
@@ -112,6 +112,11 @@ fn plan_and_check(chain: Chain, should_turn: Bool) -> u8 {
   claim before print_and_check(_, shown_plan) {
     suits_every_layout(chain, shown_plan)
       and if should_turn { has_result_at_zero(chain, shown_plan) }
+  }
+
+  // The user couldn't save memory by fixing every open direction the same way.
+  claim before print_and_check(_, shown_plan) {
+    should_turn or every open: Direction { is_unbeaten(chain, shown_plan.region, open) }
   }
 
   plan = make_plan(chain)

@@ -270,6 +270,25 @@ pub spec fn is_roomy(plan: Plan) -> Bool {
   every pass in plan.passes { pass.needs <= plan.region }
 }
 
+// Each stage has its smallest safe lead, and goes this way unless the user fixed its direction.
+pub spec fn goes_one_way(chain: Chain, passes: [Pass], open: Direction) -> Bool {
+  passes.size == chain.links.size and every i, link in chain.links {
+    passes[i].direction == (link.direction else open)
+      and is_smallest_safe(link.stage, passes[i].direction, passes[i].lead.bytes)
+  }
+}
+
+// With every open stage going this way, the outputs can't be placed in order in a smaller region.
+pub spec fn is_unbeaten(chain: Chain, region: Int, open: Direction) -> Bool {
+  every other: Plan {
+    if goes_one_way(chain, other.passes, open)
+        and is_placed_in_order(chain, other.passes, other)
+        and is_roomy(other) {
+      region <= other.region
+    }
+  }
+}
+
 // The first output ends at the region's end, the second starts at 0, and so on.
 pub spec fn alternates(chain: Chain, plan: Plan) -> Bool {
   plan.offsets.size == chain.links.size + 1 and every i, link in chain.links {
