@@ -73,19 +73,35 @@ The output has a pixel for each place where the window fits. A buffer may take u
 - **Needs** is the largest of the stage's input, its output, and Lead + Extra + its reach. The reach runs from the edge of the input where the stage begins, through the farthest byte that it reads. With no Extra, that's the region that the stage would need by itself.
 - "Separate input and output" is the largest sum of one stage's input and output, rounded up to a multiple of the chain's largest `align`.
 
+## How directions are chosen
+A direction that you fix is kept. For the open ones, three candidate plans are made:
+
+1. Each open stage goes the way that needs less memory by itself, before any Extra. A tie goes to the smaller lead, and then to forward.
+2. Every open stage goes forward.
+3. Every open stage goes backward.
+
+The one with the smallest region is printed, and a tie goes to the earliest. Without `align` and `whole`, that's always the first.
+
+No other mix of directions is tried, so with those settings, fixing some yourself can still save a lot. This chain gets 1500 bytes, but takes 1001 with `direction=backward` on its first two stages:
+
+    input 1000x1 whole=row
+    stage smooth window=3x1 pad=1,0,1,0
+    stage halve  window=2x1 stride=2x1
+    stage widen  pixel=2
+
 ## How the buffers are placed
-Directions and leads are chosen first, and the input is at offset 0, though `--result-at-zero` may move it afterward. In a region of a given size, the outputs are placed in order, and each Extra is the fewest bytes that suit that output's `align` and `whole`. The region is the smallest multiple of the largest `align` in which no Needs is then above the region's size. Without those settings, that's just the largest Needs.
+Each candidate is placed in the same way. Its directions and leads come first, and the input is at offset 0, though `--result-at-zero` may move it afterward. In a region of a given size, the outputs are placed in order, and each Extra is the fewest bytes that suit that output's `align` and `whole`. The region is the smallest multiple of the largest `align` in which no Needs is then above the region's size. Without those settings, that's just the largest Needs.
 
 If no size works, up to the figure for separate input and output, the region is that figure and the buffers alternate. The first output ends at the region's end, the second starts at 0, and so on. Each Extra is then whatever puts its output there.
 
-With `input 320x240 align=32 whole=row`, the camera's chain takes 231040 bytes, which is 640 more. Only one buffer wraps, and it does so between two rows.
+With `input 320x240 align=32 whole=row`, the camera's chain takes 230752 bytes, which is 352 more. Its open stages all go backward, and no buffer wraps.
 
 ## Putting the result at offset 0
 A display or a library may need the result as one plain block of memory. With `--result-at-zero`, the last stage's output has offset 0, so it never wraps. The option takes no value, may come before or after the file's name, and works with standard input too.
 
-The region is a circle, so this is the same plan, turned: the result's offset is taken from every buffer's offset, modulo the region's size. The camera's offsets become 323, 2, 0, 0, 0 and 0. The input is turned like the others, so it needn't be at 0, and it may wrap. Only "Offset" and "Wraps at" change, and the check runs on the offsets that are printed.
+The region is a circle, so a plan can be turned: the result's offset is taken from every buffer's offset, modulo the region's size. The camera's offsets become 323, 2, 0, 0, 0 and 0. The input is turned like the others, so it needn't be at 0, and it may wrap. Turning changes only "Offset" and "Wraps at", and the check runs on the offsets that are printed.
 
-Turning can misalign a buffer whose `align` is larger than the result's, or bring the region's end into a row or pixel that `whole` protects. If it would, no plan is printed, and the exit code is 2:
+Turning can misalign a buffer whose `align` is larger than the result's, or bring the region's end into a row or pixel that `whole` protects. So the plan that's printed is the smallest of the three candidates that can be turned without that, and a tie goes to the earliest. It may have other directions and a larger region than the plan without the option. If no candidate can be turned, no plan is printed, and the exit code is 2. The message is about the plan that you'd get without the option:
 
     $ printf 'input 8x4 align=8\nstage blur window=3 pad=1 align=1\n' | tmp/overlap --result-at-zero
     overlap: --result-at-zero would put buffer "input" at offset 9, which breaks its `align=8`
@@ -116,7 +132,7 @@ A plan is safe only if your code does its part, which this program can't see:
 - Each step reads and writes as "Reading a plan" says, and reads nothing outside its window. Mirroring the image at an edge can break that, as with `window=2 pad=1,1,0,0`.
 - The region itself starts at a multiple of the chain's largest `align`, since addresses here are counted from its start.
 
-Proved for every chain's plan, before `--result-at-zero` turns it:
+Proved for each of a chain's three candidates, and so for the plan that's printed, before `--result-at-zero` turns it:
 - An output has a pixel for each place where the window fits, and no others.
 - Each buffer fits in the region, and no write lands on a byte that a later step of its stage reads. The input is at offset 0.
 - Every row starts at a multiple of its buffer's `align`, and the region's end cuts no pixel or row that `whole` protects.
@@ -124,19 +140,23 @@ Proved for every chain's plan, before `--result-at-zero` turns it:
 - Each lead above 0 comes with a write and a later read that the stage really makes, and that would share an address with one byte less.
 - Each Needs is the figure that "Reading a plan" gives, and none is above the region's size. If a stage has no Extra, its Needs is the smallest region in which it's safe with that direction and lead.
 - The region and the Extras are those that "How the buffers are placed" gives. The search skips no size that works, and the buffers alternate only if none does.
-- A direction that you fix is kept. An open one is the one that needs less memory before any Extra. A tie goes to the smaller lead, and then to forward.
-- Without `align` and `whole`, every Extra is 0 and the region is the largest Needs. No other choice of the open directions, each at its smallest safe lead, would fit in less.
+- A direction that you fix is kept, and each candidate's open ones are as "How directions are chosen" gives.
+- Without `align` and `whole`, every Extra is 0 and the region is the largest Needs. No other choice of the open directions, each at its smallest safe lead, would fit in less than the first candidate does.
 - The plan's first line gives the region's size and the figure for separate input and output, and the first is never larger than the second.
 - "Wraps at" is the byte that lands at address 0, and there's none unless the buffer crosses the region's end.
 
-The region isn't always the smallest possible. With `align` or `whole`, fixing a direction yourself can sometimes save nearly half. And a stage that leaves some input unread might fit in less at an offset that isn't tried.
+Proved for the choice among them:
+- Without `--result-at-zero`, the plan that's printed is the candidate with the smallest region, and the earliest of those. Fixing every open direction the same way wouldn't let the outputs be placed in less.
+- With it, the same choice is made among the candidates that can be turned. If there are none, the turn that's refused is of the plan without the option.
+
+The region isn't always the smallest possible. With `align` or `whole`, a mix of directions that isn't tried may need less. And a stage that leaves some input unread might fit in less at an offset that isn't tried.
 
 Proved for `--result-at-zero`:
 - Every plan that's printed has its result at offset 0, in one piece.
-- Only the offsets change: the result's is taken from each, modulo the region's size.
+- Turning changes only the offsets: the result's is taken from each, modulo the region's size.
 - Each buffer still fits, and no write lands on a byte that a later step of its stage reads.
-- A turn that would break an `align` or a `whole` is refused, and no plan is printed. That's checked on every turn.
-- No other turn is refused, so a chain without those settings can always be turned.
+- No plan is printed whose turn would break an `align` or a `whole`. That's checked on every turn.
+- The option is refused only if that's so of all three candidates, so a chain without those settings can always be turned.
 
 Proved for the labeled check, which looks for lost bytes, and not at `align` or `whole`:
 - Whatever the region, offsets and directions, it fails if a needed byte is lost, and passes otherwise. A byte is needed if a step reads it, or if it's part of the chain's result. It's lost if its own buffer wraps around onto it, or if a stage writes over it before a later step reads it.

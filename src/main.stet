@@ -6,8 +6,9 @@ import io
 import system
 import ./chain { Chain, Direction }
 import ./check
+import ./choose { choose_plan }
 import ./parse
-import ./plan { Plan, make_plan }
+import ./plan { Plan }
 import ./report
 import ./rules { has_result_at_zero, is_unbeaten, loses_nothing, suits_every_layout }
 import ./turn
@@ -27,8 +28,8 @@ import ./turn
 // later line changes it, and at first they're 1 and byte.
 //
 // With --result-at-zero, the plan is turned around the region until the last stage's output is at
-// offset 0. The input may then start anywhere, and may wrap. If turning would break a buffer's
-// align or whole, no plan is printed.
+// offset 0. The input may then start anywhere, and may wrap. Up to three choices of directions
+// are tried. If turning would break a buffer's align or whole in each, no plan is printed.
 //
 data Options {
   file: cli.FileOrDash?,
@@ -89,8 +90,8 @@ fn plan_and_check(chain: Chain, should_turn: Bool) -> u8 {
   // Nothing comes between the planner and what's printed and checked, but a turn that was asked
   // for.
   claim before print_and_check(shown_chain, shown_plan) {
-    identical(shown_chain, chain) and any make_plan(planned) returned made {
-      identical(planned, chain)
+    identical(shown_chain, chain) and any choose_plan(planned, to_turn) returned made {
+      identical((planned, to_turn), (chain, should_turn))
         and if should_turn {
           any turn.result_at_zero(turned_chain, unturned) returned turned_plan {
             identical((turned_chain, unturned, turned_plan), (chain, made, shown_plan))
@@ -103,8 +104,8 @@ fn plan_and_check(chain: Chain, should_turn: Bool) -> u8 {
 
   // A refusal is about the planner's plan too.
   claim before turn.result_at_zero(turned_chain, unturned) {
-    any make_plan(planned) returned made {
-      identical((planned, turned_chain, unturned), (chain, chain, made))
+    any choose_plan(planned, to_turn) returned made {
+      to_turn and identical((planned, turned_chain, unturned), (chain, chain, made))
     }
   }
 
@@ -119,7 +120,7 @@ fn plan_and_check(chain: Chain, should_turn: Bool) -> u8 {
     should_turn or every open: Direction { is_unbeaten(chain, shown_plan.region, open) }
   }
 
-  plan = make_plan(chain)
+  plan = choose_plan(chain, should_turn)
   if not should_turn { return print_and_check(chain, plan) }
 
   turned = turn.result_at_zero(chain, plan) catch unsuited {

@@ -49,7 +49,7 @@ test "plans a chain from a file or from standard input" with scenarios {
 // No description leads to a failed check, so this stands in for a planner with a bug.
 fn main_with_a_short_lead() -> u8 {
   chain = parse.read_chain(small_chain) catch _ { panic("the sample is a valid chain") }
-  var plan = make_plan(chain)
+  var plan = choose_plan(chain, should_turn: false)
   plan.offsets[1] += 1
   print_and_check(chain, plan) catch _ { output_lost }
 }
@@ -834,11 +834,12 @@ test "a turn that would break align or whole is refused, and no plan is printed"
       "\"input\" at offset 9, which breaks its `align=8`",
     ),
     (
-      "input 4x2 pixel=3 whole=pixel\nstage gray window=2 pad=1,1,0,0 pixel=1",
+      "input 4x2 pixel=3 whole=pixel\nstage gray window=2 pad=1,1,0,0 pixel=1 direction=backward",
       "\"input\" at offset 8, where the region's end breaks its `whole=pixel`",
     ),
     (
-      "input 4x2 pixel=3\nstage copy whole=row\nstage gray window=2 pad=1,1,0,0 pixel=1",
+      "input 4x2 pixel=3\nstage copy whole=row\n"
+        + "stage gray window=2 pad=1,1,0,0 pixel=1 direction=backward",
       "\"1 copy\" at offset 8, where the region's end breaks its `whole=row`",
     ),
     (

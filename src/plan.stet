@@ -15,11 +15,11 @@ import ./proofs/numbers {
 }
 import ./rules {
   address_of, alternates, clashing_lead, direction_writing, end_of_reads, fits_every_align,
-  has_default_layouts, has_no_clash, is_best_direction, is_fewest_extra, is_hazard, is_in_window,
-  is_needed, is_placed_in_order, is_roomy, is_safe_in_region, is_smallest_region, is_smallest_safe,
-  is_step, keeps_input, loses_nothing, needs_at_least, needs_of, output_offset, output_start,
-  reach_of, reads, runs_before, shows_its_cause, size_apart, size_of, suits_layout, survives,
-  window_end, works_in, writes,
+  goes_one_way, is_unbeaten, has_default_layouts, has_no_clash, is_best_direction, is_fewest_extra,
+  is_hazard, is_in_window, is_needed, is_placed_in_order, is_roomy, is_safe_in_region,
+  is_smallest_region, is_smallest_safe, is_step, keeps_input, loses_nothing, needs_at_least,
+  needs_of, output_offset, output_start, reach_of, reads, runs_before, shows_its_cause, size_apart,
+  size_of, suits_layout, survives, window_end, works_in, writes,
 }
 
 part proofs/plan, proofs/placing
@@ -38,7 +38,9 @@ pub fn Plan.is_shaped_for(self, chain: Chain) -> Bool {
   @passes.size == chain.links.size and @offsets.size == chain.links.size + 1
 }
 
-pub fn make_plan(chain: Chain) -> Plan {
+// The stages whose direction the user left open all go the way of `open`. If that's none, each goes
+// the way that's best for it alone.
+pub fn make_plan(chain: Chain, open: Direction? = none) -> Plan {
   claim result.passes.size == chain.links.size and result.offsets.size == chain.links.size + 1
   claim result.offsets[0] == 0
   claim every offset in result.offsets { offset < result.region }
@@ -110,25 +112,32 @@ pub fn make_plan(chain: Chain) -> Plan {
     link.direction is none or link.direction == result.passes[i].direction
   }
 
-  // One that was left open is the better one.
+  // One that was left open is `open`, or else the better one.
   claim every i, link in chain.links {
-    if link.direction is none { is_best_direction(link.stage, result.passes[i]) }
+    if link.direction is none and open is none { is_best_direction(link.stage, result.passes[i]) }
+  }
+
+  claim if open is some(way) {
+    goes_one_way(chain, result.passes, way) and is_unbeaten(chain, result.region, way)
   }
 
   // Without `align` and `whole`, nothing is moved, and the region is the most that any stage needs.
-  // No other choice of the open directions would fit in a smaller one.
   claim if has_default_layouts(chain) {
     every pass in result.passes { pass.extra == 0 }
       and any pass in result.passes { pass.needs == result.region }
       and any link in chain.links { result.region <= size_apart(link.stage) }
-      and any link in chain.links { needs_at_least(link, result.region) }
+  }
+
+  // If each stage went its better way, no other directions would then fit in a smaller one.
+  claim if has_default_layouts(chain) and open is none {
+    any link in chain.links { needs_at_least(link, result.region) }
   }
 
   // Every chain gets a plan. In particular, no number overflows.
   claim never panics
   claim terminates
 
-  passes = chain.links.map(link => choose_pass(link))
+  passes = chain.links.map(link => choose_pass(link, open))
   most = separate_bytes(chain)
   plan = match smallest_region(chain, passes, most) {
     some(region) => place(chain, passes, region, :in_order)
@@ -339,15 +348,18 @@ fn with_extra(stage: Stage, pass: Pass, extra: Size) -> Pass {
   Pass { ..pass, extra, needs }
 }
 
-// An open direction goes to the one that needs less memory, then to the one with the smaller lead,
-// and then to forward.
-fn choose_pass(link: Link) -> Pass {
+// Unless `open` settles it, an open direction goes to the one that needs less memory, then to the
+// one with the smaller lead, and then to forward.
+fn choose_pass(link: Link, open: Direction? = none) -> Pass {
   claim is_tight(link.stage, result)
-  claim link.direction is none or link.direction == result.direction
-  claim if link.direction is none { is_best_direction(link.stage, result) }
-  claim needs_at_least(link, result.needs)
+  claim match link.direction else open {
+    some(fixed) => result.direction == fixed
+    none => is_best_direction(link.stage, result)
+  }
 
-  if link.direction is some(fixed) { return pass_going(link.stage, fixed) }
+  claim if open is none { needs_at_least(link, result.needs) }
+
+  if (link.direction else open) is some(fixed) { return pass_going(link.stage, fixed) }
 
   forward = pass_going(link.stage, :forward)
   backward = pass_going(link.stage, :backward)

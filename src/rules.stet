@@ -302,6 +302,13 @@ pub spec fn turned_offset(plan: Plan, buffer: Int) -> Int {
   address_of(plan.region, plan.offsets[buffer], -plan.offsets[plan.offsets.size - 1])
 }
 
+// Every buffer would still suit its layout if the plan were turned.
+pub spec fn is_turnable(chain: Chain, plan: Plan) -> Bool {
+  every buffer in 0..=chain.links.size {
+    suits_layout(image_in(chain, buffer), plan.region, turned_offset(plan, buffer))
+  }
+}
+
 // Every stage is safe at the plan's offsets.
 pub spec fn is_safe_plan(chain: Chain, plan: Plan) -> Bool {
   plan.passes.size == chain.links.size

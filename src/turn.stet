@@ -7,7 +7,8 @@ import ./layout { can_hold, extra_bytes, max_region, moved_by }
 import ./plan { Plan, safe_plan_loses_nothing }
 import ./rules {
   address_of, fits_every_align, has_default_layouts, has_result_at_zero, image_in,
-  is_safe_in_region, is_safe_plan, loses_nothing, suits_every_layout, suits_layout, turned_offset,
+  is_safe_in_region, is_safe_plan, is_turnable, loses_nothing, suits_every_layout, suits_layout,
+  turned_offset,
 }
 
 part proofs/turn
@@ -42,14 +43,14 @@ pub fn result_at_zero(chain: Chain, plan: Plan) -> Plan fails Unsuited {
       and not suits_layout(image_in(chain, buffer), plan.region, offset)
   }
 
+  claim succeeds == is_turnable(chain, plan)
   claim if has_default_layouts(chain) { succeeds }
   claim never panics
   claim terminates
 
-  result_at = plan.offsets[chain.links.size]
   var offsets = List<Size>()
-  for buffer, unturned in plan.offsets {
-    offset = (unturned - result_at).floor_mod(plan.region)
+  for buffer in 0..plan.offsets.size {
+    offset = offset_once_turned(plan, buffer)
     if not is_suited(chain.image(buffer), plan.region, offset) { fail Unsuited { buffer, offset } }
     offsets.push(offset)
   }
@@ -58,6 +59,28 @@ pub fn result_at_zero(chain: Chain, plan: Plan) -> Plan fails Unsuited {
   proof turned_plan_is_safe(chain, plan, turned)
   proof safe_plan_loses_nothing(chain, turned)
   turned
+}
+
+pub fn can_turn(chain: Chain, plan: Plan) -> Bool {
+  proved require is_safe_plan(chain, plan),
+    fits_every_align(chain, plan.region),
+    plan.region <= max_region
+  claim result == is_turnable(chain, plan)
+
+  for buffer in 0..=chain.links.size {
+    if not is_suited(chain.image(buffer), plan.region, offset_once_turned(plan, buffer)) {
+      return false
+    }
+  }
+
+  true
+}
+
+fn offset_once_turned(plan: Plan, buffer: Size) -> Size {
+  proved require buffer < plan.offsets.size
+  claim result == turned_offset(plan, buffer)
+
+  (plan.offsets[buffer] - plan.offsets[plan.offsets.size - 1]).floor_mod(plan.region)
 }
 
 // A buffer is suited where it is if it needn't move, whichever way it would go.

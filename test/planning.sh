@@ -23,12 +23,15 @@ expect_region() {
 } > chain
 expect_region 36120064
 
-# Trying each size in turn would take about ten seconds.
+# Going forward, trying each size in turn would take about ten seconds.
 {
   echo 'input 1000000x1 pixel=100 whole=pixel'
   yes 'stage smooth window=3x1 pad=1,0,1,0' | head -n 4
   echo 'stage last window=3x1 pad=1,0,1,0 whole=row'
 } > chain
+expect_region 100000500
+sed '/^stage/s/$/ direction=forward/' chain > forward
+mv forward chain
 expect_region 199999600
 
 # The slowest that a search found. The region's end moves through the pixels one at a time.

@@ -1,0 +1,67 @@
+import ./chain { Link }
+import ./model { ChainSketch, LaidOutSketch }
+import ./parse
+import ./turn { result_at_zero }
+
+// The plan that a user gets by writing this direction on every line that has none.
+fn plan_fixed(chain: Chain, open: Direction) -> Plan {
+  links = chain.links.map(link => Link { ..link, direction: link.direction else open })
+  make_plan(Chain { links })
+}
+
+fn model_can_turn(chain: Chain, plan: Plan) -> Bool {
+  images = [chain.links[0].stage.input] + chain.links.map(link => link.stage.output)
+  for buffer, image in images {
+    offset = plan.offsets[buffer] - plan.offsets[chain.links.size]
+    if not model.suits_layout(image, plan.region, offset) { return false }
+  }
+
+  true
+}
+
+fn model_choice(chain: Chain, should_turn: Bool) -> Plan {
+  candidates = [make_plan(chain), plan_fixed(chain, :forward), plan_fixed(chain, :backward)]
+  by_size = candidates.sorted_by(plan => plan.region)
+  by_size.first_where(plan => not should_turn or model_can_turn(chain, plan)) else by_size[0]
+}
+
+test "the chosen plan is the model's" (sketch: LaidOutSketch, should_turn: Bool) {
+  chain = sketch.chain()
+  expect choose_plan(chain, should_turn) == model_choice(chain, should_turn)
+}
+
+test "without align and whole, each open stage goes the way that suits it" (sketch: ChainSketch) {
+  chain = sketch.chain()
+  expect choose_plan(chain, should_turn: each(false, true)) == make_plan(chain)
+}
+
+// Generated chains seldom tie, or differ in whether they can be turned, but many of these do.
+test "on short chains whose rows stay whole, choosing never costs memory or a turn" {
+  stages = [
+    "window=3 pad=1",
+    "window=3x1 pad=1,0,1,0",
+    "window=2 pad=1,1,0,0 pixel=3",
+    "window=2",
+    "pixel=2 align=4",
+    "window=3 pad=1 direction=forward",
+    "pixel=1 direction=backward",
+  ]
+  input = each("8x6", "9x4")
+  for first in stages {
+    for second in stages {
+      for third in stages {
+        chain = parse.read_chain(
+          "input {input} whole=row\nstage a {first}\nstage b {second}\nstage c {third}"
+        )
+        (plain, to_turn) = (choose_plan(chain, false), choose_plan(chain, true))
+        expect plain == model_choice(chain, false) and to_turn == model_choice(chain, true)
+
+        stage_by_stage = make_plan(chain)
+        expect plain.region <= stage_by_stage.region
+        if model_can_turn(chain, stage_by_stage) {
+          expect result_at_zero(chain, to_turn).region <= stage_by_stage.region
+        }
+      }
+    }
+  }
+}
