@@ -129,7 +129,7 @@ The check takes 4 bytes of memory for each byte of the region, and time in propo
 The proofs are about the chain once it has been read, and the plan's numbers before they're printed. Reading your description correctly, printing each number in its place, and exiting with the code that was worked out are only tested.
 
 A plan is safe only if your code does its part, which this program can't see:
-- Each step reads and writes as "Reading a plan" says, and reads nothing outside its window. Mirroring the image at an edge can break that, as with `window=2 pad=1,1,0,0`.
+- Each step reads and writes as "Reading a plan" says, and reads nothing outside its window. Mirroring the image at an edge can break that. If your filter mirrors, give a window and padding that cover the mirrored pixels, such as `window=3 pad=1` for `window=2 pad=1,1,0,0`.
 - The region itself starts at a multiple of the chain's largest `align`, since addresses here are counted from its start.
 
 Proved for each of a chain's three candidates, and so for the plan that's printed, before `--result-at-zero` turns it:
