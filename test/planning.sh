@@ -3,17 +3,25 @@
 # so this waits only for the first line. Each takes under 0.2 s, and the limit allows for a busy machine.
 set -eu
 
-expect_region() {
+# Sets first_line to what the program prints first for the file chain, with these options.
+start_planning() {
   rm -f plan
   mkfifo plan
-  "$PROGRAM" chain > plan &
+  "$PROGRAM" "$@" chain > plan 2>&1 &
   planner=$!
   first_line=$(timeout 2 head -n 1 plan) || first_line='nothing in time'
   kill "$planner" 2> /dev/null || true
   wait
+}
+
+# Takes the region's size, and then any options.
+expect_region() {
+  region=$1
+  shift
+  start_planning "$@"
   case $first_line in
-    "Region size in bytes: $1 "*) ;;
-    *) echo "expected a region of $1, but got $first_line, for: $(cat chain)"; exit 1 ;;
+    "Region size in bytes: $region "*) ;;
+    *) echo "expected a region of $region, but got $first_line, for: $* $(cat chain)"; exit 1 ;;
   esac
 }
 
@@ -44,3 +52,21 @@ stage d direction=backward window=2001x1 pad=1000,0,1000,0 pixel=8
 stage e direction=backward window=61x1 pad=30,0,30,0 whole=row
 END
 expect_region 15604236
+
+# The last stage makes one block from the frame, as an encoder does. Takes the size of a color pixel.
+encoder_chain() {
+  echo "input 4000x3000 pixel=$1 whole=pixel"
+  for _ in 1 2; do
+    echo 'stage gray pixel=1'
+    echo "stage color window=3 pad=1 pixel=$1"
+  done
+  yes 'stage blur window=3 pad=1' | head -n 15
+  echo "stage pack window=4000x3000 pixel=$(($1 * 12000000))"
+}
+
+encoder_chain 4 > chain
+expect_region 60124030
+expect_region 72248058 --result-at-zero
+encoder_chain 12 > chain
+expect_region 204364086
+expect_region 264728166 --result-at-zero
