@@ -70,3 +70,49 @@ expect_region 72248058 --result-at-zero
 encoder_chain 12 > chain
 expect_region 204364086
 expect_region 264728166 --result-at-zero
+
+# Any twenty stages on that frame have to be quick. A search is long only if a large block rules out
+# many sizes, so every drawn chain has one, after stages with all kinds of smaller blocks.
+seed=1
+
+# Sets drawn to one of its arguments. Every run draws the same.
+draw() {
+  seed=$(((seed * 1103515245 + 12345) % 2147483648))
+  shift $((seed / 65536 % $#))
+  drawn=$1
+}
+
+drawn_chain() {
+  draw '1 4' '1 2 3 4' '1 3 6 12' '3 5 7 11 13' '1 17 31 64 89'
+  pixels=$drawn
+  draw '3:1 5:2 1:0' '3x1:1,0,1,0 2x1:1,0,0,0 1:0' '3:1 2:1,1,0,0 7x1:3,0,3,0'
+  windows=$drawn
+  draw 'whole=pixel' 'whole=pixel whole=pixel whole=byte whole=row' 'align=1 align=2 align=16 slack'
+  layouts=$drawn
+  draw 'any' 'any forward backward'
+  directions=$drawn
+
+  draw $pixels
+  echo "input 4000x3000 pixel=$drawn whole=pixel"
+  for _ in $(seq 19); do
+    draw $pixels; pixel=$drawn
+    draw $windows; window="window=${drawn%:*} pad=${drawn#*:}"
+    draw $layouts; layout=$drawn
+    if [ "$layout" = slack ]; then layout="align=1 row=$((pixel * 4000 + 5))"; fi
+    draw $directions
+    echo "stage s $window pixel=$pixel $layout direction=$drawn"
+  done
+
+  draw $pixels
+  echo "stage pack window=4000x3000 pixel=$((drawn * 12000000)) whole=pixel"
+}
+
+for _ in $(seq 200); do
+  drawn_chain > chain
+  draw '' --result-at-zero
+  start_planning $drawn
+  case $first_line in
+    'Region size in bytes: '* | 'overlap: --result-at-zero would put '*) ;;
+    *) echo "expected a plan, but got $first_line, for: $drawn $(cat chain)"; exit 1 ;;
+  esac
+done
