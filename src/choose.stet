@@ -4,12 +4,12 @@
 // have moved its output. So the chain is also planned with every open stage forward, and with every
 // one backward.
 import ./chain { Chain, Direction }
-import ./layout { max_region }
 import ./plan { Plan, make_plan }
 import ./rules {
   fits_every_align, is_safe_plan, is_smallest_safe, is_turnable, is_unbeaten, loses_nothing,
   suits_every_layout,
 }
+import ./sizes { max_region }
 import ./turn { can_turn }
 
 // Returns the plan before any turning. If it should be turned and no candidate can be, this is the

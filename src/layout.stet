@@ -10,11 +10,9 @@ import ./proofs/numbers {
   multiples_are_apart, product_is_multiple, remainder_is, remainder_of_sum,
 }
 import ./rules { address_of, is_aligned, is_pixel_whole, is_uncut, size_of, suits_layout }
+import ./sizes { max_region }
 
 part proofs/layout
-
-// No region is larger than two buffers.
-pub const max_region = 2 * max_bytes
 
 // Returns the fewest bytes that suit, for an image at `offset`. A forward stage's output moves to
 // lower addresses, and a backward one's to higher.

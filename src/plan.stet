@@ -6,7 +6,7 @@
 import ./chain { Align, Chain, Direction, Image, Link, Stage, Step, Window, max_bytes }
 import ./layout {
   Trend, after_growth, can_hold, either_end_suits, extra_bytes, extra_trend, follows, is_fewest,
-  margin_lasts, max_region, moved_by, offset_for,
+  margin_lasts, moved_by, offset_for,
 }
 import ./lead { Access, Lead, reads_its_pixels, smallest_lead }
 import ./proofs/numbers {
@@ -21,6 +21,7 @@ import ./rules {
   needs_of, output_offset, output_start, reach_of, reads, runs_before, shows_its_cause, size_apart,
   size_of, suits_layout, survives, window_end, works_in, writes,
 }
+import ./sizes { max_region }
 
 part proofs/plan, proofs/placing
 

@@ -3,13 +3,14 @@
 // The buffers keep their distances, so the plan stays safe. But address 0 and the region's end stay
 // where they are, so a buffer may no longer suit its `align` or `whole`.
 import ./chain { Chain, Direction, Image, Stage }
-import ./layout { can_hold, extra_bytes, max_region, moved_by }
+import ./layout { can_hold, extra_bytes, moved_by }
 import ./plan { Plan, safe_plan_loses_nothing }
 import ./rules {
   address_of, fits_every_align, has_default_layouts, has_result_at_zero, image_in,
   is_safe_in_region, is_safe_plan, is_turnable, loses_nothing, suits_every_layout, suits_layout,
   turned_offset,
 }
+import ./sizes { max_region }
 
 part proofs/turn
 

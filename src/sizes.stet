@@ -1,0 +1,71 @@
+// Sets of sizes for the region, which the planner rules out a whole set at a time.
+import ./chain { max_bytes }
+
+// No region is larger than two buffers.
+pub const max_region = 2 * max_bytes
+
+pub type Amount = Int where 1 <= it <= max_region
+
+// `count` sizes, which start at `first` and are `step` bytes apart.
+pub data Sizes { first: Amount, step: Amount, count: Amount }
+  where first + step * (count - 1) <= max_region
+
+// Returns how much larger the last size is than the first.
+pub fn Sizes.span(self) -> Size { @step * (@count - 1) }
+
+pub spec fn is_among(sizes: Sizes, size: Int) -> Bool {
+  sizes.first <= size <= sizes.first + sizes.step * (sizes.count - 1)
+    and (size - sizes.first) % sizes.step == 0
+}
+
+// Returns those that are smaller than `limit`, if there are any.
+pub fn Sizes.below(self, limit: Size) -> Sizes? {
+  claim (result is none) == (limit <= @first)
+  claim if result is some(kept) {
+    kept.first == @first and kept.step == @step and kept.count <= @count and every size: Int {
+      is_among(kept, size) == (is_among(self, size) and size < limit)
+    }
+  }
+
+  if limit <= @first { return none }
+  Sizes { ..self, count: min(@count, (limit - 1 - @first) / @step + 1) }
+}
+
+// With `every_nth(3)`, one part has the first size, the fourth, the seventh and so on.
+pub type Split = halves | every_nth(Several)
+pub type Several = Int where it >= 2
+
+// Returns the parts with the largest first size first, so that a stack of them gives the smallest.
+pub fn Sizes.split(self, how: Split) -> List<Sizes> {
+  proved require @count > 1
+
+  // No size is lost, and none is added.
+  claim every size: Int {
+    is_among(self, size) == any part in result { is_among(part, size) }
+  }
+
+  claim result.sum(part => work_left(part)) < work_left(self)
+
+  if how is :every_nth(n) and n < @count { return @interleaved(n) }
+
+  lower = @count / 2
+  [
+    Sizes { ..self, first: @first + @step * lower, count: @count - lower },
+    Sizes { ..self, count: lower },
+  ]
+}
+
+fn Sizes.interleaved(self, n: Several) -> List<Sizes> {
+  proved require n < @count
+
+  var parts = List<Sizes>()
+  for i in reverse 0..n {
+    count = @count / n + if i < @count % n { 1 } else { 0 }
+    parts.push(Sizes { first: @first + @step * i, step: @step * n, count })
+  }
+
+  parts
+}
+
+// The most sets that splitting could ever make of this one, counting itself.
+pub spec fn work_left(sizes: Sizes) -> Int { 2 * sizes.count - 1 }
