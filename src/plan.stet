@@ -2,11 +2,10 @@
 //
 // Only a stage's own input and output are alive while it runs, so the hungriest stage sets the
 // size. But `align` and `whole` can move an output further than its lead, by an amount that depends
-// on where the region ends. So sizes are tried in turn, from the least that the leads allow.
+// on where the region ends. So sizes are searched, from the least that the leads allow.
 import ./chain { Align, Chain, Direction, Image, Link, Stage, Step, Window, max_bytes }
 import ./layout {
-  Trend, after_growth, can_hold, either_end_suits, extra_bytes, extra_trend, follows, is_fewest,
-  margin_lasts, moved_by, offset_for,
+  Blur, bounded_move, can_hold, either_end_suits, extra_bytes, is_fewest, moved_by, offset_for,
 }
 import ./lead { Access, Lead, reads_its_pixels, smallest_lead }
 import ./proofs/numbers {
@@ -21,7 +20,7 @@ import ./rules {
   needs_of, output_offset, output_start, reach_of, reads, runs_before, shows_its_cause, size_apart,
   size_of, suits_layout, survives, window_end, works_in, writes,
 }
-import ./sizes { max_region }
+import ./sizes { Bounds, Sizes, Split, is_among, is_within, max_region }
 
 part proofs/plan, proofs/placing
 
@@ -205,7 +204,9 @@ fn largest_align(chain: Chain) -> Align {
 }
 
 // Returns the smallest size, up to `most`, in which the outputs can be placed in order. A size can
-// fail though a smaller one works, so a binary search won't do.
+// fail though a smaller one works, so a binary search won't do. And a large block that has to stay
+// whole can rule out millions of sizes, so they're judged in sets, which are split until it's
+// clear.
 fn smallest_region(chain: Chain, passes: [Pass], most: Size) -> Size? {
   proved require are_tight(chain, passes), most <= max_region
   claim if result is some(region) {
@@ -220,69 +221,57 @@ fn smallest_region(chain: Chain, passes: [Pass], most: Size) -> Size? {
 
   align = largest_align(chain)
   hungriest = passes.max_by(pass => pass.needs) else panic("a chain has at least one stage")
-  var region = hungriest.needs.round_up(align)
-  proof rounds_to_least(hungriest.needs, align)
-  prove fails_below(chain, passes, hungriest.needs)
-  while region <= most {
-    invariant region % align == 0,
-      hungriest.needs <= region <= 2 * max_region,
-      fails_below(chain, passes, region)
-    decreases most - region
-
-    growth = fails_through(chain, passes, region) else return region
-    proof next_multiple(region, growth, align)
-    region += growth.round_down(align) + align
+  least = hungriest.needs.round_up(align)
+  var pending: List<Sizes> = [
+    Sizes { first: least, step: align, count: (most - least) / align + 1 },
+  ]
+  var smallest: Size? = none
+  while pending.pop() is some(next) {
+    sizes = next.below(smallest else most + 1) else continue
+    match judge(chain, passes, sizes) {
+      :all_fail => {}
+      :all_work => smallest = sizes.first
+      :unsure(how) => pending.append(sizes.split(how))
+    }
   }
 
-  none
+  smallest
 }
 
-// Returns none if the outputs can be placed in order in a region of this size. Otherwise it returns
-// how far the region can grow and still be sure to fail. A long row that has to stay whole can rule
-// out millions of sizes, and this saves trying each one.
-fn fails_through(chain: Chain, passes: [Pass], region: Size) -> Size? {
-  proved require are_tight(chain, passes), holds_each(chain, passes, region), region <= max_region
-  claim if has_default_layouts(chain) { result is none }
-  claim if result is none { works_at(chain, passes, region) }
-  claim if result is some(growth) {
-    region + growth <= max_region and every other: Plan {
-      if is_grown(chain, passes, other, region, growth) { not is_roomy(other) }
-    }
-  }
+// Whether the outputs can be placed in order, in the sizes of a set.
+type Verdict = all_work | all_fail | unsure(Split)
 
-  var cut = Trend { now: 0, slope: 0, lasts: max_region - region }
+fn judge(chain: Chain, passes: [Pass], sizes: Sizes) -> Verdict {
+  // `blur` is why `cut` isn't exact: the earliest reason, unless a later one is much larger.
+  no_blur = Blur { bytes: 1, split: :halves }
+  var cut = Bounds { low: 0, high: 0, slope: 0 }, blur = no_blur, verdict = Verdict.all_work
   for i, link in chain.links {
-    invariant 0 <= cut.now <= region, cut.slope.abs() <= 3 * i, region + cut.lasts <= max_region
-
-    // `cut` says where this stage's input lies, in every size that it lasts for.
-    invariant is_cut_of(chain, passes, region, i, cut)
-    invariant every other: Plan {
-      if is_grown(chain, passes, other, region, 0) {
-        every j in 0..i { other.passes[j].needs <= region }
-      }
-    }
-
     (stage, pass) = (link.stage, passes[i])
-    at_lead = Trend { ..cut, now: cut.now - output_shift(stage, pass) }
-    (extra, moved) = extra_trend(stage.output, pass.direction, region, at_lead)
-    proof plans_follow_trends(chain, passes, region, i, cut, at_lead, extra, moved)
-    shortfall = with_extra(stage, pass, extra.now).needs - region
-    if shortfall > 0 {
-      growth = margin_lasts(shortfall - 1, extra.slope - 1, extra.lasts)
-      prove every other: Plan {
-        if is_grown(chain, passes, other, region, growth) { other.passes[i].needs > other.region }
-      } by {
-        prove is_grown(chain, passes, other, region, extra.lasts)
-        prove shortfall - 1 + (extra.slope - 1) * (other.region - region) >= 0
-      }
+    move = bounded_move(stage.output, pass.direction, sizes, cut.plus(-output_shift(stage, pass)))
+    if move.blur is some(added) and added.bytes >= 2 * blur.bytes { blur = added }
 
-      return growth
+    spare = sizes.first - pass.lead.bytes - reach(stage, pass.direction)
+    shortfall = move.extra.minus(Bounds { low: spare, high: spare, slope: 1 })
+    if shortfall.least(sizes) > 0 { return :all_fail }
+
+    // A later stage may still be sure to fail, so this goes on. Tighter bounds only help if the
+    // shortfall stays near 0. Otherwise the sizes are split where it gets there.
+    if verdict is :all_work and shortfall.most(sizes) > 0 {
+      is_steady = shortfall.drift(sizes) <= shortfall.width()
+      verdict =
+        :unsure(if is_steady { blur.split } else { :after(shortfall.high / -shortfall.slope) })
     }
 
-    cut = moved
+    cut = move.cut
+    if cut.width() == 0 { blur = no_blur }
+
+    // Bounds that go all the way around the circle say nothing about the stages that are left.
+    if max(cut.width(), cut.slope.abs()) > sizes.first {
+      return if verdict is :all_work { :unsure(blur.split) } else { verdict }
+    }
   }
 
-  none
+  verdict
 }
 
 // Alternating buffers start at the region's start and end at its end, by turns.

@@ -141,8 +141,7 @@ test "a size can fail though a smaller one works" {
   blur = "stage blur window=9x1 pad=4,0,4,0 direction=backward\n"
   chain = parse.read_chain("input 8x4\n{blur.repeat(3)}stage copy whole=row")
   passes = chain.links.map(link => choose_pass(link))
-  expect [35, 36, 37, 38].map(region => fails_through(chain, passes, region) is none)
-    == [false, true, false, true]
+  expect [35, 36, 37, 38].map(region => works(chain, passes, region)) == [false, true, false, true]
   expect make_plan(chain).region == 36
 }
 
@@ -290,17 +289,53 @@ fn blur_chain(width: Int, height: Int, blurs: [BlurSketch]) -> Chain {
 type Wide = Int where 1 <= it <= 40
 type Short = Int where 1 <= it <= 3
 
+fn works(chain: Chain, passes: [Pass], region: Size) -> Bool {
+  place(chain, passes, region, :in_order).passes.all(pass => pass.needs <= region)
+}
+
 test "no size that works is skipped" (width: Wide, height: Short, blurs: [BlurSketch; 10]) {
   chain = blur_chain(width, height, blurs)
   passes = chain.links.map(link => choose_pass(link))
   (align, most) = (largest_align(chain), separate_bytes(chain))
   least = passes.max_by(pass => pass.needs)?.needs else panic("a chain has at least one stage")
-  var failing_through = 0
+  var working = List<Size>()
   for region in least.round_up(align)..=most by align {
-    works = place(chain, passes, region, :in_order).passes.all(pass => pass.needs <= region)
-    growth = fails_through(chain, passes, region)
-    expect works == (growth is none)
-    if growth is some(bytes) { failing_through = max(failing_through, region + bytes) }
-    expect works == (region > failing_through)
+    verdict = judge(chain, passes, Sizes { first: region, step: align, count: 1 })
+    expect verdict == if works(chain, passes, region) { :all_work } else { :all_fail }
+    if verdict is :all_work { working.push(region) }
   }
+
+  expect smallest_region(chain, passes, most) == working.first()
+}
+
+type Pixel = Int where 1 <= it <= 7
+type Nudge = Int where -12 <= it <= 12
+
+// The search is only long if a large block rules out many sizes. The nudge makes that a near thing.
+test "no size that works is skipped before a stage that makes one block" (
+  blurs: [BlurSketch; 6],
+  pixel: Pixel,
+  nudge: Nudge,
+) {
+  (width, height) = each((300, 1), (40, 6))
+  var links = blur_chain(width, height, blurs).links
+  input = links[links.size - 1].stage.output
+  bytes = width * height * pixel + nudge
+  output = Image { width: 1, height: 1, pixel: bytes, row: bytes, whole: :pixel }
+  (across, down) = (Window { size: width }, Window { size: height })
+  links.push(Link { name: "pack", stage: Stage { input, output, across, down } })
+
+  chain = Chain { links }
+  passes = chain.links.map(link => choose_pass(link))
+  (align, most) = (largest_align(chain), separate_bytes(chain))
+  least = passes.max_by(pass => pass.needs)?.needs else panic("a chain has at least one stage")
+  var expected: Size? = none
+  for region in least.round_up(align)..=most by align {
+    if works(chain, passes, region) {
+      expected = region
+      break
+    }
+  }
+
+  expect smallest_region(chain, passes, most) == expected
 }

@@ -17,9 +17,14 @@ test "a split shares out every size once, and the smallest comes last" (
   n: Small,
 ) {
   sizes = Sizes { first, step, count: more + 1 }
-  parts = sizes.split(each(Split.halves, :every_nth(n + 1)))
+  parts = sizes.split(each(Split.halves, :after(5 * n - 10), :every_nth(n + 1)))
   expect parts.flat_map(part => listed(part)).sorted() == listed(sizes)
   expect parts.size > 1 and parts.reversed().map(part => part.first).is_sorted()
+}
+
+test "a set can be split after any growth" {
+  parts = Sizes { first: 10, step: 2, count: 4 }.split(:after(each(4, 5)))
+  expect parts.map(part => listed(part)) == [[16], [10, 12, 14]]
 }
 
 test "every third size goes to the same part" {

@@ -114,6 +114,13 @@ proof fn pixels_are_a_run(image: Image, run: Run) {
   }
 }
 
+proof fn rows_are_a_run(image: Image, run: Run) {
+  require image.whole is :pixel, run.start == 0, run.end == size_of(image)
+  require run.block_size == aligned_pixels(image),
+    run.block_size == image.align or image.row == image.width * image.pixel
+  claim is_run(image, run)
+}
+
 spec fn is_block(image: Image, start: Int, end: Int) -> Bool {
   is_edge(image, start)
     and is_edge(image, end)
@@ -188,45 +195,4 @@ pub proof fn either_end_suits(image: Image, region: Int) {
 
   suits_at_edge(image, region, 0)
   suits_at_edge(image, region, size_of(image))
-}
-
-// What follows is about trends.
-
-pub spec fn after_growth(trend: Trend, growth: Int) -> Int { trend.now + trend.slope * growth }
-
-// In the larger region, the image takes `extra` bytes to suit, which move it from `cut` to `moved`.
-pub spec fn follows(
-  image: Image,
-  direction: Direction,
-  region: Int,
-  cut: Trend,
-  extra: Trend,
-  moved: Trend,
-  growth: Int,
-) -> Bool {
-  size = region + growth
-  offset = offset_for(size, after_growth(cut, growth))
-  is_fewest(image, direction, size, offset, after_growth(extra, growth))
-    and moved_by(direction, size, offset, after_growth(extra, growth))
-      == offset_for(size, after_growth(moved, growth))
-}
-
-proof fn same_offset(region: Int, first: Int, second: Int, turns: Int) {
-  require region > 0, first == second + turns * region
-  claim offset_for(region, first) == offset_for(region, second)
-
-  remainder_is(-first, region, (-second).floor_div(region) - turns, (-second).floor_mod(region))
-}
-
-// A block of `align` bytes can move along its run, by a multiple of that.
-proof fn block_slides(image: Image, run: Run, start: Int, byte: Int, shift: Int) {
-  require is_run(image, run), run.block_size == image.align, shift % image.align == 0
-  require run.start <= start <= byte < min(start + image.align, run.end),
-    (start - run.start) % image.align == 0
-  require run.start <= byte + shift < run.end
-  claim start + image.align <= run.end and start + shift >= 0
-  claim is_block(image, start + shift, start + shift + image.align)
-
-  edges_are_aligned(image, run.start, start)
-  multiples_are_apart(start + shift, run.end, image.align)
 }

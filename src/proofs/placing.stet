@@ -126,70 +126,6 @@ proof fn one_fewest_extra(stage: Stage, pass: Pass, region: Int, input_at: Int, 
   moves_add_up(stage, pass, region, input_at, extra)
 }
 
-// In each size that the trend lasts for, it gives the byte of this buffer that's at address 0.
-spec fn is_cut_of(chain: Chain, passes: [Pass], region: Int, buffer: Int, cut: Trend) -> Bool {
-  0 <= buffer <= chain.links.size and every other: Plan {
-    if is_grown(chain, passes, other, region, cut.lasts) {
-      other.offsets[buffer] == offset_for(other.region, after_growth(cut, other.region - region))
-    }
-  }
-}
-
-proof fn plans_follow_trends(
-  chain: Chain,
-  passes: [Pass],
-  region: Int,
-  i: Int,
-  cut: Trend,
-  at_lead: Trend,
-  extra: Trend,
-  moved: Trend,
-) {
-  require 0 <= i < chain.links.size,
-    passes.size == chain.links.size,
-    fits_every_align(chain, region)
-  require is_cut_of(chain, passes, region, i, cut),
-    moved.lasts == extra.lasts,
-    extra.lasts <= cut.lasts
-  require at_lead.slope == cut.slope,
-    at_lead.now
-      == cut.now - output_start(chain.links[i].stage, passes[i].direction, passes[i].lead.bytes)
-  require every growth in 0..=extra.lasts {
-    if growth % chain.links[i].stage.output.align == 0 {
-      follows(
-        chain.links[i].stage.output,
-        passes[i].direction,
-        region,
-        at_lead,
-        extra,
-        moved,
-        growth,
-      )
-    }
-  }
-
-  claim is_cut_of(chain, passes, region, i + 1, moved)
-  claim every other: Plan {
-    if is_grown(chain, passes, other, region, extra.lasts) {
-      other.passes[i].extra == after_growth(extra, other.region - region)
-    }
-  }
-
-  (stage, pass) = (chain.links[i].stage, passes[i])
-  prove every other: Plan {
-    if is_grown(chain, passes, other, region, extra.lasts) {
-      other.passes[i].extra == after_growth(extra, other.region - region)
-        and other.offsets[i + 1]
-          == offset_for(other.region, after_growth(moved, other.region - region))
-    }
-  } by {
-    (size, growth) = (other.region, other.region - region)
-    adding_a_multiple(growth, region, stage.output.align)
-    shifted_cut(size, after_growth(cut, growth), cut.now - at_lead.now)
-    one_fewest_extra(stage, other.passes[i], size, other.offsets[i], after_growth(extra, growth))
-  }
-}
-
 // With its buffers at opposite ends of a region that holds both, a stage needs no more than that.
 proof fn opposite_ends_fit(
   stage: Stage,

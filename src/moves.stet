@@ -1,0 +1,115 @@
+// Works out how far an output has to move in a whole set of the region's sizes at once.
+//
+// As the region grows, its end passes through an output's blocks, and there may be millions of
+// small ones. So this gives bounds, which needn't say which block it's in.
+part of layout
+
+// How an output moves, in every size of a set. `cut` is a byte of it that lands at address 0 once
+// it has moved, give or take whole turns of the circle.
+pub data Move { extra: Bounds, cut: Bounds, blur: Blur? }
+
+// The bounds became looser by about `bytes`, and this split of the sizes would tighten them again.
+pub data Blur { bytes: Count, split: Split }
+
+// These only affect speed, and were chosen by timing slow chains. The first is how many blocks the
+// region's end may pass through before it's followed by its slope, and not by the blocks' edges.
+// The second is how many times fewer parts `every_nth` has to make than a split at each edge would,
+// since the edges seldom all have to be visited.
+const few_blocks = 16
+const fewer_parts = 8
+
+// Returns bounds on what `extra_bytes` does, given a cut of the image before it moves. They're
+// exact for a single size.
+pub fn bounded_move(image: Image, direction: Direction, sizes: Sizes, cut: Bounds) -> Move {
+  // As in `extra_bytes`. Each turn of the circle that's taken off is longer in a larger region.
+  beside_cut = if direction is :forward { cut.plus(-1) } else { cut }
+  turns = beside_cut.high.floor_div(sizes.first)
+  byte = Bounds { ..beside_cut.plus(-turns * sizes.first), slope: cut.slope - turns }
+
+  (edge, blur) = bounded_edge(image, direction, sizes, byte)
+  extra = if direction is :forward { edge.minus(byte).plus(-1) } else { byte.minus(edge) }
+  Move { extra, cut: edge, blur }
+}
+
+// Returns bounds on the edge of the byte's block: its end going forward, and its start going
+// backward.
+fn bounded_edge(image: Image, direction: Direction, sizes: Sizes, byte: Bounds) -> (Bounds, Blur?) {
+  // In some sizes the byte may be in another turn of the circle, and so in any block.
+  (least, most) = (byte.least(sizes), byte.most(sizes))
+  if least < 0 or byte.high + (byte.slope - 1) * sizes.span() >= sizes.first {
+    return (near(image, direction, byte), blur_of(image, sizes, byte, :halves))
+  }
+
+  // If it stays in one block, that block's edge doesn't move.
+  run = run_holding(image, least)
+  first = run.block_holding(least)
+  if most < first.end { return (edges_of(direction, first, first, 0), none) }
+
+  // Within a run, sizes that are `period` steps apart put it at the same place in a block.
+  last = run_holding(image, most).block_holding(most)
+  is_in_run = last.start + run.block_size <= run.end
+  period = run.block_size / run.block_size.gcd(byte.slope * sizes.step)
+  if is_in_run and period == 1 {
+    (low, high) = (run.block_holding(byte.low), run.block_holding(byte.high))
+    return (edges_of(direction, low, high, byte.slope), none)
+  }
+
+  blocks = byte.drift(sizes) / largest_block(image)
+  split = if is_in_run and 1 < period < blocks / fewer_parts {
+    Split.every_nth(period)
+  } else {
+    split_at_edge(image, sizes, byte, is_in_run)
+  }
+
+  edge = if blocks < few_blocks {
+    edges_of(direction, first, last, 0)
+  } else {
+    near(image, direction, byte)
+  }
+
+  (edge, blur_of(image, sizes, byte, split))
+}
+
+// Wherever a byte is, its block's edge is near it.
+fn near(image: Image, direction: Direction, byte: Bounds) -> Bounds {
+  largest = largest_block(image)
+  match direction {
+    :forward => Bounds { ..byte, low: byte.low + 1, high: byte.high + largest }
+    :backward => Bounds { ..byte, low: byte.low - (largest - 1) }
+  }
+}
+
+// If the byte's bounds are further apart than it moves, it's an earlier blur that's at fault.
+fn blur_of(image: Image, sizes: Sizes, byte: Bounds, split: Split) -> Blur? {
+  if byte.drift(sizes) < byte.width() { return none }
+  Blur { bytes: largest_block(image), split }
+}
+
+// Splits the sizes near their middle, where the byte enters another block, or another run.
+fn split_at_edge(image: Image, sizes: Sizes, byte: Bounds, is_in_run: Bool) -> Split {
+  if byte.slope == 0 { return :halves }
+
+  middle = byte.high + byte.slope * (sizes.span() / 2)
+  run = run_holding(image, middle)
+  around = if is_in_run {
+    run.block_holding(middle)
+  } else {
+    Span { start: run.start, end: run.end }
+  }
+
+  edge = if around.start > byte.least(sizes) + byte.width() { around.start } else { around.end }
+  :after(
+    if byte.slope > 0 {
+      (edge - 1 - byte.high) / byte.slope
+    } else {
+      (byte.high - edge) / -byte.slope
+    }
+  )
+}
+
+fn edges_of(direction: Direction, low: Span, high: Span, slope: Int) -> Bounds {
+  match direction {
+    :forward => Bounds { low: low.end, high: high.end, slope }
+    :backward => Bounds { low: low.start, high: high.start, slope }
+  }
+}
