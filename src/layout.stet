@@ -10,9 +10,9 @@ import ./proofs/numbers {
   multiples_are_apart, product_is_multiple, remainder_is, remainder_of_sum,
 }
 import ./rules { address_of, is_aligned, is_pixel_whole, is_uncut, size_of, suits_layout }
-import ./sizes { Bounds, Sizes, Split, is_among, is_within, max_region }
+import ./sizes { Bounds, Sizes, Split, is_among, is_within, last_of, max_region }
 
-part moves, proofs/layout
+part moves, proofs/layout, proofs/moves
 
 // Returns the fewest bytes that suit, for an image at `offset`. A forward stage's output moves to
 // lower addresses, and a backward one's to higher.
@@ -33,7 +33,8 @@ data Run { start: Size, end: Size, block_size: Int } where 0 < block_size <= max
 
 fn run_holding(image: Image, byte: Size) -> Run {
   proved require byte < max_region
-  claim result.start <= byte < result.end and is_run(image, result)
+  claim result.start <= byte < result.end <= max_region and is_run(image, result)
+  claim min(result.block_size, result.end - result.start) <= largest_block(image)
 
   proof larger_align_is_multiple(max_bytes, image.align)
   if image.whole is :byte {
@@ -68,7 +69,12 @@ fn run_holding(image: Image, byte: Size) -> Run {
 }
 
 // Returns the bytes in the fewest pixels that make a multiple of `align`.
-fn aligned_pixels(image: Image) -> Int { image.align / image.align.gcd(image.pixel) * image.pixel }
+fn aligned_pixels(image: Image) -> Int {
+  claim result == least_multiple(image) and result >= image.align
+
+  proof common_multiples(image.align, image.pixel, 0)
+  image.align / image.align.gcd(image.pixel) * image.pixel
+}
 
 // No block of the image is larger than this.
 fn largest_block(image: Image) -> Count {

@@ -21,40 +21,76 @@ const fewer_parts = 8
 // Returns bounds on what `extra_bytes` does, given a cut of the image before it moves. They're
 // exact for a single size.
 pub fn bounded_move(image: Image, direction: Direction, sizes: Sizes, cut: Bounds) -> Move {
+  proved require can_hold_all(sizes, image), is_small(sizes, cut, 4)
+  claim bounds_moves(image, direction, sizes, cut, result)
+  claim if image.align == 1 and image.whole is :byte { result.extra.low <= 0 }
+  claim -2 * sizes.first <= result.cut.low <= result.cut.high <= 3 * sizes.first
+  claim -4 * sizes.first <= result.extra.low <= result.extra.high <= 4 * sizes.first
+  claim max(result.cut.slope.abs(), result.extra.slope.abs()) <= sizes.first + 5
+  claim if sizes.count == 1 and cut.low == cut.high {
+    result.extra.low == result.extra.high
+      and result.cut.low == result.cut.high
+      and result.cut.slope == 0
+  }
+
   // As in `extra_bytes`. Each turn of the circle that's taken off is longer in a larger region.
   beside_cut = if direction is :forward { cut.plus(-1) } else { cut }
   turns = beside_cut.high.floor_div(sizes.first)
+  prove -5 <= turns <= 4
   byte = Bounds { ..beside_cut.plus(-turns * sizes.first), slope: cut.slope - turns }
 
   (edge, blur) = bounded_edge(image, direction, sizes, byte)
   extra = if direction is :forward { edge.minus(byte).plus(-1) } else { byte.minus(edge) }
-  Move { extra, cut: edge, blur }
+  move = Move { extra, cut: edge, blur }
+  proof edges_bound_moves(image, direction, sizes, cut, turns, byte, move)
+  move
 }
 
 // Returns bounds on the edge of the byte's block: its end going forward, and its start going
 // backward.
 fn bounded_edge(image: Image, direction: Direction, sizes: Sizes, byte: Bounds) -> (Bounds, Blur?) {
+  proved require can_hold_all(sizes, image), starts_in_first_turn(sizes, byte)
+  claim bounds_edges(image, direction, sizes, byte, result.0)
+  claim if largest_block(image) == 1 {
+    if direction is :forward { result.0.low <= byte.high + 1 } else { result.0.high >= byte.low }
+  }
+
+  claim -2 * sizes.first <= result.0.low <= result.0.high <= 3 * sizes.first
+  claim result.0.slope == 0 or result.0.slope == byte.slope
+  claim if sizes.count == 1 and byte.low == byte.high {
+    result.0.low == result.0.high and result.0.slope == 0
+  }
+
+  proof near_edges_hold(image, direction, sizes, byte)
+
   // In some sizes the byte may be in another turn of the circle, and so in any block.
   (least, most) = (byte.least(sizes), byte.most(sizes))
-  if least < 0 or byte.high + (byte.slope - 1) * sizes.span() >= sizes.first {
+  if least < 0 or byte.high + byte.change(sizes) >= sizes.first + sizes.span() {
     return (near(image, direction, byte), blur_of(image, sizes, byte, :halves))
   }
 
   // If it stays in one block, that block's edge doesn't move.
   run = run_holding(image, least)
   first = run.block_holding(least)
-  if most < first.end { return (edges_of(direction, first, first, 0), none) }
+  proof block_of_run(image, run, first.start)
+  if most < first.end {
+    proof fixed_edges_hold(image, direction, sizes, byte, first, first)
+    return (edges_of(direction, first, first, 0), none)
+  }
 
   // Within a run, sizes that are `period` steps apart put it at the same place in a block.
-  last = run_holding(image, most).block_holding(most)
-  is_in_run = last.start + run.block_size <= run.end
+  last_run = run_holding(image, most)
+  last = last_run.block_holding(most)
+  proof block_of_run(image, last_run, last.start)
+  is_in_run = most < run.start + (run.end - run.start).round_down(run.block_size)
   period = run.block_size / run.block_size.gcd(byte.slope * sizes.step)
   if is_in_run and period == 1 {
     (low, high) = (run.block_holding(byte.low), run.block_holding(byte.high))
+    proof sliding_edges_hold(image, direction, sizes, byte, run, low, high)
     return (edges_of(direction, low, high, byte.slope), none)
   }
 
-  blocks = byte.drift(sizes) / largest_block(image)
+  blocks = byte.change(sizes).abs() / largest_block(image)
   split = if is_in_run and 1 < period < blocks / fewer_parts {
     Split.every_nth(period)
   } else {
@@ -62,6 +98,7 @@ fn bounded_edge(image: Image, direction: Direction, sizes: Sizes, byte: Bounds) 
   }
 
   edge = if blocks < few_blocks {
+    proof fixed_edges_hold(image, direction, sizes, byte, first, last)
     edges_of(direction, first, last, 0)
   } else {
     near(image, direction, byte)
@@ -80,13 +117,17 @@ fn near(image: Image, direction: Direction, byte: Bounds) -> Bounds {
 }
 
 // If the byte's bounds are further apart than it moves, it's an earlier blur that's at fault.
-fn blur_of(image: Image, sizes: Sizes, byte: Bounds, split: Split) -> Blur? {
-  if byte.drift(sizes) < byte.width() { return none }
+inline fn blur_of(image: Image, sizes: Sizes, byte: Bounds, split: Split) -> Blur? {
+  if byte.change(sizes).abs() < byte.width() { return none }
   Blur { bytes: largest_block(image), split }
 }
 
 // Splits the sizes near their middle, where the byte enters another block, or another run.
 fn split_at_edge(image: Image, sizes: Sizes, byte: Bounds, is_in_run: Bool) -> Split {
+  proved require stays_in_turn(sizes, byte),
+    last_of(sizes) <= 2 * sizes.first,
+    starts_in_first_turn(sizes, byte)
+
   if byte.slope == 0 { return :halves }
 
   middle = byte.high + byte.slope * (sizes.span() / 2)

@@ -5,7 +5,9 @@
 // on where the region ends. So sizes are searched, from the least that the leads allow.
 import ./chain { Align, Chain, Direction, Image, Link, Stage, Step, Window, max_bytes }
 import ./layout {
-  Blur, bounded_move, can_hold, either_end_suits, extra_bytes, is_fewest, moved_by, offset_for,
+  Blur, Move, Moving, any_cut_will_do, bounded_move, bounds_moves, can_hold, cut_from,
+  cut_is_at_offset, either_end_suits, extra_bytes, has_cut, is_fewest, is_small, moved_by,
+  offset_for, shifted_cut,
 }
 import ./lead { Access, Lead, reads_its_pixels, smallest_lead }
 import ./proofs/numbers {
@@ -20,7 +22,10 @@ import ./rules {
   needs_of, output_offset, output_start, reach_of, reads, runs_before, shows_its_cause, size_apart,
   size_of, suits_layout, survives, window_end, works_in, writes,
 }
-import ./sizes { Bounds, Sizes, Split, is_among, is_within, max_region }
+import ./sizes {
+  Bounds, Sizes, Split, is_among, is_part_of, is_shared_out, is_within, last_of, max_region,
+  stays_in_range, work_left,
+}
 
 part proofs/plan, proofs/placing
 
@@ -208,7 +213,7 @@ fn largest_align(chain: Chain) -> Align {
 // whole can rule out millions of sizes, so they're judged in sets, which are split until it's
 // clear.
 fn smallest_region(chain: Chain, passes: [Pass], most: Size) -> Size? {
-  proved require are_tight(chain, passes), most <= max_region
+  proved require are_tight(chain, passes), most <= max_region, is_separate(chain, most)
   claim if result is some(region) {
     region <= most and holds_each(chain, passes, region) and works_at(chain, passes, region)
   }
@@ -222,16 +227,37 @@ fn smallest_region(chain: Chain, passes: [Pass], most: Size) -> Size? {
   align = largest_align(chain)
   hungriest = passes.max_by(pass => pass.needs) else panic("a chain has at least one stage")
   least = hungriest.needs.round_up(align)
+  proof rounds_to_least(hungriest.needs, align)
+  proof separate_is_near(chain, passes, least, most)
+  prove every i, pass in passes { pass.needs <= size_apart(chain.links[i].stage) <= most }
+  prove 0 < least <= most and (most - least) % align == 0
   var pending: List<Sizes> = [
     Sizes { first: least, step: align, count: (most - least) / align + 1 },
   ]
   var smallest: Size? = none
+  proof first_set_covers(chain, passes, hungriest.needs, align, most, pending)
   while pending.pop() is some(next) {
+    invariant if smallest is some(region) {
+      region <= most and holds_each(chain, passes, region) and works_at(chain, passes, region)
+    }
+
+    invariant every sizes in pending { hold_each(chain, passes, sizes) }
+    invariant are_pending(chain, passes, pending, smallest else most + 1)
+    invariant if has_default_layouts(chain) and smallest != least {
+      any sizes in pending { is_among(sizes, least) }
+    }
+
+    decreases pending.sum(sizes => work_left(sizes))
+
     sizes = next.below(smallest else most + 1) else continue
     match judge(chain, passes, sizes) {
       :all_fail => {}
       :all_work => smallest = sizes.first
-      :unsure(how) => pending.append(sizes.split(how))
+      :unsure(how) => {
+        parts = sizes.split(how)
+        proof parts_hold_each(chain, passes, sizes, parts)
+        pending.append(parts)
+      }
     }
   }
 
@@ -242,22 +268,61 @@ fn smallest_region(chain: Chain, passes: [Pass], most: Size) -> Size? {
 type Verdict = all_work | all_fail | unsure(Split)
 
 fn judge(chain: Chain, passes: [Pass], sizes: Sizes) -> Verdict {
+  proved require are_tight(chain, passes), hold_each(chain, passes, sizes)
+  claim every other: Plan {
+    if is_placed_among(chain, passes, sizes, other) {
+      (if result is :all_work { is_roomy(other) })
+        and (if result is :all_fail { not is_roomy(other) })
+    }
+  }
+
+  claim if result is :unsure(_) { sizes.count > 1 }
+  claim if has_default_layouts(chain) { result is not :all_fail }
+
+  proof input_is_cut_at_0(chain, passes, sizes)
+
   // `blur` is why `cut` isn't exact: the earliest reason, unless a later one is much larger.
   no_blur = Blur { bytes: 1, split: :halves }
   var cut = Bounds { low: 0, high: 0, slope: 0 }, blur = no_blur, verdict = Verdict.all_work
   for i, link in chain.links {
+    invariant is_cut_of(chain, passes, sizes, i, cut), is_small(sizes, cut, 3)
+    invariant if sizes.count == 1 { cut.low == cut.high and verdict is :all_work }
+    invariant verdict is not :all_fail
+    invariant every other: Plan {
+      if verdict is :all_work and is_placed_among(chain, passes, sizes, other) {
+        every j in 0..i { other.passes[j].needs <= other.region }
+      }
+    }
+
     (stage, pass) = (link.stage, passes[i])
-    move = bounded_move(stage.output, pass.direction, sizes, cut.plus(-output_shift(stage, pass)))
+    at_lead = cut.plus(-output_shift(stage, pass))
+    move = bounded_move(stage.output, pass.direction, sizes, at_lead)
+    proof plans_follow_bounds(chain, passes, sizes, i, cut, at_lead, move)
     if move.blur is some(added) and added.bytes >= 2 * blur.bytes { blur = added }
 
     spare = sizes.first - pass.lead.bytes - reach(stage, pass.direction)
     shortfall = move.extra.minus(Bounds { low: spare, high: spare, slope: 1 })
-    if shortfall.least(sizes) > 0 { return :all_fail }
+    (least, most) = (shortfall.least(sizes), shortfall.most(sizes))
+    prove every other: Plan {
+      if is_placed_among(chain, passes, sizes, other) {
+        (if least > 0 { other.passes[i].needs > other.region })
+          and (if most <= 0 { other.passes[i].needs <= other.region })
+      }
+    } by {
+      stays_in_range(
+        shortfall,
+        sizes,
+        other.region,
+        other.passes[i].extra - spare - (other.region - sizes.first),
+      )
+    }
+
+    if least > 0 { return :all_fail }
 
     // A later stage may still be sure to fail, so this goes on. Tighter bounds only help if the
     // shortfall stays near 0. Otherwise the sizes are split where it gets there.
-    if verdict is :all_work and shortfall.most(sizes) > 0 {
-      is_steady = shortfall.drift(sizes) <= shortfall.width()
+    if verdict is :all_work and most > 0 {
+      is_steady = shortfall.change(sizes).abs() <= shortfall.width()
       verdict =
         :unsure(if is_steady { blur.split } else { :after(shortfall.high / -shortfall.slope) })
     }

@@ -1,5 +1,8 @@
 // Sets of sizes for the region, which the planner rules out a whole set at a time.
 import ./chain { max_bytes }
+import ./proofs/numbers { multiple_of_multiple, product_is_multiple, remainder_is }
+
+part proofs/sizes
 
 // No region is larger than two buffers.
 pub const max_region = 2 * max_bytes
@@ -11,20 +14,29 @@ pub data Sizes { first: Amount, step: Amount, count: Amount }
   where first + step * (count - 1) <= max_region
 
 // Returns how much larger the last size is than the first.
-pub fn Sizes.span(self) -> Size { @step * (@count - 1) }
+pub fn Sizes.span(self) -> Size {
+  claim result == last_of(self) - @first and @first + result <= max_region
+
+  @step * (@count - 1)
+}
+
+pub spec fn last_of(sizes: Sizes) -> Int { sizes.first + sizes.step * (sizes.count - 1) }
 
 pub spec fn is_among(sizes: Sizes, size: Int) -> Bool {
-  sizes.first <= size <= sizes.first + sizes.step * (sizes.count - 1)
-    and (size - sizes.first) % sizes.step == 0
+  sizes.first <= size <= last_of(sizes) and (size - sizes.first) % sizes.step == 0
 }
 
 // Returns those that are smaller than `limit`, if there are any.
 pub fn Sizes.below(self, limit: Size) -> Sizes? {
   claim (result is none) == (limit <= @first)
   claim if result is some(kept) {
-    kept.first == @first and kept.step == @step and kept.count <= @count and every size: Int {
-      is_among(kept, size) == (is_among(self, size) and size < limit)
-    }
+    kept.first == @first
+      and kept.step == @step
+      and kept.count <= @count
+      and last_of(kept) <= last_of(self)
+      and every size: Int {
+        is_among(kept, size) == (is_among(self, size) and size < limit)
+      }
   }
 
   if limit <= @first { return none }
@@ -42,10 +54,7 @@ pub fn Sizes.split(self, how: Split) -> List<Sizes> {
   proved require @count > 1
 
   // No size is lost, and none is added.
-  claim every size: Int {
-    is_among(self, size) == any part in result { is_among(part, size) }
-  }
-
+  claim is_shared_out(self, result)
   claim result.sum(part => work_left(part)) < work_left(self)
 
   match how {
@@ -57,23 +66,53 @@ pub fn Sizes.split(self, how: Split) -> List<Sizes> {
 
 fn Sizes.parted(self, lower: Size) -> List<Sizes> {
   proved require 0 < lower < @count
+  claim is_shared_out(self, result)
+  claim result.sum(part => work_left(part)) < work_left(self)
 
-  [
-    Sizes { ..self, first: @first + @step * lower, count: @count - lower },
-    Sizes { ..self, count: lower },
-  ]
+  high = Sizes { ..self, first: @first + @step * lower, count: @count - lower }
+  low = Sizes { ..self, count: lower }
+  prove every size: Int {
+    is_among(self, size) == (is_among(high, size) or is_among(low, size))
+  }
+
+  parts: List<Sizes> = [high, low]
+  prove parts[0] == high and parts[1] == low
+  parts
 }
 
 fn Sizes.interleaved(self, n: Several) -> List<Sizes> {
   proved require n < @count
+  claim is_shared_out(self, result)
+  claim result.sum(part => work_left(part)) < work_left(self)
 
   var parts = List<Sizes>()
   for i in reverse 0..n {
+    invariant parts.size == n - i, every j, part in parts { is_nth_part(self, n, n - 1 - j, part) }
+    invariant parts.sum(part => work_left(part))
+      == (n - i) * (2 * (@count / n) - 1) + 2 * max(@count % n - i, 0)
+
     count = @count / n + if i < @count % n { 1 } else { 0 }
+    proof nth_part_fits(self, n, i, count)
     parts.push(Sizes { first: @first + @step * i, step: @step * n, count })
   }
 
+  proof nth_parts_share_out(self, n, parts)
   parts
+}
+
+pub spec fn is_shared_out(sizes: Sizes, parts: [Sizes]) -> Bool {
+  every part in parts { is_part_of(part, sizes) } and every size: Int {
+    if is_among(sizes, size) {
+      any part in parts { is_among(part, size) }
+    }
+  }
+}
+
+pub spec fn is_part_of(part: Sizes, sizes: Sizes) -> Bool {
+  sizes.first <= part.first
+    and last_of(part) <= last_of(sizes)
+    and (part.first - sizes.first) % sizes.step == 0
+    and part.step % sizes.step == 0
 }
 
 // The most sets that splitting could ever make of this one, counting itself.
@@ -87,6 +126,15 @@ pub spec fn is_within(bounds: Bounds, growth: Int, figure: Int) -> Bool {
   bounds.low + bounds.slope * growth <= figure <= bounds.high + bounds.slope * growth
 }
 
+// A figure that's within its bounds, in any of the sizes, is from `least` to `most`.
+pub proof fn stays_in_range(bounds: Bounds, sizes: Sizes, size: Int, figure: Int) {
+  spec moved = bounds.slope * (last_of(sizes) - sizes.first)
+
+  require is_among(sizes, size), is_within(bounds, size - sizes.first, figure)
+
+  claim bounds.low + min(moved, 0) <= figure <= bounds.high + max(moved, 0)
+}
+
 pub fn Bounds.plus(self, bytes: Int) -> Bounds {
   Bounds { ..self, low: @low + bytes, high: @high + bytes }
 }
@@ -97,9 +145,16 @@ pub fn Bounds.minus(self, other: Bounds) -> Bounds {
 
 pub fn Bounds.width(self) -> Int { @high - @low }
 
-// Returns how far the bounds move from the first size to the last.
-pub fn Bounds.drift(self, sizes: Sizes) -> Int { (@slope * sizes.span()).abs() }
+// Returns how much the bounds change from the first size to the last.
+pub fn Bounds.change(self, sizes: Sizes) -> Int {
+  proved require @slope.abs() <= 2 * max_region, last_of(sizes) <= 2 * sizes.first
+  claim result == @slope * (last_of(sizes) - sizes.first) and result.abs() <= 1 << 62
 
-pub fn Bounds.least(self, sizes: Sizes) -> Int { @low + min(@slope * sizes.span(), 0) }
+  span = sizes.span()
+  prove span <= max_bytes
+  @slope * span
+}
 
-pub fn Bounds.most(self, sizes: Sizes) -> Int { @high + max(@slope * sizes.span(), 0) }
+pub inline fn Bounds.least(self, sizes: Sizes) -> Int { @low + min(@change(sizes), 0) }
+
+pub inline fn Bounds.most(self, sizes: Sizes) -> Int { @high + max(@change(sizes), 0) }

@@ -75,13 +75,6 @@ spec fn is_run(image: Image, run: Run) -> Bool {
     }
 }
 
-proof fn edges_are_aligned(image: Image, start: Int, cut: Int) {
-  require start % image.align == 0
-  claim ((cut - start) % image.align == 0) == (cut % image.align == 0)
-
-  adding_a_multiple(cut - start, start, image.align)
-}
-
 spec fn pixels_end(image: Image) -> Int { (image.width * image.pixel).round_up(image.align) }
 
 // Within a row that may be cut between its pixels, only the column counts.
@@ -99,10 +92,13 @@ proof fn edges_in_row(image: Image, row_start: Int, column: Int) {
   }
 }
 
+spec fn least_multiple(image: Image) -> Int {
+  image.align / image.align.gcd(image.pixel) * image.pixel
+}
+
 proof fn pixels_are_a_run(image: Image, run: Run) {
   require image.whole is :pixel, run.start < size_of(image), run.start % image.row == 0
-  require run.end == run.start + pixels_end(image),
-    run.block_size == image.align / image.align.gcd(image.pixel) * image.pixel
+  require run.end == run.start + pixels_end(image), run.block_size == least_multiple(image)
   claim is_run(image, run)
 
   edges_in_row(image, run.start, pixels_end(image))
@@ -116,9 +112,24 @@ proof fn pixels_are_a_run(image: Image, run: Run) {
 
 proof fn rows_are_a_run(image: Image, run: Run) {
   require image.whole is :pixel, run.start == 0, run.end == size_of(image)
-  require run.block_size == aligned_pixels(image),
+  require run.block_size == least_multiple(image),
     run.block_size == image.align or image.row == image.width * image.pixel
-  claim is_run(image, run)
+  claim is_run(image, run) and run.block_size <= image.row
+
+  common_multiples(image.align, image.pixel, image.row)
+  common_multiples(image.align, image.pixel, image.align)
+  prove image.row % run.block_size == 0
+  prove every cut in 0..run.end { is_edge(image, cut) == (cut % run.block_size == 0) } by {
+    column = cut % image.row
+    edges_in_row(image, cut - column, column)
+    common_multiples(image.align, image.pixel, column)
+    product_is_multiple(cut / image.row, image.row, run.block_size)
+    adding_a_multiple(column, cut / image.row * image.row, run.block_size)
+    prove (cut % run.block_size == 0) == (column % run.block_size == 0)
+    prove is_edge(image, cut) == (column % run.block_size == 0) by {
+      cases run.block_size == image.align
+    }
+  }
 }
 
 spec fn is_block(image: Image, start: Int, end: Int) -> Bool {

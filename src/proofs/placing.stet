@@ -21,20 +21,107 @@ spec fn holds_each(chain: Chain, passes: [Pass], region: Int) -> Bool {
   region > 0 and fits_every_align(chain, region) and every pass in passes { pass.needs <= region }
 }
 
-// Placing the outputs in order, in a region at most `growth` bytes larger, gives this plan.
-spec fn is_grown(chain: Chain, passes: [Pass], plan: Plan, region: Int, growth: Int) -> Bool {
-  is_placed_in_order(chain, passes, plan) and region <= plan.region <= region + growth
+// The sizes are ones that the search may try.
+spec fn hold_each(chain: Chain, passes: [Pass], sizes: Sizes) -> Bool {
+  holds_each(chain, passes, sizes.first)
+    and fits_every_align(chain, sizes.step)
+    and last_of(sizes) <= 2 * sizes.first
+}
+
+// Placing the outputs in order, in one of the sizes, gives this plan.
+spec fn is_placed_among(chain: Chain, passes: [Pass], sizes: Sizes, plan: Plan) -> Bool {
+  is_placed_in_order(chain, passes, plan) and is_among(sizes, plan.region)
 }
 
 spec fn works_at(chain: Chain, passes: [Pass], region: Int) -> Bool {
   every other: Plan {
-    if is_grown(chain, passes, other, region, 0) { is_roomy(other) }
+    if is_placed_in_order(chain, passes, other) and other.region == region { is_roomy(other) }
   }
 }
 
 spec fn fails_below(chain: Chain, passes: [Pass], region: Int) -> Bool {
   every other: Plan {
     if is_placed_in_order(chain, passes, other) and other.region < region { not is_roomy(other) }
+  }
+}
+
+// Every size below the limit that works is in one of the sets.
+spec fn are_pending(chain: Chain, passes: [Pass], pending: [Sizes], limit: Int) -> Bool {
+  every other: Plan {
+    if is_placed_in_order(chain, passes, other) and is_roomy(other) and other.region < limit {
+      any sizes in pending { is_among(sizes, other.region) }
+    }
+  }
+}
+
+// This is the figure for separate input and output.
+spec fn is_separate(chain: Chain, most: Int) -> Bool {
+  fits_every_align(chain, most)
+    and every link in chain.links { size_apart(link.stage) <= most }
+    and every smaller in 0..most {
+      if fits_every_align(chain, smaller) {
+        any link in chain.links { size_apart(link.stage) > smaller }
+      }
+    }
+}
+
+proof fn separate_is_near(chain: Chain, passes: [Pass], least: Int, most: Int) {
+  require are_tight(chain, passes), holds_each(chain, passes, least), is_separate(chain, most)
+  claim most <= 2 * least
+
+  prove fits_every_align(chain, 2 * least)
+  prove every i, link in chain.links { size_apart(link.stage) <= 2 * passes[i].needs }
+}
+
+proof fn first_set_covers(
+  chain: Chain,
+  passes: [Pass],
+  needs: Size,
+  align: Align,
+  most: Int,
+  pending: [Sizes],
+) {
+  require are_tight(chain, passes), any pass in passes { pass.needs == needs }
+  require every size: Int { fits_every_align(chain, size) == (size % align == 0) }
+  require pending.size == 1,
+    pending[0].first == needs.round_up(align),
+    pending[0].step == align,
+    last_of(pending[0]) == most
+  claim are_pending(chain, passes, pending, most + 1)
+
+  rounds_to_least(needs, align)
+  prove every other: Plan {
+    if is_placed_in_order(chain, passes, other) and is_roomy(other) and other.region <= most {
+      is_among(pending[0], other.region)
+    }
+  } by {
+    prove every i, pass in passes { pass.needs <= other.passes[i].needs }
+    prove other.region >= needs and other.region % align == 0
+  }
+}
+
+proof fn parts_hold_each(chain: Chain, passes: [Pass], sizes: Sizes, parts: [Sizes]) {
+  require hold_each(chain, passes, sizes), is_shared_out(sizes, parts)
+  claim every part in parts { hold_each(chain, passes, part) }
+
+  prove every part in parts { hold_each(chain, passes, part) } by {
+    prove is_part_of(part, sizes)
+    multiples_fit(chain, sizes.first, sizes.step, part.first - sizes.first)
+    multiples_fit(chain, 0, sizes.step, part.step)
+  }
+}
+
+proof fn multiples_fit(chain: Chain, size: Int, step: Int, growth: Int) {
+  require fits_every_align(chain, size), fits_every_align(chain, step), step > 0, growth % step == 0
+  claim fits_every_align(chain, size + growth)
+
+  prove every link in chain.links {
+    (size + growth) % link.stage.input.align == 0 and (size + growth) % link.stage.output.align == 0
+  } by {
+    multiple_of_multiple(growth, step, link.stage.input.align)
+    multiple_of_multiple(growth, step, link.stage.output.align)
+    adding_a_multiple(size, growth, link.stage.input.align)
+    adding_a_multiple(size, growth, link.stage.output.align)
   }
 }
 
@@ -86,21 +173,6 @@ proof fn rounds_to_least(bytes: Size, align: Align) {
   }
 }
 
-proof fn next_multiple(region: Size, growth: Size, align: Align) {
-  spec next = region + growth.round_down(align) + align
-
-  require region % align == 0
-
-  claim next % align == 0 and every size in region + growth + 1..next { size % align != 0 }
-}
-
-proof fn shifted_cut(region: Int, cut: Int, shift: Int) {
-  require region > 0
-  claim address_of(region, offset_for(region, cut), shift) == offset_for(region, cut - shift)
-
-  remainder_of_sum(-cut, shift, region)
-}
-
 proof fn moves_add_up(stage: Stage, pass: Pass, region: Int, input_at: Int, extra: Int) {
   require region > 0
   claim output_offset(stage, pass, extra, region, input_at)
@@ -124,6 +196,84 @@ proof fn one_fewest_extra(stage: Stage, pass: Pass, region: Int, input_at: Int, 
     == moved_by(pass.direction, region, at_lead, extra)
 
   moves_add_up(stage, pass, region, input_at, extra)
+}
+
+// In each of the sizes, this buffer has a cut that's within the bounds.
+spec fn is_cut_of(chain: Chain, passes: [Pass], sizes: Sizes, buffer: Int, cut: Bounds) -> Bool {
+  0 <= buffer <= chain.links.size and every other: Plan {
+    if is_placed_among(chain, passes, sizes, other) {
+      has_cut(sizes, cut, other.region, other.offsets[buffer])
+    }
+  }
+}
+
+proof fn input_is_cut_at_0(chain: Chain, passes: [Pass], sizes: Sizes) {
+  claim is_cut_of(chain, passes, sizes, 0, Bounds { low: 0, high: 0, slope: 0 })
+}
+
+proof fn plans_follow_bounds(
+  chain: Chain,
+  passes: [Pass],
+  sizes: Sizes,
+  i: Int,
+  cut: Bounds,
+  at_lead: Bounds,
+  move: Move,
+) {
+  require 0 <= i < chain.links.size, passes.size == chain.links.size
+  require is_cut_of(chain, passes, sizes, i, cut)
+  require at_lead.slope == cut.slope,
+    at_lead.high - at_lead.low == cut.high - cut.low,
+    at_lead.low
+      == cut.low - output_start(chain.links[i].stage, passes[i].direction, passes[i].lead.bytes)
+  require bounds_moves(chain.links[i].stage.output, passes[i].direction, sizes, at_lead, move)
+
+  claim is_cut_of(chain, passes, sizes, i + 1, move.cut)
+  claim every other: Plan {
+    if is_placed_among(chain, passes, sizes, other) {
+      is_within(move.extra, other.region - sizes.first, other.passes[i].extra)
+    }
+  }
+
+  stage = chain.links[i].stage
+  prove every other: Plan {
+    if is_placed_among(chain, passes, sizes, other) {
+      is_within(move.extra, other.region - sizes.first, other.passes[i].extra)
+        and has_cut(sizes, move.cut, other.region, other.offsets[i + 1])
+    }
+  } by {
+    (size, pass, input_at) = (other.region, other.passes[i], other.offsets[i])
+    low = cut.low + cut.slope * (size - sizes.first)
+    cut_is_at_offset(low, size, input_at)
+    shifted_cut(size, cut_from(low, size, input_at), cut.low - at_lead.low)
+    any_cut_will_do(sizes, at_lead, size, cut_from(low, size, input_at) - (cut.low - at_lead.low))
+    fewest_extra_is_fewest(stage, pass, size, input_at)
+    moving = Moving {
+      size,
+      offset: output_offset(stage, pass, 0, size, input_at),
+      extra: pass.extra,
+    }
+
+    prove has_cut(sizes, at_lead, moving.size, moving.offset)
+    prove is_within(move.extra, moving.size - sizes.first, moving.extra)
+  }
+}
+
+proof fn fewest_extra_is_fewest(stage: Stage, pass: Pass, region: Int, input_at: Int) {
+  spec at_lead = output_offset(stage, pass, 0, region, input_at)
+
+  require region > 0, is_fewest_extra(stage, pass, region, input_at)
+
+  claim is_fewest(stage.output, pass.direction, region, at_lead, pass.extra)
+  claim output_offset(stage, pass, pass.extra, region, input_at)
+    == moved_by(pass.direction, region, at_lead, pass.extra)
+
+  moves_add_up(stage, pass, region, input_at, pass.extra)
+  prove every fewer in 0..pass.extra {
+    not suits_layout(stage.output, region, moved_by(pass.direction, region, at_lead, fewer))
+  } by {
+    moves_add_up(stage, pass, region, input_at, fewer)
+  }
 }
 
 // With its buffers at opposite ends of a region that holds both, a stage needs no more than that.
