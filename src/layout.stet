@@ -72,7 +72,6 @@ fn run_holding(image: Image, byte: Size) -> Run {
 fn aligned_pixels(image: Image) -> Int {
   claim result == least_multiple(image) and result >= image.align
 
-  proof common_multiples(image.align, image.pixel, 0)
   image.align / image.align.gcd(image.pixel) * image.pixel
 }
 

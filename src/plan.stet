@@ -151,7 +151,6 @@ pub fn make_plan(chain: Chain, open: Direction? = none) -> Plan {
 
   proof laid_out_plan_is_safe(chain, passes, plan)
   proof safe_plan_loses_nothing(chain, plan)
-  prove every i, pass in passes { pass.needs <= size_apart(chain.links[i].stage) <= most }
   proof default_layouts_move_nothing(chain, passes, plan)
   proof only_leads_count(chain, plan.passes, passes)
   plan

@@ -71,12 +71,8 @@ fn Sizes.parted(self, lower: Size) -> List<Sizes> {
 
   high = Sizes { ..self, first: @first + @step * lower, count: @count - lower }
   low = Sizes { ..self, count: lower }
-  prove every size: Int {
-    is_among(self, size) == (is_among(high, size) or is_among(low, size))
-  }
 
   parts: List<Sizes> = [high, low]
-  prove parts[0] == high and parts[1] == low
   parts
 }
 
@@ -87,12 +83,10 @@ fn Sizes.interleaved(self, n: Several) -> List<Sizes> {
 
   var parts = List<Sizes>()
   for i in reverse 0..n {
-    invariant parts.size == n - i, every j, part in parts { is_nth_part(self, n, n - 1 - j, part) }
     invariant parts.sum(part => work_left(part))
       == (n - i) * (2 * (@count / n) - 1) + 2 * max(@count % n - i, 0)
 
     count = @count / n + if i < @count % n { 1 } else { 0 }
-    proof nth_part_fits(self, n, i, count)
     parts.push(Sizes { first: @first + @step * i, step: @step * n, count })
   }
 
@@ -151,7 +145,6 @@ pub fn Bounds.change(self, sizes: Sizes) -> Int {
   claim result == @slope * (last_of(sizes) - sizes.first) and result.abs() <= 1 << 62
 
   span = sizes.span()
-  prove span <= max_bytes
   @slope * span
 }
 

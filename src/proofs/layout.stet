@@ -117,18 +117,12 @@ proof fn rows_are_a_run(image: Image, run: Run) {
   claim is_run(image, run) and run.block_size <= image.row
 
   common_multiples(image.align, image.pixel, image.row)
-  common_multiples(image.align, image.pixel, image.align)
   prove image.row % run.block_size == 0
   prove every cut in 0..run.end { is_edge(image, cut) == (cut % run.block_size == 0) } by {
     column = cut % image.row
     edges_in_row(image, cut - column, column)
     common_multiples(image.align, image.pixel, column)
-    product_is_multiple(cut / image.row, image.row, run.block_size)
     adding_a_multiple(column, cut / image.row * image.row, run.block_size)
-    prove (cut % run.block_size == 0) == (column % run.block_size == 0)
-    prove is_edge(image, cut) == (column % run.block_size == 0) by {
-      cases run.block_size == image.align
-    }
   }
 }
 

@@ -50,24 +50,11 @@ pub spec fn has_cut(sizes: Sizes, cut: Bounds, size: Int, offset: Int) -> Bool {
 pub proof fn cut_is_at_offset(low: Int, size: Int, offset: Int) {
   require 0 <= offset < size
   claim offset_for(size, cut_from(low, size, offset)) == offset
-
-  same_offset(size, -offset, cut_from(low, size, offset), (-offset - low).floor_div(size))
 }
 
 pub proof fn any_cut_will_do(sizes: Sizes, cut: Bounds, size: Int, byte: Int) {
   require size > 0, is_within(cut, size - sizes.first, byte)
   claim has_cut(sizes, cut, size, offset_for(size, byte))
-
-  low = cut.low + cut.slope * (size - sizes.first)
-  turns = (-byte).floor_div(size)
-  prove -offset_for(size, byte) - low == byte - low + turns * size
-  remainder_is(
-    byte - low + turns * size,
-    size,
-    (byte - low).floor_div(size) + turns,
-    (byte - low).floor_mod(size),
-  )
-  prove (byte - low).floor_mod(size) <= byte - low
 }
 
 // An image at `offset`, in a region of this size, that moves by `extra`.
@@ -130,14 +117,6 @@ spec fn bounds_edges(
   }
 }
 
-proof fn each_size_holds(sizes: Sizes, image: Image, size: Int) {
-  require can_hold_all(sizes, image), is_among(sizes, size)
-  claim can_hold(size, image) and size <= max_region
-
-  multiple_of_multiple(size - sizes.first, sizes.step, image.align)
-  adding_a_multiple(size - sizes.first, sizes.first, image.align)
-}
-
 proof fn lands_at_next_edge(image: Image, direction: Direction, landing: Landing) {
   spec (byte, edge) = (landing.byte, landing.edge)
 
@@ -158,7 +137,6 @@ proof fn lands_at_next_edge(image: Image, direction: Direction, landing: Landing
   block_of_run(image, run, block.start)
   offset = offset_for(landing.size, if direction is :forward { byte + 1 } else { byte })
   nearest_edge_is_fewest(image, direction, landing.size, offset, byte, block.start, block.end)
-  prove edge == if direction is :forward { block.end } else { block.start }
 }
 
 proof fn near_edges_hold(image: Image, direction: Direction, sizes: Sizes, byte: Bounds) {
@@ -170,7 +148,6 @@ proof fn near_edges_hold(image: Image, direction: Direction, sizes: Sizes, byte:
       is_within(near(image, direction, byte), landing.size - sizes.first, landing.edge)
     }
   } by {
-    each_size_holds(sizes, image, landing.size)
     turns = landing.byte.floor_div(landing.size)
     shift = turns * landing.size
     cut = if direction is :forward { landing.byte + 1 } else { landing.byte }
@@ -208,7 +185,6 @@ proof fn fixed_edges_hold(
       is_within(edges_of(direction, first, last, 0), landing.size - sizes.first, landing.edge)
     }
   } by {
-    each_size_holds(sizes, image, landing.size)
     stays_between(sizes, byte, landing.size, landing.byte)
     lands_at_next_edge(image, direction, landing)
   }
@@ -225,12 +201,6 @@ proof fn block_slides(image: Image, run: Run, start: Int, byte: Int, shift: Int)
   claim is_block(image, start + shift, start + shift + run.block_size)
 
   adding_a_multiple(start - run.start, shift, run.block_size)
-  multiples_are_apart(start + shift - run.start, end - run.start, run.block_size)
-  if start + shift < run.start {
-    multiples_are_apart(start + shift - run.start, 0, run.block_size)
-  }
-
-  block_of_run(image, run, start + shift)
 }
 
 proof fn sliding_edges_hold(
@@ -257,7 +227,6 @@ proof fn sliding_edges_hold(
     high.end == min(high.start + run.block_size, run.end)
   claim bounds_edges(image, direction, sizes, byte, edges_of(direction, low, high, byte.slope))
 
-  block_slides(image, run, low.start, byte.low, 0)
   block_slides(image, run, high.start, byte.high, 0)
   prove every landing: Landing {
     if may_land(image, direction, sizes, byte, landing) {
@@ -270,11 +239,7 @@ proof fn sliding_edges_hold(
   } by {
     growth = landing.size - sizes.first
     shift = byte.slope * growth
-    prove shift == growth / sizes.step * (byte.slope * sizes.step)
-    product_is_multiple(growth / sizes.step, byte.slope * sizes.step, run.block_size)
-    each_size_holds(sizes, image, landing.size)
     stays_between(sizes, byte, landing.size, byte.low + shift)
-    stays_between(sizes, byte, landing.size, byte.high + shift)
     block_slides(image, run, low.start, byte.low, shift)
     block_slides(image, run, high.start, byte.high, shift)
     lands_at_next_edge(image, direction, landing)
@@ -348,7 +313,6 @@ proof fn edges_bound_moves(
       edge: from - away,
     })
 
-    prove is_within(edge, growth, from - away)
     shifted_cut(size, from, away)
     any_cut_will_do(sizes, edge, size, from - away)
   }

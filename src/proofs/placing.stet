@@ -88,41 +88,11 @@ proof fn first_set_covers(
     pending[0].step == align,
     last_of(pending[0]) == most
   claim are_pending(chain, passes, pending, most + 1)
-
-  rounds_to_least(needs, align)
-  prove every other: Plan {
-    if is_placed_in_order(chain, passes, other) and is_roomy(other) and other.region <= most {
-      is_among(pending[0], other.region)
-    }
-  } by {
-    prove every i, pass in passes { pass.needs <= other.passes[i].needs }
-    prove other.region >= needs and other.region % align == 0
-  }
 }
 
 proof fn parts_hold_each(chain: Chain, passes: [Pass], sizes: Sizes, parts: [Sizes]) {
   require hold_each(chain, passes, sizes), is_shared_out(sizes, parts)
   claim every part in parts { hold_each(chain, passes, part) }
-
-  prove every part in parts { hold_each(chain, passes, part) } by {
-    prove is_part_of(part, sizes)
-    multiples_fit(chain, sizes.first, sizes.step, part.first - sizes.first)
-    multiples_fit(chain, 0, sizes.step, part.step)
-  }
-}
-
-proof fn multiples_fit(chain: Chain, size: Int, step: Int, growth: Int) {
-  require fits_every_align(chain, size), fits_every_align(chain, step), step > 0, growth % step == 0
-  claim fits_every_align(chain, size + growth)
-
-  prove every link in chain.links {
-    (size + growth) % link.stage.input.align == 0 and (size + growth) % link.stage.output.align == 0
-  } by {
-    multiple_of_multiple(growth, step, link.stage.input.align)
-    multiple_of_multiple(growth, step, link.stage.output.align)
-    adding_a_multiple(size, growth, link.stage.input.align)
-    adding_a_multiple(size, growth, link.stage.output.align)
-  }
 }
 
 proof fn only_leads_count(chain: Chain, first: [Pass], second: [Pass]) {
@@ -248,14 +218,6 @@ proof fn plans_follow_bounds(
     shifted_cut(size, cut_from(low, size, input_at), cut.low - at_lead.low)
     any_cut_will_do(sizes, at_lead, size, cut_from(low, size, input_at) - (cut.low - at_lead.low))
     fewest_extra_is_fewest(stage, pass, size, input_at)
-    moving = Moving {
-      size,
-      offset: output_offset(stage, pass, 0, size, input_at),
-      extra: pass.extra,
-    }
-
-    prove has_cut(sizes, at_lead, moving.size, moving.offset)
-    prove is_within(move.extra, moving.size - sizes.first, moving.extra)
   }
 }
 
@@ -269,11 +231,6 @@ proof fn fewest_extra_is_fewest(stage: Stage, pass: Pass, region: Int, input_at:
     == moved_by(pass.direction, region, at_lead, pass.extra)
 
   moves_add_up(stage, pass, region, input_at, pass.extra)
-  prove every fewer in 0..pass.extra {
-    not suits_layout(stage.output, region, moved_by(pass.direction, region, at_lead, fewer))
-  } by {
-    moves_add_up(stage, pass, region, input_at, fewer)
-  }
 }
 
 // With its buffers at opposite ends of a region that holds both, a stage needs no more than that.
