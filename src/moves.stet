@@ -11,11 +11,12 @@ pub data Move { extra: Bounds, cut: Bounds, blur: Blur? }
 // The bounds became looser by about `bytes`, and this split of the sizes would tighten them again.
 pub data Blur { bytes: Count, split: Split }
 
-// These only affect speed, and were chosen by timing slow chains. The first is how many blocks the
-// region's end may pass through before it's followed by its slope, and not by the blocks' edges.
-// The second is how many times fewer parts `every_nth` has to make than a split at each edge would,
-// since the edges seldom all have to be visited.
+// A byte that passes through fewer blocks than this is bounded by their outer edges, and loses its
+// slope. This and the next only affect speed, and were chosen by timing slow chains.
 const few_blocks = 16
+
+// `every_nth` has to make this many times fewer parts than a split at every edge would, since the
+// edges seldom all have to be visited.
 const fewer_parts = 8
 
 // Returns bounds on what `extra_bytes` does, given a cut of the image before it moves. They're
@@ -79,17 +80,16 @@ fn bounded_edge(image: Image, direction: Direction, sizes: Sizes, byte: Bounds) 
   }
 
   // Within a run, sizes that are `period` steps apart put it at the same place in a block.
-  last_run = run_holding(image, most)
-  last = last_run.block_holding(most)
-  proof block_of_run(image, last_run, last.start)
   is_in_run = most < run.start + (run.end - run.start).round_down(run.block_size)
   period = run.block_size / run.block_size.gcd(byte.slope * sizes.step)
   if is_in_run and period == 1 {
+    // So the edge keeps pace with the byte.
     (low, high) = (run.block_holding(byte.low), run.block_holding(byte.high))
     proof sliding_edges_hold(image, direction, sizes, byte, run, low, high)
     return (edges_of(direction, low, high, byte.slope), none)
   }
 
+  // Otherwise the bounds have to become looser, in one way or the other.
   blocks = byte.change(sizes).abs() / largest_block(image)
   split = if is_in_run and 1 < period < blocks / fewer_parts {
     Split.every_nth(period)
@@ -98,6 +98,9 @@ fn bounded_edge(image: Image, direction: Direction, sizes: Sizes, byte: Bounds) 
   }
 
   edge = if blocks < few_blocks {
+    last_run = run_holding(image, most)
+    last = last_run.block_holding(most)
+    proof block_of_run(image, last_run, last.start)
     proof fixed_edges_hold(image, direction, sizes, byte, first, last)
     edges_of(direction, first, last, 0)
   } else {

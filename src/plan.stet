@@ -209,8 +209,7 @@ fn largest_align(chain: Chain) -> Align {
 
 // Returns the smallest size, up to `most`, in which the outputs can be placed in order. A size can
 // fail though a smaller one works, so a binary search won't do. And a large block that has to stay
-// whole can rule out millions of sizes, so they're judged in sets, which are split until it's
-// clear.
+// whole can rule out millions of sizes, so they're judged in sets, and a set in doubt is split.
 fn smallest_region(chain: Chain, passes: [Pass], most: Size) -> Size? {
   proved require are_tight(chain, passes), most <= max_region, is_separate(chain, most)
   claim if result is some(region) {

@@ -1,6 +1,6 @@
-// Sets of sizes for the region, which the planner rules out a whole set at a time.
+// Sets of sizes for the region, and bounds that hold in all the sizes of a set. With those, the
+// planner rules out a whole set at a time.
 import ./chain { max_bytes }
-import ./proofs/numbers { multiple_of_multiple, product_is_multiple, remainder_is }
 
 part proofs/sizes
 
@@ -49,7 +49,7 @@ pub type Split = halves | after(Int) | every_nth(Several)
 pub type Several = Int where it >= 2
 
 // Returns the parts with the largest first size first, so that a stack of them gives the smallest.
-// A split that's too coarse for the set gives halves instead.
+// A split that doesn't fall within the set gives halves instead.
 pub fn Sizes.split(self, how: Split) -> List<Sizes> {
   proved require @count > 1
 
@@ -69,11 +69,8 @@ fn Sizes.parted(self, lower: Size) -> List<Sizes> {
   claim is_shared_out(self, result)
   claim result.sum(part => work_left(part)) < work_left(self)
 
-  high = Sizes { ..self, first: @first + @step * lower, count: @count - lower }
-  low = Sizes { ..self, count: lower }
-
-  parts: List<Sizes> = [high, low]
-  parts
+  upper = Sizes { ..self, first: @first + @step * lower, count: @count - lower }
+  [upper, Sizes { ..self, count: lower }]
 }
 
 fn Sizes.interleaved(self, n: Several) -> List<Sizes> {
@@ -144,8 +141,7 @@ pub fn Bounds.change(self, sizes: Sizes) -> Int {
   proved require @slope.abs() <= 2 * max_region, last_of(sizes) <= 2 * sizes.first
   claim result == @slope * (last_of(sizes) - sizes.first) and result.abs() <= 1 << 62
 
-  span = sizes.span()
-  @slope * span
+  @slope * sizes.span()
 }
 
 pub inline fn Bounds.least(self, sizes: Sizes) -> Int { @low + min(@change(sizes), 0) }
