@@ -1,7 +1,7 @@
 # Notes
 
 ## Open questions
-None.
+- **Is a rare slow chain acceptable, if the region is to stay the smallest?** Planning is promised in well under a second for any 20 stages on a 4000x3000 frame. Every random chain that was tried meets that, but chains that are bred to defeat the search don't: examples/slowest.chain takes 2.3 s. In those, millions of sizes each miss by a few bytes, which depend on several pixel and row sizes at once. Each sharper search that was tried had such chains of its own. A sure limit on time seems to need giving up after so many steps and printing a larger region, which rule 8 forbids. So for now rule 8 is kept, and those chains take longer.
 
 ## Rules that must always hold
 1. No write lands on a byte that a later step still has to read, even where a buffer wraps around the region's end.
@@ -27,7 +27,7 @@ None.
 - A refusal of `--result-at-zero` names the first buffer that wouldn't be suited, and its `align` if both settings would be broken.
 - A given `row` has to be a multiple of its buffer's `align`, even if that comes from an earlier line.
 - A stage with a Lead of 0 and an Extra above 0 is said to be moved, even if that brings its output to its input's offset.
-- Planning takes well under a second for 20 stages on a 4000x3000 frame, or for a few on a 1000000x1 signal, whatever `align` and `whole` are.
+- Planning takes well under a second for 20 stages on a 4000x3000 frame, or for a few on a 1000000x1 signal, whatever `align` and `whole` are, for all three candidates together, and with `--result-at-zero` too. The open question has the known exception.
 - A stage's name is one printable word without `=` or `#`. Names may repeat, so the plan numbers the stages.
 - The tables cut a stage's number and name short at 32 columns. "What forces each lead" gives the whole name.
 - A setting that's given twice on a line is refused. Only the first mistake is reported, with its line.

@@ -121,7 +121,10 @@ No other placing is tried. A chain can always be turned if it doesn't use `whole
 
 A system that promises more memory than it has may kill the check instead of refusing it. So take a plan as checked only if the exit code is 0.
 
-Without `align` and `whole`, planning takes the same time for any image. With them it has to search, but it skips the sizes that are sure to fail. Twenty stages on a 4000x3000 frame take about a millisecond. So do most chains of five on a 1000000x1 signal, and the slowest that was found takes 0.14 s.
+Without `align` and `whole`, planning takes the same time for any image. With them it has to search, but it rules out whole sets of sizes at once. These times are for all three candidates together, with `--result-at-zero` or without:
+- Twenty stages on a 4000x3000 frame usually take a few milliseconds, even if the last makes one block from the whole frame. The slowest of 400,000 random chains that end that way took 0.2 s.
+- A chain can take longer if millions of sizes each miss by just a few bytes. A long search that bred such chains found a few that take about a second, and examples/slowest.chain takes 2.3 s.
+- Five stages on a 1000000x1 signal take a few milliseconds, and that search found none slower.
 
 The check takes 4 bytes of memory for each byte of the region, and time in proportion to the buffers, whatever the windows: about 0.3 s for two stages on a 12-megapixel frame, and up to about 20 s and 8 GiB for a stage at the limit.
 
@@ -178,6 +181,6 @@ Only tested:
 - That a chain without `whole` can be turned if its result has the largest `align`.
 - Which byte and step a failed check names, and the count of steps that a passed one gives.
 - The exit codes 2, 3 and 141. Exit code 102 was only tried by hand.
-- How long planning takes, and that the largest buffers, windows and chains get through.
+- How long planning takes, on 200 drawn chains and some hard ones, and that the largest buffers, windows and chains get through.
 
 The proofs' terms, such as "reads" and "safe", are defined for single bytes in src/rules.stet. In case those have a slip, the tests also compare the planner with a separate model that lists every access and tries every size and offset, and the check with a plain one that tests every read.
