@@ -175,7 +175,7 @@ Proved about crashes, as long as memory doesn't run out:
 Only tested:
 - That the command reads the file that you name, and sends its text to standard output.
 - That a description is read as the chain that it describes, with its defaults and rounded rows, and which mistake is reported. Generated chains are written out and read back, with comments and mixed line endings too.
-- Which comments are refused. That's compared with Unicode's own rules for breaking lines.
+- Which comments are refused. That's tried on every character up to U+FFFF, and on bytes that aren't UTF-8.
 - The printed text after the first line, including when there's an Extra column. On generated chains, the tables and the forcing accesses are compared with the plan, and a stage that's said to work in place is run at one address.
 - That turning changes no printed text outside the table of buffers, and that a refusal names the first buffer at fault and the right setting.
 - That a chain without `whole` can be turned if its result has the largest `align`.

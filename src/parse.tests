@@ -1,4 +1,3 @@
-import extra/ucd/breaks
 import ./model { ChainSketch, LaidOutSketch }
 
 const every_setting = """
@@ -134,10 +133,9 @@ test "a lone 0x85 in a comment is no line break" {
   expect mistake_in(concat(["input 8x4\nstage a # ", lone, "stage b"])) is none
 }
 
-// Whether Unicode's own rules for showing text would start a new line within this comment.
+// Unicode's white space either prints as a gap, or is a tab, or breaks the line.
 fn shows_as_two_lines(comment: [u8]) -> Bool {
-  shown = "#{comment.utf8_lossy()}x"
-  breaks.line_segments(shown).filter(segment => segment.break_kind is :mandatory).size > 1
+  comment.utf8_lossy().chars.any(c => c.is_space() and c.is_unsafe_to_print() and c != '\t')
 }
 
 // The comment has no LF or CR, which the tests above cover.
