@@ -124,7 +124,7 @@ A system that promises more memory than it has may kill the check instead of ref
 Without `align` and `whole`, planning takes the same time for any image. With them it has to search, but it rules out whole sets of sizes at once. These times are for all three candidates together, with `--result-at-zero` or without:
 - Twenty stages on a 4000x3000 frame usually take a few milliseconds, even if the last makes one block from the whole frame. The slowest of 400,000 random chains that end that way took 0.2 s.
 - A chain can take longer if millions of sizes each miss by just a few bytes. A long search that bred such chains found a few that take about a second, and examples/slowest.chain takes 2.3 s.
-- Five stages on a 1000000x1 signal take a few milliseconds, and that search found none slower.
+- Five stages on a 1000000x1 signal take a few milliseconds, even the slowest that was bred.
 
 The check takes 4 bytes of memory for each byte of the region, and time in proportion to the buffers, whatever the windows: about 0.3 s for two stages on a 12-megapixel frame, and up to about 20 s and 8 GiB for a stage at the limit.
 
@@ -178,6 +178,7 @@ Only tested:
 - Which comments are refused. That's tried on every character up to U+FFFF, and on bytes that aren't UTF-8.
 - The printed text after the first line, including when there's an Extra column. On generated chains, the tables and the forcing accesses are compared with the plan, and a stage that's said to work in place is run at one address.
 - That turning changes no printed text outside the table of buffers, and that a refusal names the first buffer at fault and the right setting.
+- That the first candidate is the one that's printed for a chain without `align` and `whole`.
 - That a chain without `whole` can be turned if its result has the largest `align`.
 - Which byte and step a failed check names, and the count of steps that a passed one gives.
 - The exit codes 2, 3 and 141. Exit code 102 was only tried by hand.

@@ -6,10 +6,10 @@
 // the edge of a block.
 import ./chain { Count, Direction, Image, Span, max_bytes }
 import ./proofs/numbers {
-  adding_a_multiple, common_multiples, larger_align_is_multiple, multiple_of_multiple,
-  multiples_are_apart, product_is_multiple, remainder_is, remainder_of_sum,
+  adding_a_multiple, common_multiples, larger_align_is_multiple, multiples_are_apart, remainder_is,
+  remainder_of_sum,
 }
-import ./rules { address_of, is_aligned, is_pixel_whole, is_uncut, size_of, suits_layout }
+import ./rules { address_of, is_aligned, is_pixel_whole, size_of, suits_layout }
 import ./sizes { Bounds, Sizes, Split, is_among, is_within, last_of, max_region }
 
 part moves, proofs/layout, proofs/moves

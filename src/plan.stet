@@ -5,26 +5,21 @@
 // on where the region ends. So sizes are searched, from the least that the leads allow.
 import ./chain { Align, Chain, Direction, Image, Link, Stage, Step, Window, max_bytes }
 import ./layout {
-  Blur, Move, Moving, any_cut_will_do, bounded_move, bounds_moves, can_hold, cut_from,
-  cut_is_at_offset, either_end_suits, extra_bytes, has_cut, is_fewest, is_small, moved_by,
-  offset_for, shifted_cut,
+  Blur, Move, any_cut_will_do, bounded_move, bounds_moves, cut_from, cut_is_at_offset,
+  either_end_suits, extra_bytes, has_cut, is_fewest, is_small, moved_by, shifted_cut,
 }
 import ./lead { Access, Lead, reads_its_pixels, smallest_lead }
-import ./proofs/numbers {
-  adding_a_multiple, larger_align_is_multiple, multiple_of_multiple, multiples_are_apart,
-  remainder_is, remainder_of_sum,
-}
+import ./proofs/numbers { larger_align_is_multiple, multiple_of_multiple, remainder_of_sum }
 import ./rules {
-  address_of, alternates, clashing_lead, direction_writing, end_of_reads, fits_every_align,
-  goes_one_way, is_unbeaten, has_default_layouts, has_no_clash, is_best_direction, is_fewest_extra,
-  is_hazard, is_in_window, is_needed, is_placed_in_order, is_roomy, is_safe_in_region,
-  is_smallest_region, is_smallest_safe, is_step, keeps_input, loses_nothing, needs_at_least,
-  needs_of, output_offset, output_start, reach_of, reads, runs_before, shows_its_cause, size_apart,
-  size_of, suits_layout, survives, window_end, works_in, writes,
+  alternates, clashing_lead, end_of_reads, fits_every_align, goes_one_way, has_default_layouts,
+  is_best_direction, is_fewest_extra, is_hazard, is_needed, is_placed_in_order, is_roomy,
+  is_safe_in_region, is_smallest_region, is_smallest_safe, is_step, is_unbeaten, keeps_input,
+  loses_nothing, needs_at_least, needs_of, output_offset, output_start, reach_of, reads,
+  shows_its_cause, size_apart, size_of, suits_layout, window_end, works_in, writes,
 }
 import ./sizes {
-  Bounds, Sizes, Split, is_among, is_part_of, is_shared_out, is_within, last_of, max_region,
-  stays_in_range, work_left,
+  Bounds, Sizes, Split, is_among, is_shared_out, is_within, last_of, max_region, stays_in_range,
+  work_left,
 }
 
 part proofs/plan, proofs/placing
