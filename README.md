@@ -66,9 +66,9 @@ A comment may hold any bytes, except what an editor may show as a line break, si
 The output has a pixel for each place where the window fits. A buffer may take up to 1 GiB, slack included.
 
 ## Reading a plan
-- Stages run one after another. **Step (x,y)** reads its whole window, and then writes output pixel (x,y). A row's last pixel is written together with the row's slack.
+- Stages run one after another. **Step (x,y)** reads its whole window, and then writes output pixel (x,y). So it may write over any byte that no later step reads, even in its own window. A row's last pixel is written together with the row's slack, which is never read.
 - Byte n of a buffer is at `(Offset + n) % region size`. **Wraps at** is the n that lands at address 0, if the buffer crosses the region's end.
-- Going forward, the output starts **Lead** + **Extra** bytes before the input starts. Going backward, it ends that many bytes after the input ends. A lead is never negative. Extra is 0, and has no column, unless some buffer has an `align` above 1 or a `whole` other than `byte`.
+- Going forward, the output starts **Lead** + **Extra** bytes before the input starts. Going backward, it ends that many bytes after the input ends. A lead is never negative, even where -1 would be safe. Extra is 0, and has no column, unless some buffer has an `align` above 1 or a `whole` other than `byte`.
 - A stage works **in place** if its Lead and Extra are 0 and its output has its input's offset. Going backward, that takes buffers of the same size.
 - **Needs** is the largest of the stage's input, its output, and Lead + Extra + its reach. The reach runs from the edge of the input where the stage begins, through the farthest byte that it reads. With no Extra, that's the region that the stage would need by itself.
 - "Separate input and output" is the largest sum of one stage's input and output, rounded up to a multiple of the chain's largest `align`.
@@ -121,10 +121,9 @@ No other placing is tried. A chain can always be turned if it doesn't use `whole
 
 A system that promises more memory than it has may kill the check instead of refusing it. So take a plan as checked only if the exit code is 0.
 
-Without `align` and `whole`, planning takes the same time for any image. With them it has to search, but it rules out whole sets of sizes at once. These times are for all three candidates together, with `--result-at-zero` or without:
-- Twenty stages on a 4000x3000 frame usually take a few milliseconds, even if the last makes one block from the whole frame. The slowest of 400,000 random chains that end that way took 0.2 s.
-- A chain can take longer if millions of sizes each miss by just a few bytes. A long search that bred such chains found a few that take about a second, and examples/slowest.chain takes 2.3 s.
-- Five stages on a 1000000x1 signal take a few milliseconds, even the slowest that was bred.
+Planning usually takes a few milliseconds. You can expect well under a second for twenty stages on a 4000x3000 frame, or for a few on a 1000000x1 signal, with any settings, and with `--result-at-zero` too. Without `align` and `whole`, the image's size makes no difference.
+
+There's one known exception. With those settings the region's size has to be searched for, and the search never settles for a larger region to save time. So a rare chain, in which millions of sizes each miss by a few bytes, may take seconds to plan. examples/slowest.chain takes about 2 s, and there may be slower ones.
 
 The check takes 4 bytes of memory for each byte of the region, and time in proportion to the buffers, whatever the windows: about 0.3 s for two stages on a 12-megapixel frame, and up to about 20 s and 8 GiB for a stage at the limit.
 
@@ -132,7 +131,8 @@ The check takes 4 bytes of memory for each byte of the region, and time in propo
 The proofs are about the chain once it has been read, and the plan's numbers before they're printed. Reading your description correctly, printing each number in its place, and exiting with the code that was worked out are only tested.
 
 A plan is safe only if your code does its part, which this program can't see:
-- Each step reads and writes as "Reading a plan" says, and reads nothing outside its window. Mirroring the image at an edge can break that. If your filter mirrors, give a window and padding that cover the mirrored pixels, such as `window=3 pad=1` for `window=2 pad=1,1,0,0`.
+- Each step reads and writes as "Reading a plan" says. Code that writes one channel before it has read the others has to hold the pixel in a temporary.
+- Each step reads nothing outside its window. Mirroring the image at an edge can break that. If your filter mirrors, give a window and padding that cover the mirrored pixels, such as `window=3 pad=1` for `window=2 pad=1,1,0,0`.
 - The region itself starts at a multiple of the chain's largest `align`, since addresses here are counted from its start.
 
 Proved for each of a chain's three candidates, and so for the plan that's printed, before `--result-at-zero` turns it:

@@ -1,4 +1,4 @@
-# The slowest chain of twenty stages to plan that a long search has found. See NOTES.md.
+# The slowest known chain of twenty stages to plan. See "Exit codes, time and memory" in README.md.
 input 4000x3000 pixel=4 whole=row
 stage s direction=forward
 stage s window=5x1 direction=forward pixel=1
