@@ -73,18 +73,18 @@ fn Region.run(edit self, stage: Stage, direction: Direction, input: Buffer, outp
   spec work = Work { stage, direction, input, output, found: @labels }
   proof last_reads_decide(work)
   (source, target) = (stage.input, stage.output)
-  for row_turn in 0..target.height {
+  for rows_done in 0..target.height {
     // The labels show just what the steps so far wrote, and those steps found their bytes intact.
-    invariant has_filled(work, @labels, step_after(work, row_turn, 0))
-    invariant has_read(work, step_after(work, row_turn, 0))
+    invariant has_filled(work, @labels, step_after(work, rows_done, 0))
+    invariant has_read(work, step_after(work, rows_done, 0))
 
-    y = position_at(direction, row_turn, target.height)
+    y = position_after(direction, rows_done, target.height)
     rows = last_read(stage.down, direction, y, target.height, source.height)
-    for column_turn in 0..target.width {
-      invariant has_filled(work, @labels, step_after(work, row_turn, column_turn))
-      invariant has_read(work, step_after(work, row_turn, column_turn))
+    for columns_done in 0..target.width {
+      invariant has_filled(work, @labels, step_after(work, rows_done, columns_done))
+      invariant has_read(work, step_after(work, rows_done, columns_done))
 
-      x = position_at(direction, column_turn, target.width)
+      x = position_after(direction, columns_done, target.width)
       columns = last_read(stage.across, direction, x, target.width, source.width)
       step = Step { x, y }
       proof block_decides_step(work, @labels, step, columns, rows)
@@ -100,10 +100,11 @@ fn Region.run(edit self, stage: Stage, direction: Direction, input: Buffer, outp
   }
 }
 
-inline fn position_at(direction: Direction, turn: Int, positions: Count) -> Int {
+// Returns the position that's next along an axis, once so many are done.
+inline fn position_after(direction: Direction, done: Int, positions: Count) -> Int {
   match direction {
-    :forward => turn
-    :backward => positions - 1 - turn
+    :forward => done
+    :backward => positions - 1 - done
   }
 }
 

@@ -15,14 +15,14 @@ fn plain_losses(chain: Chain, plan: Plan) -> List<Lost> {
   }
 
   for i, link in chain.links {
-    for turn in model.turns(link.stage, plan.passes[i].direction) {
-      for byte in turn.reads {
+    for listed in model.listed_steps(link.stage, plan.passes[i].direction) {
+      for byte in listed.reads {
         if memory[(plan.offsets[i] + byte) % plan.region] != (i, byte) {
-          losses.push(Lost { buffer: i, byte, reader: turn.step })
+          losses.push(Lost { buffer: i, byte, reader: listed.step })
         }
       }
 
-      for byte in turn.writes {
+      for byte in listed.writes {
         memory[(plan.offsets[i + 1] + byte) % plan.region] = (i + 1, byte)
       }
     }
@@ -48,7 +48,7 @@ test "the planner's plans pass" (sketch: LaidOutSketch) {
 test "a passed check counts every step" (sketch: ChainSketch) {
   chain = sketch.chain()
   expect run_labeled(chain, make_plan(chain))
-    == chain.links.sum(link => model.turns(link.stage, :forward).size)
+    == chain.links.sum(link => model.listed_steps(link.stage, :forward).size)
 }
 
 test "agrees with the plain version wherever a buffer is moved" (sketch: ChainSketch, pick: u8) {

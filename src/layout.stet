@@ -10,7 +10,7 @@ import ./proofs/numbers {
   remainder_of_sum,
 }
 import ./rules { address_of, is_aligned, is_pixel_whole, size_of, suits_layout }
-import ./sizes { Bounds, Sizes, Split, is_among, is_within, last_of, max_region }
+import ./sizes { Bounds, Sizes, Split, is_among, is_in_bounds, last_of, max_region }
 
 part moves, proofs/layout, proofs/moves
 

@@ -139,7 +139,7 @@ fn Axis.worst(self, direction: Direction) -> Int {
   candidates = [bend, bend + 1, last - 1, last]
   for i, candidate in candidates {
     invariant every j in 0..i {
-      is_within(self, direction, candidates[j], overrun_along(self, direction, worst))
+      overruns_at_most(self, direction, candidates[j], overrun_along(self, direction, worst))
     }
 
     if 0 <= candidate <= last and @overrun(direction, candidate) > @overrun(direction, worst) {

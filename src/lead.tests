@@ -40,18 +40,18 @@ test "the largest numbers don't overflow" {
 // Tries every lead up to the reported one, and looks the forcing access up in the model.
 fn expect_smallest(stage: Stage, direction: Direction) {
   lead = smallest_lead(stage, direction)
-  turns = model.turns(stage, direction)
+  steps = model.listed_steps(stage, direction)
   for bytes in 0..=lead.bytes {
     output_at = model.output_start(stage, direction, bytes)
-    expect model.has_clash(turns, output_at) == (bytes < lead.bytes)
+    expect model.has_clash(steps, output_at) == (bytes < lead.bytes)
   }
 
   expect (lead.forced_by is none) == (lead.bytes == 0)
   access = lead.forced_by else return
-  writer = turns.find_where(turn => turn.step == access.writer) else panic("no such writer")
-  reader = turns.find_where(turn => turn.step == access.reader) else panic("no such reader")
+  writer = steps.find_where(listed => listed.step == access.writer) else panic("no such writer")
+  reader = steps.find_where(listed => listed.step == access.reader) else panic("no such reader")
   expect writer < reader
-  expect turns[writer].writes.has(access.written) and turns[reader].reads.has(access.read)
+  expect steps[writer].writes.has(access.written) and steps[reader].reads.has(access.read)
   expect model.output_start(stage, direction, lead.bytes - 1) + access.written == access.read
 }
 

@@ -3,14 +3,18 @@
 import ./chain { Chain, Direction, Image, Link, Stage, Step, Whole, Window }
 
 // One step, with the input bytes that it reads and the output bytes that it then writes.
-pub data Turn { step: Step, reads: List<Int>, writes: List<Int> }
+pub data ListedStep { step: Step, reads: List<Int>, writes: List<Int> }
 
-pub fn turns(stage: Stage, direction: Direction) -> List<Turn> {
-  var all = List<Turn>()
+pub fn listed_steps(stage: Stage, direction: Direction) -> List<ListedStep> {
+  var all = List<ListedStep>()
   for y in 0..stage.output.height {
     for x in 0..stage.output.width {
       step = Step { x, y }
-      all.push(Turn { step, reads: bytes_read(stage, step), writes: bytes_written(stage, step) })
+      all.push(ListedStep {
+        step,
+        reads: bytes_read(stage, step),
+        writes: bytes_written(stage, step),
+      })
     }
   }
 
@@ -49,11 +53,11 @@ pub fn output_start(stage: Stage, direction: Direction, lead: Int) -> Int {
 
 // Whether a step reads an address that an earlier step wrote, with the input at 0. The addresses
 // wrap if there's a `region`.
-pub fn has_clash(steps: [Turn], output_at: Int, region: Int? = none) -> Bool {
+pub fn has_clash(steps: [ListedStep], output_at: Int, region: Int? = none) -> Bool {
   var written = Set<Int>()
-  for turn in steps {
-    if turn.reads.any(byte => written.has(wrapped(byte, region))) { return true }
-    for byte in turn.writes { written.add(wrapped(output_at + byte, region)) }
+  for listed in steps {
+    if listed.reads.any(byte => written.has(wrapped(byte, region))) { return true }
+    for byte in listed.writes { written.add(wrapped(output_at + byte, region)) }
   }
 
   false
@@ -66,8 +70,8 @@ fn wrapped(address: Int, region: Int?) -> Int {
 // The bytes from the edge of the input at which a stage begins, through the farthest that it reads.
 pub fn reach(stage: Stage, direction: Direction) -> Int {
   var farthest = 0
-  for turn in turns(stage, direction) {
-    for byte in turn.reads {
+  for listed in listed_steps(stage, direction) {
+    for byte in listed.reads {
       farthest =
         max(farthest, if direction is :forward { byte + 1 } else { size_of(stage.input) - byte })
     }

@@ -5,7 +5,7 @@
 part of layout
 
 // How an output moves, in every size of a set. `cut` is a byte of it that lands at address 0 once
-// it has moved, give or take whole turns of the circle.
+// it has moved, give or take whole laps of the circle.
 pub data Move { extra: Bounds, cut: Bounds, blur: Blur? }
 
 // The bounds became looser by about `bytes`, and this split of the sizes would tighten them again.
@@ -34,23 +34,23 @@ pub fn bounded_move(image: Image, direction: Direction, sizes: Sizes, cut: Bound
       and result.cut.slope == 0
   }
 
-  // As in `extra_bytes`. Each turn of the circle that's taken off is longer in a larger region.
+  // As in `extra_bytes`. Each lap of the circle that's taken off is longer in a larger region.
   beside_cut = if direction is :forward { cut.plus(-1) } else { cut }
-  turns = beside_cut.high.floor_div(sizes.first)
-  prove -5 <= turns <= 4
-  byte = Bounds { ..beside_cut.plus(-turns * sizes.first), slope: cut.slope - turns }
+  laps = beside_cut.high.floor_div(sizes.first)
+  prove -5 <= laps <= 4
+  byte = Bounds { ..beside_cut.plus(-laps * sizes.first), slope: cut.slope - laps }
 
   (edge, blur) = bounded_edge(image, direction, sizes, byte)
   extra = if direction is :forward { edge.minus(byte).plus(-1) } else { byte.minus(edge) }
   move = Move { extra, cut: edge, blur }
-  proof edges_bound_moves(image, direction, sizes, cut, turns, byte, move)
+  proof edges_bound_moves(image, direction, sizes, cut, laps, byte, move)
   move
 }
 
 // Returns bounds on the edge of the byte's block: its end going forward, and its start going
 // backward.
 fn bounded_edge(image: Image, direction: Direction, sizes: Sizes, byte: Bounds) -> (Bounds, Blur?) {
-  proved require can_hold_all(sizes, image), starts_in_first_turn(sizes, byte)
+  proved require can_hold_all(sizes, image), starts_in_first_lap(sizes, byte)
   claim bounds_edges(image, direction, sizes, byte, result.0)
   claim if largest_block(image) == 1 {
     if direction is :forward { result.0.low <= byte.high + 1 } else { result.0.high >= byte.low }
@@ -64,7 +64,7 @@ fn bounded_edge(image: Image, direction: Direction, sizes: Sizes, byte: Bounds) 
 
   proof near_edges_hold(image, direction, sizes, byte)
 
-  // In some sizes the byte may be in another turn of the circle, and so in any block.
+  // In some sizes the byte may be in another lap of the circle, and so in any block.
   (least, most) = (byte.least(sizes), byte.most(sizes))
   if least < 0 or byte.high + byte.change(sizes) >= sizes.first + sizes.span() {
     return (near(image, direction, byte), blur_of(image, sizes, byte, :halves))
@@ -127,9 +127,9 @@ inline fn blur_of(image: Image, sizes: Sizes, byte: Bounds, split: Split) -> Blu
 
 // Splits the sizes near their middle, where the byte enters another block, or another run.
 fn split_at_edge(image: Image, sizes: Sizes, byte: Bounds, is_in_run: Bool) -> Split {
-  proved require stays_in_turn(sizes, byte),
+  proved require stays_in_lap(sizes, byte),
     last_of(sizes) <= 2 * sizes.first,
-    starts_in_first_turn(sizes, byte)
+    starts_in_first_lap(sizes, byte)
 
   if byte.slope == 0 { return :halves }
 

@@ -18,7 +18,7 @@ import ./rules {
   shows_its_cause, size_apart, size_of, suits_layout, window_end, works_in, writes,
 }
 import ./sizes {
-  Bounds, Sizes, Split, is_among, is_shared_out, is_within, last_of, max_region, stays_in_range,
+  Bounds, Sizes, Split, is_among, is_shared_out, is_in_bounds, last_of, max_region, stays_in_range,
   work_left,
 }
 
@@ -208,7 +208,7 @@ fn largest_align(chain: Chain) -> Align {
 fn smallest_region(chain: Chain, passes: [Pass], most: Size) -> Size? {
   proved require are_tight(chain, passes), most <= max_region, is_separate(chain, most)
   claim if result is some(region) {
-    region <= most and holds_each(chain, passes, region) and works_at(chain, passes, region)
+    region <= most and is_possible_size(chain, passes, region) and works_at(chain, passes, region)
   }
 
   claim if has_default_layouts(chain) and every pass in passes { pass.needs <= most } {
@@ -231,10 +231,10 @@ fn smallest_region(chain: Chain, passes: [Pass], most: Size) -> Size? {
   proof first_set_covers(chain, passes, hungriest.needs, align, most, pending)
   while pending.pop() is some(next) {
     invariant if smallest is some(region) {
-      region <= most and holds_each(chain, passes, region) and works_at(chain, passes, region)
+      region <= most and is_possible_size(chain, passes, region) and works_at(chain, passes, region)
     }
 
-    invariant every sizes in pending { hold_each(chain, passes, sizes) }
+    invariant every sizes in pending { is_searchable_set(chain, passes, sizes) }
     invariant are_pending(chain, passes, pending, smallest else most + 1)
     invariant if has_default_layouts(chain) and smallest != least {
       any sizes in pending { is_among(sizes, least) }
@@ -248,7 +248,7 @@ fn smallest_region(chain: Chain, passes: [Pass], most: Size) -> Size? {
       :all_work => smallest = sizes.first
       :unsure(how) => {
         parts = sizes.split(how)
-        proof parts_hold_each(chain, passes, sizes, parts)
+        proof parts_are_searchable(chain, passes, sizes, parts)
         pending.append(parts)
       }
     }
@@ -261,7 +261,7 @@ fn smallest_region(chain: Chain, passes: [Pass], most: Size) -> Size? {
 type Verdict = all_work | all_fail | unsure(Split)
 
 fn judge(chain: Chain, passes: [Pass], sizes: Sizes) -> Verdict {
-  proved require are_tight(chain, passes), hold_each(chain, passes, sizes)
+  proved require are_tight(chain, passes), is_searchable_set(chain, passes, sizes)
   claim every other: Plan {
     if is_placed_among(chain, passes, sizes, other) {
       (if result is :all_work { is_roomy(other) })
@@ -332,11 +332,13 @@ fn judge(chain: Chain, passes: [Pass], sizes: Sizes) -> Verdict {
   verdict
 }
 
-// Alternating buffers start at the region's start and end at its end, by turns.
+// Alternating buffers go to opposite ends of the region, so that none overlaps the next.
 type Placing = in_order | alternating
 
 fn place(chain: Chain, passes: [Pass], region: Size, placing: Placing) -> Plan {
-  proved require are_tight(chain, passes), holds_each(chain, passes, region), region <= max_region
+  proved require are_tight(chain, passes),
+    is_possible_size(chain, passes, region),
+    region <= max_region
   proved require placing is :in_order
     or every link in chain.links { size_apart(link.stage) <= region }
   claim result.region == region and is_laid_out(chain, passes, result)

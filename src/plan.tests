@@ -57,7 +57,7 @@ test "a lead can lie over input that's never read" {
 fn runs_in(region: Int, stage: Stage, pass: Pass) -> Bool {
   output_at = model.output_start(stage, pass.direction, pass.lead.bytes)
   region >= max(model.size_of(stage.input), model.size_of(stage.output))
-    and not model.has_clash(model.turns(stage, pass.direction), output_at, region)
+    and not model.has_clash(model.listed_steps(stage, pass.direction), output_at, region)
 }
 
 test "the model finds no clash at the plan's offsets" (sketch: ChainSketch) {
@@ -65,8 +65,8 @@ test "the model finds no clash at the plan's offsets" (sketch: ChainSketch) {
   plan = make_plan(chain)
   expect plan.offsets.size == chain.links.size + 1 and plan.offsets.all(at => at < plan.region)
   for i, link in chain.links {
-    turns = model.turns(link.stage, plan.passes[i].direction)
-    expect not model.has_clash(turns, plan.offsets[i + 1] - plan.offsets[i], plan.region)
+    steps = model.listed_steps(link.stage, plan.passes[i].direction)
+    expect not model.has_clash(steps, plan.offsets[i + 1] - plan.offsets[i], plan.region)
     expect max(model.size_of(link.stage.input), model.size_of(link.stage.output)) <= plan.region
   }
 }
@@ -260,8 +260,8 @@ test "at the plan's offsets, every layout is suited and the model finds no clash
   chain = sketch.chain()
   plan = make_plan(chain)
   for i, link in chain.links {
-    turns = model.turns(link.stage, plan.passes[i].direction)
-    expect not model.has_clash(turns, plan.offsets[i + 1] - plan.offsets[i], plan.region)
+    steps = model.listed_steps(link.stage, plan.passes[i].direction)
+    expect not model.has_clash(steps, plan.offsets[i + 1] - plan.offsets[i], plan.region)
     expect model.suits_layout(link.stage.input, plan.region, plan.offsets[i])
     expect model.suits_layout(link.stage.output, plan.region, plan.offsets[i + 1])
     expect plan.passes[i].needs <= plan.region <= separate_bytes(chain)

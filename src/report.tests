@@ -106,7 +106,10 @@ test "a stage that's said to work in place can be given one address for both buf
   causes = section(plan_text(chain, plan), 3)
   for i, link in chain.links {
     if not causes.has("{i + 1} {link.name}: nothing, since it works in place.") { continue }
-    expect not model.has_clash(model.turns(link.stage, plan.passes[i].direction), output_at: 0)
+    expect not model.has_clash(
+      model.listed_steps(link.stage, plan.passes[i].direction),
+      output_at: 0,
+    )
     expect plan.offsets[i + 1] == plan.offsets[i]
   }
 }

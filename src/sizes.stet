@@ -113,7 +113,7 @@ pub spec fn work_left(sizes: Sizes) -> Int { 2 * sizes.count - 1 }
 // to `high`, and both change by `slope` for each byte that the region grows.
 pub data Bounds { low: Int, high: Int, slope: Int }
 
-pub spec fn is_within(bounds: Bounds, growth: Int, figure: Int) -> Bool {
+pub spec fn is_in_bounds(bounds: Bounds, growth: Int, figure: Int) -> Bool {
   bounds.low + bounds.slope * growth <= figure <= bounds.high + bounds.slope * growth
 }
 
@@ -121,7 +121,7 @@ pub spec fn is_within(bounds: Bounds, growth: Int, figure: Int) -> Bool {
 pub proof fn stays_in_range(bounds: Bounds, sizes: Sizes, size: Int, figure: Int) {
   spec moved = bounds.slope * (last_of(sizes) - sizes.first)
 
-  require is_among(sizes, size), is_within(bounds, size - sizes.first, figure)
+  require is_among(sizes, size), is_in_bounds(bounds, size - sizes.first, figure)
 
   claim bounds.low + min(moved, 0) <= figure <= bounds.high + max(moved, 0)
 }

@@ -84,8 +84,8 @@ test "without align and whole, every plan can be turned, and the model finds no 
   plan = result_at_zero(chain, make_plan(chain))
   expect plan == model_turned(make_plan(chain))
   for i, link in chain.links {
-    turns = model.turns(link.stage, plan.passes[i].direction)
-    expect not model.has_clash(turns, plan.offsets[i + 1] - plan.offsets[i], plan.region)
+    steps = model.listed_steps(link.stage, plan.passes[i].direction)
+    expect not model.has_clash(steps, plan.offsets[i + 1] - plan.offsets[i], plan.region)
   }
 }
 

@@ -31,7 +31,7 @@ expect_region() {
 } > chain
 expect_region 36120064
 
-# Going forward, trying each size in turn would take about ten seconds.
+# Going forward, trying the sizes one by one would take about ten seconds.
 {
   echo 'input 1000000x1 pixel=100 whole=pixel'
   yes 'stage smooth window=3x1 pad=1,0,1,0' | head -n 4

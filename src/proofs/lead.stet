@@ -42,7 +42,7 @@ spec fn depth_of(direction: Direction, byte: Int, image: Image) -> Int {
   if direction is :forward { byte } else { size_of(image) - 1 - byte }
 }
 
-spec fn is_within(axis: Axis, direction: Direction, position: Int, most: Int) -> Bool {
+spec fn overruns_at_most(axis: Axis, direction: Direction, position: Int, most: Int) -> Bool {
   if 0 <= position < axis.output.count { overrun_along(axis, direction, position) <= most }
 }
 
@@ -72,10 +72,11 @@ proof fn peaks_at_a_candidate(
   position: Int,
 ) {
   require is_bend(axis, direction, bend), 0 <= position < axis.output.count
-  require is_within(axis, direction, 0, most)
-  require is_within(axis, direction, bend, most), is_within(axis, direction, bend + 1, most)
-  require is_within(axis, direction, axis.output.count - 2, most)
-  require is_within(axis, direction, axis.output.count - 1, most)
+  require overruns_at_most(axis, direction, 0, most)
+  require overruns_at_most(axis, direction, bend, most),
+    overruns_at_most(axis, direction, bend + 1, most)
+  require overruns_at_most(axis, direction, axis.output.count - 2, most)
+  require overruns_at_most(axis, direction, axis.output.count - 1, most)
   claim overrun_along(axis, direction, position) <= most
 
   last = if direction is :forward { axis.output.count - 1 } else { axis.output.count - 2 }

@@ -8,14 +8,14 @@ pub spec fn can_hold_all(sizes: Sizes, image: Image) -> Bool {
     and last_of(sizes) <= 2 * sizes.first
 }
 
-// The bounds are within so many turns of the circle, and no more than one turn apart.
-pub spec fn is_small(sizes: Sizes, cut: Bounds, turns: Int) -> Bool {
-  cut.high.abs() <= turns * sizes.first
+// The bounds are within so many laps of the circle, and no more than one lap apart.
+pub spec fn is_small(sizes: Sizes, cut: Bounds, laps: Int) -> Bool {
+  cut.high.abs() <= laps * sizes.first
     and 0 <= cut.high - cut.low <= sizes.first
     and cut.slope.abs() <= sizes.first
 }
 
-spec fn starts_in_first_turn(sizes: Sizes, byte: Bounds) -> Bool {
+spec fn starts_in_first_lap(sizes: Sizes, byte: Bounds) -> Bool {
   0 <= byte.high < sizes.first
     and 0 <= byte.high - byte.low <= sizes.first
     and byte.slope.abs() <= sizes.first + 5
@@ -29,7 +29,7 @@ spec fn most_of(sizes: Sizes, byte: Bounds) -> Int {
   byte.high + max(byte.slope * (last_of(sizes) - sizes.first), 0)
 }
 
-spec fn stays_in_turn(sizes: Sizes, byte: Bounds) -> Bool {
+spec fn stays_in_lap(sizes: Sizes, byte: Bounds) -> Bool {
   least_of(sizes, byte) >= 0
     and byte.high < sizes.first
     and byte.high + byte.slope * (last_of(sizes) - sizes.first) < last_of(sizes)
@@ -44,7 +44,7 @@ pub spec fn cut_from(low: Int, size: Int, offset: Int) -> Int {
 pub spec fn has_cut(sizes: Sizes, cut: Bounds, size: Int, offset: Int) -> Bool {
   growth = size - sizes.first
   0 <= offset < size
-    and is_within(cut, growth, cut_from(cut.low + cut.slope * growth, size, offset))
+    and is_in_bounds(cut, growth, cut_from(cut.low + cut.slope * growth, size, offset))
 }
 
 pub proof fn cut_is_at_offset(low: Int, size: Int, offset: Int) {
@@ -53,7 +53,7 @@ pub proof fn cut_is_at_offset(low: Int, size: Int, offset: Int) {
 }
 
 pub proof fn any_cut_will_do(sizes: Sizes, cut: Bounds, size: Int, byte: Int) {
-  require size > 0, is_within(cut, size - sizes.first, byte)
+  require size > 0, is_in_bounds(cut, size - sizes.first, byte)
   claim has_cut(sizes, cut, size, offset_for(size, byte))
 }
 
@@ -71,7 +71,7 @@ pub spec fn bounds_moves(
     if is_among(sizes, moving.size)
         and has_cut(sizes, cut, moving.size, moving.offset)
         and is_fewest(image, direction, moving.size, moving.offset, moving.extra) {
-      is_within(move.extra, moving.size - sizes.first, moving.extra)
+      is_in_bounds(move.extra, moving.size - sizes.first, moving.extra)
         and has_cut(
           sizes,
           move.cut,
@@ -99,7 +99,7 @@ spec fn may_land(
   landing: Landing,
 ) -> Bool {
   is_among(sizes, landing.size)
-    and is_within(byte, landing.size - sizes.first, landing.byte)
+    and is_in_bounds(byte, landing.size - sizes.first, landing.byte)
     and lands(image, direction, landing)
 }
 
@@ -112,7 +112,7 @@ spec fn bounds_edges(
 ) -> Bool {
   every landing: Landing {
     if may_land(image, direction, sizes, byte, landing) {
-      is_within(edge, landing.size - sizes.first, landing.edge)
+      is_in_bounds(edge, landing.size - sizes.first, landing.edge)
     }
   }
 }
@@ -140,18 +140,18 @@ proof fn lands_at_next_edge(image: Image, direction: Direction, landing: Landing
 }
 
 proof fn near_edges_hold(image: Image, direction: Direction, sizes: Sizes, byte: Bounds) {
-  require can_hold_all(sizes, image), starts_in_first_turn(sizes, byte)
+  require can_hold_all(sizes, image), starts_in_first_lap(sizes, byte)
   claim bounds_edges(image, direction, sizes, byte, near(image, direction, byte))
 
   prove every landing: Landing {
     if may_land(image, direction, sizes, byte, landing) {
-      is_within(near(image, direction, byte), landing.size - sizes.first, landing.edge)
+      is_in_bounds(near(image, direction, byte), landing.size - sizes.first, landing.edge)
     }
   } by {
-    turns = landing.byte.floor_div(landing.size)
-    shift = turns * landing.size
+    laps = landing.byte.floor_div(landing.size)
+    shift = laps * landing.size
     cut = if direction is :forward { landing.byte + 1 } else { landing.byte }
-    same_offset(landing.size, cut, cut - shift, turns)
+    same_offset(landing.size, cut, cut - shift, laps)
     lands_at_next_edge(image, direction, Landing {
       ..landing,
       byte: landing.byte - shift,
@@ -161,9 +161,9 @@ proof fn near_edges_hold(image: Image, direction: Direction, sizes: Sizes, byte:
 }
 
 proof fn stays_between(sizes: Sizes, byte: Bounds, size: Int, at: Int) {
-  require stays_in_turn(sizes, byte),
+  require stays_in_lap(sizes, byte),
     sizes.first <= size <= last_of(sizes),
-    is_within(byte, size - sizes.first, at)
+    is_in_bounds(byte, size - sizes.first, at)
   claim least_of(sizes, byte) <= at <= most_of(sizes, byte) and at < size
 }
 
@@ -175,14 +175,14 @@ proof fn fixed_edges_hold(
   first: Span,
   last: Span,
 ) {
-  require can_hold_all(sizes, image), stays_in_turn(sizes, byte)
+  require can_hold_all(sizes, image), stays_in_lap(sizes, byte)
   require is_block(image, first.start, first.end), is_block(image, last.start, last.end)
   require first.start <= least_of(sizes, byte), most_of(sizes, byte) < last.end
   claim bounds_edges(image, direction, sizes, byte, edges_of(direction, first, last, 0))
 
   prove every landing: Landing {
     if may_land(image, direction, sizes, byte, landing) {
-      is_within(edges_of(direction, first, last, 0), landing.size - sizes.first, landing.edge)
+      is_in_bounds(edges_of(direction, first, last, 0), landing.size - sizes.first, landing.edge)
     }
   } by {
     stays_between(sizes, byte, landing.size, landing.byte)
@@ -213,7 +213,7 @@ proof fn sliding_edges_hold(
   high: Span,
 ) {
   require can_hold_all(sizes, image),
-    stays_in_turn(sizes, byte),
+    stays_in_lap(sizes, byte),
     is_run(image, run),
     byte.low <= byte.high
   require run.start <= least_of(sizes, byte),
@@ -230,7 +230,7 @@ proof fn sliding_edges_hold(
   block_slides(image, run, high.start, byte.high, 0)
   prove every landing: Landing {
     if may_land(image, direction, sizes, byte, landing) {
-      is_within(
+      is_in_bounds(
         edges_of(direction, low, high, byte.slope),
         landing.size - sizes.first,
         landing.edge,
@@ -246,11 +246,11 @@ proof fn sliding_edges_hold(
   }
 }
 
-proof fn same_offset(region: Int, first: Int, second: Int, turns: Int) {
-  require region > 0, first == second + turns * region
+proof fn same_offset(region: Int, first: Int, second: Int, laps: Int) {
+  require region > 0, first == second + laps * region
   claim offset_for(region, first) == offset_for(region, second)
 
-  remainder_is(-first, region, (-second).floor_div(region) - turns, (-second).floor_mod(region))
+  remainder_is(-first, region, (-second).floor_div(region) - laps, (-second).floor_mod(region))
 }
 
 pub proof fn shifted_cut(region: Int, cut: Int, shift: Int) {
@@ -265,16 +265,16 @@ proof fn edges_bound_moves(
   direction: Direction,
   sizes: Sizes,
   cut: Bounds,
-  turns: Int,
+  laps: Int,
   byte: Bounds,
   move: Move,
 ) {
   spec beside = if direction is :forward { 1 } else { 0 }
   spec (edge, extra) = (move.cut, move.extra)
 
-  require byte.low == cut.low - beside - turns * sizes.first,
-    byte.high == cut.high - beside - turns * sizes.first,
-    byte.slope == cut.slope - turns
+  require byte.low == cut.low - beside - laps * sizes.first,
+    byte.high == cut.high - beside - laps * sizes.first,
+    byte.slope == cut.slope - laps
   require bounds_edges(image, direction, sizes, byte, edge)
   require if direction is :forward {
     extra.low == edge.low - byte.high - 1
@@ -292,7 +292,7 @@ proof fn edges_bound_moves(
     if is_among(sizes, moving.size)
         and has_cut(sizes, cut, moving.size, moving.offset)
         and is_fewest(image, direction, moving.size, moving.offset, moving.extra) {
-      is_within(extra, moving.size - sizes.first, moving.extra)
+      is_in_bounds(extra, moving.size - sizes.first, moving.extra)
         and has_cut(
           sizes,
           edge,
@@ -304,8 +304,8 @@ proof fn edges_bound_moves(
     (size, growth) = (moving.size, moving.size - sizes.first)
     found = cut_from(cut.low + cut.slope * growth, size, moving.offset)
     cut_is_at_offset(cut.low + cut.slope * growth, size, moving.offset)
-    from = found - turns * size
-    same_offset(size, found, from, turns)
+    from = found - laps * size
+    same_offset(size, found, from, laps)
     away = if direction is :forward { -moving.extra } else { moving.extra }
     prove may_land(image, direction, sizes, byte, Landing {
       size,

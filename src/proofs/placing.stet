@@ -3,7 +3,7 @@ part of plan
 
 // A pass at its lead, before any extra bytes.
 spec fn is_tight(stage: Stage, pass: Pass) -> Bool {
-  suits(stage, pass)
+  is_sound_pass(stage, pass)
     and pass.extra == 0
     and pass.lead.bytes <= size_of(stage.output)
     and 0 < reach_of(stage, pass.direction) <= size_of(stage.input)
@@ -16,14 +16,14 @@ spec fn are_tight(chain: Chain, passes: [Pass]) -> Bool {
     and every i, link in chain.links { is_tight(link.stage, passes[i]) }
 }
 
-// The size is one that the search may try.
-spec fn holds_each(chain: Chain, passes: [Pass], region: Int) -> Bool {
+// The size fits every `align`, and has room for each stage before any extra bytes.
+spec fn is_possible_size(chain: Chain, passes: [Pass], region: Int) -> Bool {
   region > 0 and fits_every_align(chain, region) and every pass in passes { pass.needs <= region }
 }
 
-// The sizes are ones that the search may try.
-spec fn hold_each(chain: Chain, passes: [Pass], sizes: Sizes) -> Bool {
-  holds_each(chain, passes, sizes.first)
+// Every size in the set is a possible one, and they're within a factor of two.
+spec fn is_searchable_set(chain: Chain, passes: [Pass], sizes: Sizes) -> Bool {
+  is_possible_size(chain, passes, sizes.first)
     and fits_every_align(chain, sizes.step)
     and last_of(sizes) <= 2 * sizes.first
 }
@@ -66,7 +66,7 @@ spec fn is_separate(chain: Chain, most: Int) -> Bool {
 }
 
 proof fn separate_is_near(chain: Chain, passes: [Pass], least: Int, most: Int) {
-  require are_tight(chain, passes), holds_each(chain, passes, least), is_separate(chain, most)
+  require are_tight(chain, passes), is_possible_size(chain, passes, least), is_separate(chain, most)
   claim most <= 2 * least
 
   prove fits_every_align(chain, 2 * least)
@@ -90,9 +90,9 @@ proof fn first_set_covers(
   claim are_pending(chain, passes, pending, most + 1)
 }
 
-proof fn parts_hold_each(chain: Chain, passes: [Pass], sizes: Sizes, parts: [Sizes]) {
-  require hold_each(chain, passes, sizes), is_shared_out(sizes, parts)
-  claim every part in parts { hold_each(chain, passes, part) }
+proof fn parts_are_searchable(chain: Chain, passes: [Pass], sizes: Sizes, parts: [Sizes]) {
+  require is_searchable_set(chain, passes, sizes), is_shared_out(sizes, parts)
+  claim every part in parts { is_searchable_set(chain, passes, part) }
 }
 
 proof fn only_leads_count(chain: Chain, first: [Pass], second: [Pass]) {
@@ -201,14 +201,14 @@ proof fn plans_follow_bounds(
   claim is_cut_of(chain, passes, sizes, i + 1, move.cut)
   claim every other: Plan {
     if is_placed_among(chain, passes, sizes, other) {
-      is_within(move.extra, other.region - sizes.first, other.passes[i].extra)
+      is_in_bounds(move.extra, other.region - sizes.first, other.passes[i].extra)
     }
   }
 
   stage = chain.links[i].stage
   prove every other: Plan {
     if is_placed_among(chain, passes, sizes, other) {
-      is_within(move.extra, other.region - sizes.first, other.passes[i].extra)
+      is_in_bounds(move.extra, other.region - sizes.first, other.passes[i].extra)
         and has_cut(sizes, move.cut, other.region, other.offsets[i + 1])
     }
   } by {
@@ -316,10 +316,10 @@ spec fn is_laid_out(chain: Chain, passes: [Pass], plan: Plan) -> Bool {
 }
 
 // Extra bytes only put each write further behind the reads, and they count in the stage's needs.
-proof fn moved_pass_suits(stage: Stage, pass: Pass, moved: Pass) {
+proof fn moved_pass_is_sound(stage: Stage, pass: Pass, moved: Pass) {
   require is_tight(stage, pass), moved.direction == pass.direction, moved.lead == pass.lead
   require moved.needs == needs_of(stage, moved.direction, moved.lead.bytes + moved.extra)
-  claim suits(stage, moved)
+  claim is_sound_pass(stage, moved)
 
   prove every access: Access {
     if is_hazard(stage, moved.direction, access) {
@@ -358,7 +358,7 @@ proof fn laid_out_plan_is_safe(chain: Chain, passes: [Pass], plan: Plan) {
       plan.offsets[i + 1],
     )
   } by {
-    moved_pass_suits(link.stage, passes[i], plan.passes[i])
+    moved_pass_is_sound(link.stage, passes[i], plan.passes[i])
     any_offset_is_safe(
       link.stage,
       plan.passes[i],

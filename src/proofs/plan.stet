@@ -7,7 +7,7 @@ spec fn distance(stage: Stage, pass: Pass, access: Access) -> Int {
 }
 
 // All that the plan relies on in a pass.
-spec fn suits(stage: Stage, pass: Pass) -> Bool {
+spec fn is_sound_pass(stage: Stage, pass: Pass) -> Bool {
   is_smallest_safe(stage, pass.direction, pass.lead.bytes)
     and shows_its_cause(stage, pass.direction, pass.lead)
     and max(size_of(stage.input), size_of(stage.output)) <= pass.needs
@@ -26,24 +26,24 @@ proof fn write_is_inside(stage: Stage, access: Access) {
   claim 0 <= access.written < size_of(stage.output)
 }
 
-// Two addresses that are less than a full turn apart stay apart on the circle.
-proof fn stay_apart(first: Int, second: Int, turns: Int, region: Int) {
-  require first >= 0, second >= 0, 0 < (first + turns * region - second).abs() < region
+// Two addresses that are less than a full lap apart stay apart on the circle.
+proof fn stay_apart(first: Int, second: Int, laps: Int, region: Int) {
+  require first >= 0, second >= 0, 0 < (first + laps * region - second).abs() < region
   claim first % region != second % region
 
-  whole_turns = first / region + turns - second / region
-  if whole_turns > 0 { mul_monotonic(1, whole_turns, region) }
+  whole_laps = first / region + laps - second / region
+  if whole_laps > 0 { mul_monotonic(1, whole_laps, region) }
 }
 
 proof fn any_offset_is_safe(stage: Stage, pass: Pass, region: Int, input_at: Int, output_at: Int) {
-  require suits(stage, pass), region >= pass.needs, region > 0, input_at >= 0
+  require is_sound_pass(stage, pass), region >= pass.needs, region > 0, input_at >= 0
   require output_at
     == (input_at + output_start(stage, pass.direction, pass.lead.bytes + pass.extra)).floor_mod(
       region
     )
   claim is_safe_in_region(stage, pass.direction, region, input_at, output_at)
 
-  turns =
+  laps =
     (input_at + output_start(stage, pass.direction, pass.lead.bytes + pass.extra)).floor_div(region)
   prove every access: Access {
     if is_hazard(stage, pass.direction, access) {
@@ -51,7 +51,7 @@ proof fn any_offset_is_safe(stage: Stage, pass: Pass, region: Int, input_at: Int
     }
   } by {
     write_is_inside(stage, access)
-    stay_apart(output_at + access.written, input_at + access.read, turns, region)
+    stay_apart(output_at + access.written, input_at + access.read, laps, region)
   }
 }
 
@@ -139,7 +139,7 @@ proof fn smaller_region_clashes(stage: Stage, pass: Pass, region: Int) {
 }
 
 proof fn needs_are_exact(stage: Stage, pass: Pass) {
-  require suits(stage, pass), pass.extra == 0
+  require is_sound_pass(stage, pass), pass.extra == 0
   require pass.needs == max(
     max(size_of(stage.input), size_of(stage.output)),
     pass.lead.bytes + reach_of(stage, pass.direction),
