@@ -1,6 +1,6 @@
 import ./model { ChainSketch, LaidOutSketch }
 import ./parse
-import ./plan { make_plan }
+import ./plan { candidates, plan_candidate }
 
 fn passes(chain: Chain, plan: Plan) -> Bool {
   _ = run_labeled(chain, plan) catch _ { return false }
@@ -40,20 +40,21 @@ fn plain_losses(chain: Chain, plan: Plan) -> List<Lost> {
 
 fn plain_passes(chain: Chain, plan: Plan) -> Bool { plain_losses(chain, plan).is_empty() }
 
-test "the planner's plans pass" (sketch: LaidOutSketch) {
+test "every candidate's plan passes" (sketch: LaidOutSketch) {
   chain = each(sketch.plain.chain(), sketch.chain())
-  expect passes(chain, make_plan(chain)) and plain_passes(chain, make_plan(chain))
+  plan = plan_candidate(chain, each(candidates))
+  expect passes(chain, plan) and plain_passes(chain, plan)
 }
 
 test "a passed check counts every step" (sketch: ChainSketch) {
   chain = sketch.chain()
-  expect run_labeled(chain, make_plan(chain))
+  expect run_labeled(chain, plan_candidate(chain, :stage_by_stage))
     == chain.links.sum(link => model.listed_steps(link.stage, :forward).size)
 }
 
 test "agrees with the plain version wherever a buffer is moved" (sketch: ChainSketch, pick: u8) {
   chain = sketch.chain()
-  var plan = make_plan(chain)
+  var plan = plan_candidate(chain, :stage_by_stage)
   buffer = Int(pick) % plan.offsets.size
   planned = plan.offsets[buffer]
   for shift in [-50, -7, -2, -1, 1, 2, 7, 50] {
@@ -64,14 +65,14 @@ test "agrees with the plain version wherever a buffer is moved" (sketch: ChainSk
 
 test "agrees with the plain version in a smaller region" (sketch: ChainSketch, cut: u8) {
   chain = sketch.chain()
-  planned = make_plan(chain)
+  planned = plan_candidate(chain, :stage_by_stage)
   plan = Plan { ..planned, region: max(planned.region - Int(cut), 1) }
   expect passes(chain, plan) == plain_passes(chain, plan)
 }
 
 test "a lead that's a byte short fails" (sketch: ChainSketch) {
   chain = sketch.chain()
-  planned = make_plan(chain)
+  planned = plan_candidate(chain, :stage_by_stage)
   for i, pass in planned.passes {
     if pass.lead.bytes == 0 { continue }
     var plan = copy planned
@@ -87,7 +88,7 @@ test "a failed check names a byte that's really lost, and its last reader" (
   cut: u8,
 ) {
   chain = sketch.chain()
-  planned = make_plan(chain)
+  planned = plan_candidate(chain, :stage_by_stage)
   region = max(planned.region - Int(cut % 4), 1)
   offsets = List.filled_by(planned.offsets.size, i => Size(Int(places[i]) % region))
   plan = Plan { ..planned, region, offsets }
@@ -102,7 +103,7 @@ test "a failed check names a byte that's really lost, and its last reader" (
 
 test "says which byte was lost, and who needed it" {
   chain = parse.read_chain("input 10x10\nstage blur window=3 pad=1")
-  plan = make_plan(chain)
+  plan = plan_candidate(chain, :stage_by_stage)
   expect plan.offsets == [0, 100] and run_labeled(chain, plan) == 100
   expect run_labeled(chain, Plan { ..plan, offsets: [0, 101] }) fails Lost {
     buffer: 0,
@@ -113,9 +114,8 @@ test "says which byte was lost, and who needed it" {
 
 test "notices a result that wraps onto itself" {
   chain = parse.read_chain("input 1x1\nstage grow pixel=4")
-  expect run_labeled(chain, Plan { ..make_plan(chain), region: 3 }) fails Lost {
-    buffer: 1,
-    byte: 0,
-    reader: none,
-  }
+  expect run_labeled(chain, Plan {
+    ..plan_candidate(chain, :stage_by_stage),
+    region: 3,
+  }) fails Lost { buffer: 1, byte: 0, reader: none }
 }

@@ -4,7 +4,7 @@
 // have moved its output. So the chain is also planned with every open stage forward, and with every
 // one backward.
 import ./chain { Chain, Direction }
-import ./plan { Plan, make_plan }
+import ./plan { Plan, plan_candidate }
 import ./rules {
   fits_every_align, is_safe_plan, is_smallest_safe, is_turnable, is_unbeaten, loses_nothing,
   suits_every_layout,
@@ -15,9 +15,9 @@ import ./turn { can_turn }
 // Returns the plan before any turning. If it should be turned and no candidate can be, this is the
 // plan that's printed without the option, so that's the one that the refusal is about.
 pub fn choose_plan(chain: Chain, should_turn: Bool) -> Plan {
-  spec by_stage = make_plan(chain)
-  spec forward = make_plan(chain, :forward)
-  spec backward = make_plan(chain, :backward)
+  spec by_stage = plan_candidate(chain, :stage_by_stage)
+  spec forward = plan_candidate(chain, :one_way(:forward))
+  spec backward = plan_candidate(chain, :one_way(:backward))
 
   // It's the earliest candidate that no other is better than.
   claim identical(result, by_stage)
@@ -52,9 +52,9 @@ pub fn choose_plan(chain: Chain, should_turn: Bool) -> Plan {
   claim never panics
   claim terminates
 
-  var best = make_plan(chain)
-  best = better_of(chain, should_turn, best, make_plan(chain, :forward))
-  better_of(chain, should_turn, best, make_plan(chain, :backward))
+  var best = plan_candidate(chain, :stage_by_stage)
+  best = better_of(chain, should_turn, best, plan_candidate(chain, :one_way(:forward)))
+  better_of(chain, should_turn, best, plan_candidate(chain, :one_way(:backward)))
 }
 
 // With the option, a plan that can be turned is better than one that can't. Otherwise the smaller

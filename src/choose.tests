@@ -6,7 +6,7 @@ import ./turn { result_at_zero }
 // The plan that a user gets by writing this direction on every line that has none.
 fn plan_fixed(chain: Chain, open: Direction) -> Plan {
   links = chain.links.map(link => Link { ..link, direction: link.direction else open })
-  make_plan(Chain { links })
+  plan_candidate(Chain { links }, :stage_by_stage)
 }
 
 fn model_can_turn(chain: Chain, plan: Plan) -> Bool {
@@ -20,7 +20,11 @@ fn model_can_turn(chain: Chain, plan: Plan) -> Bool {
 }
 
 fn model_choice(chain: Chain, should_turn: Bool) -> Plan {
-  candidates = [make_plan(chain), plan_fixed(chain, :forward), plan_fixed(chain, :backward)]
+  candidates = [
+    plan_candidate(chain, :stage_by_stage),
+    plan_fixed(chain, :forward),
+    plan_fixed(chain, :backward),
+  ]
   by_size = candidates.sorted_by(plan => plan.region)
   by_size.first_where(plan => not should_turn or model_can_turn(chain, plan)) else by_size[0]
 }
@@ -32,7 +36,8 @@ test "the chosen plan is the model's" (sketch: LaidOutSketch, should_turn: Bool)
 
 test "without align and whole, each open stage goes the way that suits it" (sketch: ChainSketch) {
   chain = sketch.chain()
-  expect choose_plan(chain, should_turn: each(false, true)) == make_plan(chain)
+  expect choose_plan(chain, should_turn: each(false, true))
+    == plan_candidate(chain, :stage_by_stage)
 }
 
 // Generated chains seldom tie, or differ in whether they can be turned, but many of these do.
@@ -56,7 +61,7 @@ test "on short chains whose rows stay whole, choosing never costs memory or a tu
         (plain, to_turn) = (choose_plan(chain, false), choose_plan(chain, true))
         expect plain == model_choice(chain, false) and to_turn == model_choice(chain, true)
 
-        stage_by_stage = make_plan(chain)
+        stage_by_stage = plan_candidate(chain, :stage_by_stage)
         expect plain.region <= stage_by_stage.region
         if model_can_turn(chain, stage_by_stage) {
           expect result_at_zero(chain, to_turn).region <= stage_by_stage.region

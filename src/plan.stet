@@ -38,9 +38,12 @@ pub fn Plan.is_shaped_for(self, chain: Chain) -> Bool {
   @passes.size == chain.links.size and @offsets.size == chain.links.size + 1
 }
 
-// The stages whose direction the user left open all go the way of `open`. If that's none, each goes
+// How a plan settles the directions that the user left open. With `stage_by_stage`, each stage goes
 // the way that's best for it alone.
-pub fn make_plan(chain: Chain, open: Direction? = none) -> Plan {
+pub type Candidate = stage_by_stage | one_way(Direction)
+
+// Plans one candidate. It's `choose_plan` that decides which of them is printed.
+pub fn plan_candidate(chain: Chain, candidate: Candidate) -> Plan {
   claim result.passes.size == chain.links.size and result.offsets.size == chain.links.size + 1
   claim result.offsets[0] == 0
   claim every offset in result.offsets { offset < result.region }
@@ -112,12 +115,14 @@ pub fn make_plan(chain: Chain, open: Direction? = none) -> Plan {
     link.direction is none or link.direction == result.passes[i].direction
   }
 
-  // One that was left open is `open`, or else the better one.
+  // One that was left open is as the candidate says.
   claim every i, link in chain.links {
-    if link.direction is none and open is none { is_best_direction(link.stage, result.passes[i]) }
+    if link.direction is none and candidate is :stage_by_stage {
+      is_best_direction(link.stage, result.passes[i])
+    }
   }
 
-  claim if open is some(way) {
+  claim if candidate is :one_way(way) {
     goes_one_way(chain, result.passes, way) and is_unbeaten(chain, result.region, way)
   }
 
@@ -129,7 +134,7 @@ pub fn make_plan(chain: Chain, open: Direction? = none) -> Plan {
   }
 
   // If each stage went its better way, no other directions would then fit in a smaller one.
-  claim if has_default_layouts(chain) and open is none {
+  claim if has_default_layouts(chain) and candidate is :stage_by_stage {
     any link in chain.links { needs_at_least(link, result.region) }
   }
 
@@ -137,7 +142,7 @@ pub fn make_plan(chain: Chain, open: Direction? = none) -> Plan {
   claim never panics
   claim terminates
 
-  passes = chain.links.map(link => choose_pass(link, open))
+  passes = choose_passes(chain, candidate)
   most = separate_bytes(chain)
   plan = match smallest_region(chain, passes, most) {
     some(region) => place(chain, passes, region, :in_order)
@@ -148,6 +153,7 @@ pub fn make_plan(chain: Chain, open: Direction? = none) -> Plan {
   proof safe_plan_loses_nothing(chain, plan)
   proof default_layouts_move_nothing(chain, passes, plan)
   proof only_leads_count(chain, plan.passes, passes)
+  proof one_way_has_one_set_of_leads(chain, passes, candidate)
   plan
 }
 
@@ -398,19 +404,25 @@ fn with_extra(stage: Stage, pass: Pass, extra: Size) -> Pass {
   Pass { ..pass, extra, needs }
 }
 
-// Unless `open` settles it, an open direction goes to the one that needs less memory, then to the
-// one with the smaller lead, and then to forward.
-fn choose_pass(link: Link, open: Direction? = none) -> Pass {
+// Returns each stage's pass, before any extra bytes.
+fn choose_passes(chain: Chain, candidate: Candidate) -> List<Pass> {
+  chain.links.map(link => choose_pass(link, candidate))
+}
+
+fn choose_pass(link: Link, candidate: Candidate) -> Pass {
   claim is_tight(link.stage, result)
-  claim match link.direction else open {
-    some(fixed) => result.direction == fixed
-    none => is_best_direction(link.stage, result)
+  claim match candidate {
+    :one_way(way) => result.direction == (link.direction else way)
+    :stage_by_stage => needs_at_least(link, result.needs) and match link.direction {
+      some(fixed) => result.direction == fixed
+      none => is_best_direction(link.stage, result)
+    }
   }
 
-  claim if open is none { needs_at_least(link, result.needs) }
+  if link.direction is some(fixed) { return pass_going(link.stage, fixed) }
+  if candidate is :one_way(way) { return pass_going(link.stage, way) }
 
-  if (link.direction else open) is some(fixed) { return pass_going(link.stage, fixed) }
-
+  // Less memory wins, then the smaller lead, and then forward.
   forward = pass_going(link.stage, :forward)
   backward = pass_going(link.stage, :backward)
   is_better = (backward.needs, backward.lead.bytes) < (forward.needs, forward.lead.bytes)

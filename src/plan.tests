@@ -1,10 +1,14 @@
 import ./model { ChainSketch, Few, LaidOutSketch, LayoutSketch }
 import ./parse
 
-fn plan_for(description: Str) -> Plan { make_plan(parse.read_chain(description)) }
+pub const candidates: [Candidate; 3] = [:stage_by_stage, :one_way(:forward), :one_way(:backward)]
+
+fn first_candidate(description: Str) -> Plan {
+  plan_candidate(parse.read_chain(description), :stage_by_stage)
+}
 
 test "forward stages walk down the circle, and backward ones walk up it" {
-  plan = plan_for("""
+  plan = first_candidate("""
     input 10x10
     stage a window=3 pad=1 direction=forward
     stage b window=3 pad=1 direction=forward
@@ -13,8 +17,8 @@ test "forward stages walk down the circle, and backward ones walk up it" {
   expect plan.region == 111 and plan.offsets == [0, 100, 89, 100]
 }
 
-test "an open direction goes the way that needs less, or else forward" {
-  plan = plan_for("""
+test "stage by stage, an open direction goes the way that needs less, or else forward" {
+  plan = first_candidate("""
     input 10x10
     stage looks_back  window=2 pad=1,1,0,0
     stage looks_ahead window=2 pad=0,0,1,1
@@ -27,7 +31,7 @@ test "an open direction goes the way that needs less, or else forward" {
 // Returns what a chain's first stage needs and its lead, going forward and then backward.
 fn costs_of(description: Str) -> List<(Int, Int)> {
   ["forward", "backward"].map(direction => {
-    pass = plan_for("{description} direction={direction}").passes[0]
+    pass = first_candidate("{description} direction={direction}").passes[0]
     (pass.needs, pass.lead.bytes)
   })
 }
@@ -35,21 +39,21 @@ fn costs_of(description: Str) -> List<(Int, Int)> {
 test "if both directions need the same memory, the smaller lead wins" {
   looks_both_ways = "input 3x1\nstage a window=1x2 pad=0,1,0,1 stride=3x1"
   expect costs_of(looks_both_ways) == [(3, 1), (3, 0)]
-  expect plan_for(looks_both_ways).passes[0].direction == :backward
+  expect first_candidate(looks_both_ways).passes[0].direction == :backward
 
   looks_ahead = "input 3x1\nstage a window=2x1 pad=0,0,1,0 pixel=2"
   expect costs_of(looks_ahead) == [(6, 2), (6, 3)]
-  expect plan_for(looks_ahead).passes[0].direction == :forward
+  expect first_candidate(looks_ahead).passes[0].direction == :forward
 }
 
 test "less memory wins over a smaller lead" {
   description = "input 4x1 row=6\nstage a window=3x1 pad=0,0,1,0 pixel=2"
   expect costs_of(description) == [(6, 2), (7, 1)]
-  expect plan_for(description).passes[0].direction == :forward
+  expect first_candidate(description).passes[0].direction == :forward
 }
 
 test "a lead can lie over input that's never read" {
-  plan = plan_for("input 10x10\nstage s window=3x1 pad=1,0,1,0 stride=1x2 direction=forward")
+  plan = first_candidate("input 10x10\nstage s window=3x1 pad=1,0,1,0 stride=1x2 direction=forward")
   expect plan.passes[0].lead.bytes == 1 and plan.region == 100
 }
 
@@ -62,7 +66,7 @@ fn runs_in(region: Int, stage: Stage, pass: Pass) -> Bool {
 
 test "the model finds no clash at the plan's offsets" (sketch: ChainSketch) {
   chain = sketch.chain()
-  plan = make_plan(chain)
+  plan = plan_candidate(chain, each(candidates))
   expect plan.offsets.size == chain.links.size + 1 and plan.offsets.all(at => at < plan.region)
   for i, link in chain.links {
     steps = model.listed_steps(link.stage, plan.passes[i].direction)
@@ -75,7 +79,7 @@ test "a stage needs all that it's said to, and the region is the most of those" 
   sketch: ChainSketch,
 ) {
   chain = sketch.chain()
-  plan = make_plan(chain)
+  plan = plan_candidate(chain, each(candidates))
   expect plan.region == plan.passes.map(pass => pass.needs).max()
   for i, pass in plan.passes {
     expect runs_in(pass.needs, chain.links[i].stage, pass)
@@ -83,9 +87,11 @@ test "a stage needs all that it's said to, and the region is the most of those" 
   }
 }
 
-test "a fixed direction is kept, and an open one can't be bettered" (sketch: ChainSketch) {
+test "stage by stage, a fixed direction is kept, and an open one can't be bettered" (
+  sketch: ChainSketch,
+) {
   chain = sketch.chain()
-  for i, pass in make_plan(chain).passes {
+  for i, pass in plan_candidate(chain, :stage_by_stage).passes {
     link = chain.links[i]
     if link.direction is some(fixed) {
       expect pass.direction == fixed
@@ -102,7 +108,7 @@ test "the plan never needs more than separate buffers" (sketch: ChainSketch) {
   separate =
     chain.links.map(link => model.size_of(link.stage.input) + model.size_of(link.stage.output))
   expect separate_bytes(chain) == separate.max()
-  expect make_plan(chain).region <= separate_bytes(chain)
+  expect plan_candidate(chain, each(candidates)).region <= separate_bytes(chain)
 }
 
 test "extreme numbers are planned or refused, without a panic" {
@@ -130,7 +136,7 @@ fn count_planned(size: Str, window: Str, stride: Int, pad: Str, pixel: Int) -> I
   for (before, after) in [(pixel, 1), (1, pixel)] {
     stage = "stage s window={window} stride={stride} pad={pad} pixel={after}"
     chain = parse.read_chain("input {size} pixel={before}\n{stage}") catch _ { continue }
-    expect make_plan(chain).region <= separate_bytes(chain)
+    expect plan_candidate(chain, :stage_by_stage).region <= separate_bytes(chain)
     planned += 1
   }
 
@@ -140,13 +146,13 @@ fn count_planned(size: Str, window: Str, stride: Int, pad: Str, pixel: Int) -> I
 test "a size can fail though a smaller one works" {
   blur = "stage blur window=9x1 pad=4,0,4,0 direction=backward\n"
   chain = parse.read_chain("input 8x4\n{blur.repeat(3)}stage copy whole=row")
-  passes = chain.links.map(link => choose_pass(link))
+  passes = choose_passes(chain, :stage_by_stage)
   expect [35, 36, 37, 38].map(region => works(chain, passes, region)) == [false, true, false, true]
-  expect make_plan(chain).region == 36
+  expect plan_candidate(chain, :stage_by_stage).region == 36
 }
 
 test "if no size works, the buffers alternate in the memory for separate ones" {
-  plan = plan_for("""
+  plan = first_candidate("""
     input 8x1 whole=row
     stage smooth window=3x1 pad=1,0,1,0 direction=backward
     stage widen pixel=2
@@ -204,7 +210,7 @@ fn model_plan(chain: Chain) -> Plan {
   while separate % align != 0 { separate += 1 }
   expect separate_bytes(chain) == separate
 
-  passes = chain.links.map(link => choose_pass(link))
+  passes = choose_passes(chain, :stage_by_stage)
   for region in largest..=separate {
     if region % align != 0 { continue }
     plan = model_placing(chain, passes, region, is_alternating: false)
@@ -214,9 +220,11 @@ fn model_plan(chain: Chain) -> Plan {
   model_placing(chain, passes, separate, is_alternating: true)
 }
 
-test "the region and the offsets are those that the model finds" (sketch: LaidOutSketch) {
+test "the first candidate's region and offsets are those that the model finds" (
+  sketch: LaidOutSketch,
+) {
   chain = each(sketch.plain.chain(), sketch.chain())
-  expect make_plan(chain) == model_plan(chain)
+  expect plan_candidate(chain, :stage_by_stage) == model_plan(chain)
 }
 
 // A generated chain hardly ever has to alternate, but some of these do.
@@ -233,8 +241,8 @@ test "the model agrees on short signals whose rows stay whole" {
     for second in stages {
       for third in stages {
         chain = parse.read_chain("input 5x1 whole=row{first}{second}{third}")
-        expect make_plan(chain) == model_plan(chain)
-        passes = chain.links.map(link => choose_pass(link))
+        expect plan_candidate(chain, :stage_by_stage) == model_plan(chain)
+        passes = choose_passes(chain, :stage_by_stage)
         if smallest_region(chain, passes, separate_bytes(chain)) is none { alternating += 1 }
       }
     }
@@ -249,7 +257,7 @@ test "the largest rows, pixels and alignments are planned" {
   (whole, direction) = (each("pixel", "row"), each(Direction.all))
   smooth = "\nstage s window=3x1 pad=1,0,1,0 direction={direction.name}"
   chain = parse.read_chain("input {layout} whole={whole}{smooth.repeat(3)}")
-  plan = make_plan(chain)
+  plan = plan_candidate(chain, :stage_by_stage)
   expect plan.passes.all(pass => pass.needs <= plan.region) and plan.region <= 1 << 31
   expect plan.offsets.all(offset => model.suits_layout(chain.input(), plan.region, offset))
 }
@@ -258,7 +266,7 @@ test "at the plan's offsets, every layout is suited and the model finds no clash
   sketch: LaidOutSketch,
 ) {
   chain = sketch.chain()
-  plan = make_plan(chain)
+  plan = plan_candidate(chain, each(candidates))
   for i, link in chain.links {
     steps = model.listed_steps(link.stage, plan.passes[i].direction)
     expect not model.has_clash(steps, plan.offsets[i + 1] - plan.offsets[i], plan.region)
@@ -295,7 +303,7 @@ fn works(chain: Chain, passes: [Pass], region: Size) -> Bool {
 
 test "no size that works is skipped" (width: Wide, height: Short, blurs: [BlurSketch; 10]) {
   chain = blur_chain(width, height, blurs)
-  passes = chain.links.map(link => choose_pass(link))
+  passes = choose_passes(chain, :stage_by_stage)
   (align, most) = (largest_align(chain), separate_bytes(chain))
   least = passes.max_by(pass => pass.needs)?.needs else panic("a chain has at least one stage")
   var working = List<Size>()
@@ -326,7 +334,7 @@ test "no size that works is skipped before a stage that makes one block" (
   links.push(Link { name: "pack", stage: Stage { input, output, across, down } })
 
   chain = Chain { links }
-  passes = chain.links.map(link => choose_pass(link))
+  passes = choose_passes(chain, :stage_by_stage)
   (align, most) = (largest_align(chain), separate_bytes(chain))
   least = passes.max_by(pass => pass.needs)?.needs else panic("a chain has at least one stage")
   var expected: Size? = none

@@ -9,7 +9,8 @@ import ./turn { Unsuited }
 pub fn plan_text(chain: Chain, plan: Plan) -> Text {
   require plan.is_shaped_for(chain)
 
-  // The two figures that are printed first are the ones that `make_plan` compares in its claims.
+  // The two figures that are printed first are the ones that `plan_candidate` compares in its
+  // claims.
   spec apart = separate_bytes(chain)
   claim result.starts_with(
     "Region size in bytes: {plan.region} (separate input and output would need {apart})\n"

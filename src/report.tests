@@ -1,7 +1,7 @@
 import ./chain { Link }
 import ./model { ChainSketch, LaidOutSketch }
 import ./parse
-import ./plan { make_plan }
+import ./plan { candidates, plan_candidate }
 import ./turn { result_at_zero }
 
 test "a buffer wraps only if it passes the region's end" {
@@ -43,14 +43,14 @@ fn expect_buffers_printed(chain: Chain, plan: Plan) {
 
 test "every buffer is printed where the plan puts it" (sketch: LaidOutSketch) {
   chain = each(sketch.plain.chain(), sketch.chain())
-  expect_buffers_printed(chain, make_plan(chain))
+  expect_buffers_printed(chain, plan_candidate(chain, each(candidates)))
 }
 
 test "turning a plan changes only its table of buffers, where the result doesn't wrap" (
   sketch: LaidOutSketch,
 ) {
   chain = each(sketch.plain.chain(), sketch.chain())
-  plan = make_plan(chain)
+  plan = plan_candidate(chain, each(candidates))
   turned = result_at_zero(chain, plan) catch _ { return }  // turn.tests says when that's right.
   expect_buffers_printed(chain, turned)
 
@@ -67,7 +67,7 @@ test "every stage is printed with its own lead and forcing access" (sketch: Laid
   chain = each(sketch.plain.chain(), sketch.chain())
   images = [chain.links[0].stage.input] + chain.links.map(link => link.stage.output)
   is_plain = images.all(image => image.align == 1 and image.whole is :byte)
-  plan = make_plan(chain)
+  plan = plan_candidate(chain, each(candidates))
   var stages = List<Text>(), causes = List<Text>()
   for i, pass in plan.passes {
     (name, stage) = ("{i + 1} {chain.links[i].name}", chain.links[i].stage)
@@ -102,7 +102,7 @@ test "a stage that's said to work in place can be given one address for both buf
   sketch: LaidOutSketch,
 ) {
   chain = each(sketch.plain.chain(), sketch.chain())
-  plan = make_plan(chain)
+  plan = plan_candidate(chain, each(candidates))
   causes = section(plan_text(chain, plan), 3)
   for i, link in chain.links {
     if not causes.has("{i + 1} {link.name}: nothing, since it works in place.") { continue }
@@ -116,7 +116,7 @@ test "a stage that's said to work in place can be given one address for both buf
 
 test "a backward stage that shrinks its image with no lead isn't said to work in place" {
   chain = parse.read_chain("input 320x240 pixel=3\nstage gray window=2 pad=1,1,0,0 pixel=1")
-  plan = make_plan(chain)
+  plan = plan_candidate(chain, :stage_by_stage)
   expect plan.passes[0].lead.bytes == 0 and plan.offsets == [0, 153600]
   expect section(plan_text(chain, plan), 3)
     == ["1 gray: nothing, since its output can end where its input ends."]
@@ -131,7 +131,7 @@ test "one setting on any one buffer brings the Extra column" {
       "input 4x2\nstage a\nstage b {setting}",
     )
   )
-  expect plan_text(chain, make_plan(chain)).contains("  Lead  Extra  Needs\n")
+  expect plan_text(chain, plan_candidate(chain, :stage_by_stage)).contains("  Lead  Extra  Needs\n")
 }
 
 type NameSize = Int where 1 <= it <= 2000
@@ -143,7 +143,7 @@ test "whatever the names, the figures are the same, and a line is short apart fr
   chain = sketch.chain()
   links =
     List.filled_by(chain.links.size, i => Link { ..chain.links[i], name: "Z".repeat(sizes[i]) })
-  plan = make_plan(chain)
+  plan = plan_candidate(chain, :stage_by_stage)
   (usual, renamed) = (plan_text(chain, plan), plan_text(Chain { links }, plan))
   expect renamed.lines().all(line => line.replace("Z", "").size <= 120)
 
@@ -165,7 +165,7 @@ fn without_name(line: Str) -> List<Text> {
 test "one long name doesn't lengthen every other line" {
   description = "input 1x1\nstage {"n".repeat(10_000)}" + "\nstage a".repeat(1000)
   chain = parse.read_chain(description)
-  expect plan_text(chain, make_plan(chain)).size < 200_000
+  expect plan_text(chain, plan_candidate(chain, :stage_by_stage)).size < 200_000
 }
 
 // No description leads to a failed check, so its words are tried here.

@@ -1,10 +1,11 @@
 import ./model { ChainSketch, LaidOutSketch }
 import ./parse
-import ./plan { make_plan }
+import ./plan { candidates, plan_candidate }
 
+// Turns the first candidate, whether or not it's the one that would be printed.
 fn turned_offsets(description: Str) -> List<Size> {
   chain = parse.read_chain(description)
-  result_at_zero(chain, make_plan(chain)).offsets
+  result_at_zero(chain, plan_candidate(chain, :stage_by_stage)).offsets
 }
 
 test "a turn that would misalign an earlier buffer is refused" {
@@ -59,7 +60,7 @@ test "a plan is turned as the model turns it, unless that doesn't suit a buffer"
   sketch: LaidOutSketch,
 ) {
   chain = sketch.chain()
-  plan = make_plan(chain)
+  plan = plan_candidate(chain, each(candidates))
   expected = model_turned(plan)
   images = [chain.links[0].stage.input] + chain.links.map(link => link.stage.output)
   var unsuited = List<Unsuited>()
@@ -81,8 +82,9 @@ test "without align and whole, every plan can be turned, and the model finds no 
   sketch: ChainSketch,
 ) {
   chain = sketch.chain()
-  plan = result_at_zero(chain, make_plan(chain))
-  expect plan == model_turned(make_plan(chain))
+  unturned = plan_candidate(chain, each(candidates))
+  plan = result_at_zero(chain, unturned)
+  expect plan == model_turned(unturned)
   for i, link in chain.links {
     steps = model.listed_steps(link.stage, plan.passes[i].direction)
     expect not model.has_clash(steps, plan.offsets[i + 1] - plan.offsets[i], plan.region)
@@ -100,7 +102,7 @@ test "without whole, a plan can be turned if its result has the largest align" (
   }
 
   chain = LaidOutSketch { ..sketch, layouts }.chain()
-  expect result_at_zero(chain, make_plan(chain)).offsets.last() == 0
+  expect result_at_zero(chain, plan_candidate(chain, each(candidates))).offsets.last() == 0
 }
 
 test "the largest region can be turned" {

@@ -106,6 +106,17 @@ proof fn only_leads_count(chain: Chain, first: [Pass], second: [Pass]) {
   }
 }
 
+// A direction has just one smallest safe lead, so any passes that go one way are placed alike.
+proof fn one_way_has_one_set_of_leads(chain: Chain, passes: [Pass], candidate: Candidate) {
+  claim if candidate is :one_way(way) and goes_one_way(chain, passes, way) {
+    every other: Plan {
+      if goes_one_way(chain, other.passes, way) and is_placed_in_order(chain, other.passes, other) {
+        is_placed_in_order(chain, passes, other)
+      }
+    }
+  }
+}
+
 proof fn default_layouts_move_nothing(chain: Chain, passes: [Pass], plan: Plan) {
   require are_tight(chain, passes)
   claim if has_default_layouts(chain) and is_placed_in_order(chain, passes, plan) {
