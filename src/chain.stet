@@ -4,6 +4,9 @@ import ./rules { image_in, size_of, window_fits, writes }
 // The check's labels have 30 bits for a byte's position in its buffer.
 pub const max_bytes = 1 << 30
 
+// No region is larger than two buffers.
+pub const max_region = 2 * max_bytes
+
 pub type Count = Int where 1 <= it <= max_bytes
 pub type Padding = Int where 0 <= it <= max_bytes
 

@@ -6,10 +6,8 @@
 import ./chain { Chain, Direction }
 import ./plan { Plan, plan_candidate }
 import ./rules {
-  fits_every_align, is_safe_plan, is_smallest_safe, is_turnable, is_unbeaten, loses_nothing,
-  suits_every_layout,
+  is_smallest_safe, is_turnable, is_unbeaten, is_valid_plan, loses_nothing, suits_every_layout,
 }
-import ./sizes { max_region }
 import ./turn { can_turn }
 
 // Returns the plan before any turning. If it should be turned and no candidate can be, this is the
@@ -37,9 +35,8 @@ pub fn choose_plan(chain: Chain, should_turn: Bool) -> Plan {
 
   // Whichever it is, it loses no byte, suits every layout, keeps every fixed direction and has
   // the smallest safe leads.
-  claim is_safe_plan(chain, result) and loses_nothing(chain, result)
+  claim is_valid_plan(chain, result) and loses_nothing(chain, result)
   claim suits_every_layout(chain, result)
-  claim fits_every_align(chain, result.region) and result.region <= max_region
   claim every i, link in chain.links {
     link.direction is none or link.direction == result.passes[i].direction
   }
@@ -69,10 +66,7 @@ spec fn is_better(chain: Chain, should_turn: Bool, plan: Plan, other: Plan) -> B
 
 // A tie goes to the first.
 fn better_of(chain: Chain, should_turn: Bool, take first: Plan, take second: Plan) -> Plan {
-  proved require every plan in [first, second] {
-    is_safe_plan(chain, plan) and fits_every_align(chain, plan.region) and plan.region <= max_region
-  }
-
+  proved require is_valid_plan(chain, first), is_valid_plan(chain, second)
   claim identical(result, if is_better(chain, should_turn, second, first) { second } else { first })
 
   first_is_refused = should_turn and not can_turn(chain, first)

@@ -4,13 +4,13 @@
 // multiple of `align`, so both settings just limit where the region's end may fall in that count.
 // The bytes between two such places are a *block*. A buffer is moved until the region's end is at
 // the edge of a block.
-import ./chain { Count, Direction, Image, Span, max_bytes }
+import ./chain { Count, Direction, Image, Span, max_bytes, max_region }
 import ./proofs/numbers {
   adding_a_multiple, common_multiples, larger_align_is_multiple, multiples_are_apart, remainder_is,
   remainder_of_sum,
 }
 import ./rules { address_of, is_aligned, is_pixel_whole, size_of, suits_layout }
-import ./sizes { Bounds, Sizes, Split, is_among, is_in_bounds, last_of, max_region }
+import ./sizes { Bounds, Sizes, Split, is_among, is_in_bounds, last_of }
 
 part moves, proofs/layout, proofs/moves
 

@@ -3,7 +3,7 @@
 // Only a stage's own input and output are alive while it runs, so the hungriest stage sets the
 // size. But `align` and `whole` can move an output further than its lead, by an amount that depends
 // on where the region ends. So sizes are searched, from the least that the leads allow.
-import ./chain { Align, Chain, Direction, Image, Link, Stage, Step, Window, max_bytes }
+import ./chain { Align, Chain, Direction, Link, Stage, Step, max_bytes, max_region }
 import ./layout {
   Blur, Move, any_cut_will_do, bounded_move, bounds_moves, cut_from, cut_is_at_offset,
   either_end_suits, extra_bytes, has_cut, is_fewest, is_small, moved_by, shifted_cut,
@@ -13,13 +13,13 @@ import ./proofs/numbers { larger_align_is_multiple, multiple_of_multiple, remain
 import ./rules {
   alternates, clashing_lead, end_of_reads, fits_every_align, goes_one_way, has_default_layouts,
   is_best_direction, is_fewest_extra, is_hazard, is_needed, is_placed_in_order, is_roomy,
-  is_safe_in_region, is_smallest_region, is_smallest_safe, is_step, is_unbeaten, keeps_input,
-  loses_nothing, needs_at_least, needs_of, output_offset, output_start, reach_of, reads,
-  shows_its_cause, size_apart, size_of, suits_layout, window_end, works_in, writes,
+  is_safe_in_region, is_safe_plan, is_separate_figure, is_smallest_region, is_smallest_safe,
+  is_step, is_unbeaten, keeps_input, loses_nothing, needs_at_least, needs_of, output_offset,
+  output_start, reach_of, reads, shows_its_cause, size_apart, size_of, suits_every_layout,
+  suits_layout, window_end, works_in, writes,
 }
 import ./sizes {
-  Bounds, Sizes, Split, is_among, is_shared_out, is_in_bounds, last_of, max_region, stays_in_range,
-  work_left,
+  Bounds, Sizes, Split, is_among, is_in_bounds, is_shared_out, last_of, stays_in_range, work_left,
 }
 
 part proofs/plan, proofs/placing
@@ -44,23 +44,14 @@ pub type Candidate = stage_by_stage | one_way(Direction)
 
 // Plans one candidate. It's `choose_plan` that decides which of them is printed.
 pub fn plan_candidate(chain: Chain, candidate: Candidate) -> Plan {
-  claim result.passes.size == chain.links.size and result.offsets.size == chain.links.size + 1
+  // No write lands on a byte that a later step still has to read. So no needed byte is lost in any
+  // way, which is what the check looks for.
+  claim is_safe_plan(chain, result)
+  claim loses_nothing(chain, result)
+
+  // The input is at offset 0, and every buffer starts within the region.
   claim result.offsets[0] == 0
   claim every offset in result.offsets { offset < result.region }
-
-  // No write lands on a byte that a later step still has to read.
-  claim every i, link in chain.links {
-    is_safe_in_region(
-      link.stage,
-      result.passes[i].direction,
-      result.region,
-      result.offsets[i],
-      result.offsets[i + 1],
-    )
-  }
-
-  // So no needed byte is lost in any way, which is what the check looks for.
-  claim loses_nothing(chain, result)
 
   // Each lead is the smallest safe one for its direction, and comes with the access that forces it.
   claim every i, pass in result.passes {
@@ -69,10 +60,7 @@ pub fn plan_candidate(chain: Chain, candidate: Candidate) -> Plan {
   }
 
   // Every row is aligned, and the region's end cuts nothing that has to stay whole.
-  claim every i, link in chain.links {
-    suits_layout(link.stage.input, result.region, result.offsets[i])
-      and suits_layout(link.stage.output, result.region, result.offsets[i + 1])
-  }
+  claim suits_every_layout(chain, result)
 
   // A stage's needs count its extra bytes. Without those, it needs all of the rest and no more.
   claim every i, pass in result.passes {
@@ -130,7 +118,6 @@ pub fn plan_candidate(chain: Chain, candidate: Candidate) -> Plan {
   claim if has_default_layouts(chain) {
     every pass in result.passes { pass.extra == 0 }
       and any pass in result.passes { pass.needs == result.region }
-      and any link in chain.links { result.region <= size_apart(link.stage) }
   }
 
   // If each stage went its better way, no other directions would then fit in a smaller one.
@@ -159,13 +146,7 @@ pub fn plan_candidate(chain: Chain, candidate: Candidate) -> Plan {
 
 // Returns the memory that the chain would need if no stage's output overlapped its input.
 pub fn separate_bytes(chain: Chain) -> Size {
-  claim fits_every_align(chain, result) and result <= max_region
-  claim every link in chain.links { size_apart(link.stage) <= result }
-  claim every smaller in 0..result {
-    if fits_every_align(chain, smaller) {
-      any link in chain.links { size_apart(link.stage) > smaller }
-    }
-  }
+  claim is_separate_figure(chain, result) and result <= max_region
 
   var most = 0
   for i, link in chain.links {
@@ -212,7 +193,7 @@ fn largest_align(chain: Chain) -> Align {
 // fail though a smaller one works, so a binary search won't do. And a large block that has to stay
 // whole can rule out millions of sizes, so they're judged in sets, and a set in doubt is split.
 fn smallest_region(chain: Chain, passes: [Pass], most: Size) -> Size? {
-  proved require are_tight(chain, passes), most <= max_region, is_separate(chain, most)
+  proved require are_tight(chain, passes), most <= max_region, is_separate_figure(chain, most)
   claim if result is some(region) {
     region <= most and is_possible_size(chain, passes, region) and works_at(chain, passes, region)
   }

@@ -1,3 +1,4 @@
+import ./chain { Image, Window }
 import ./model { ChainSketch, Few, LaidOutSketch, LayoutSketch }
 import ./parse
 

@@ -1,6 +1,6 @@
 // The terms that the claims use, stated for single bytes. None of this is built, and it calls none
 // of the planner's code, so that one slip can't change both.
-import ./chain { Chain, Direction, Image, Link, Stage, Step, Window }
+import ./chain { Chain, Direction, Image, Link, Stage, Step, Window, max_region }
 import ./lead { Access, Lead }
 import ./plan { Pass, Plan }
 
@@ -235,6 +235,18 @@ pub spec fn fits_every_align(chain: Chain, region: Int) -> Bool {
   }
 }
 
+// The figure for separate input and output is the least that fits every `align`, and in which no
+// stage's output has to overlap its input.
+pub spec fn is_separate_figure(chain: Chain, figure: Int) -> Bool {
+  fits_every_align(chain, figure)
+    and every link in chain.links { size_apart(link.stage) <= figure }
+    and every smaller in 0..figure {
+      if fits_every_align(chain, smaller) {
+        any link in chain.links { size_apart(link.stage) > smaller }
+      }
+    }
+}
+
 // Where a stage's output starts, if it's this many bytes further than its lead.
 pub spec fn output_offset(stage: Stage, pass: Pass, extra: Int, region: Int, input_at: Int) -> Int {
   address_of(region, input_at, output_start(stage, pass.direction, pass.lead.bytes + extra))
@@ -322,6 +334,11 @@ pub spec fn is_safe_plan(chain: Chain, plan: Plan) -> Bool {
         plan.offsets[i + 1],
       )
     }
+}
+
+// The plan is safe, and its region has a size that the planner could give. Turning relies on that.
+pub spec fn is_valid_plan(chain: Chain, plan: Plan) -> Bool {
+  is_safe_plan(chain, plan) and fits_every_align(chain, plan.region) and plan.region <= max_region
 }
 
 pub spec fn suits_every_layout(chain: Chain, plan: Plan) -> Bool {

@@ -1,11 +1,8 @@
 // Sets of sizes for the region, and bounds that hold in all the sizes of a set. With those, the
 // planner rules out a whole set at a time.
-import ./chain { max_bytes }
+import ./chain { max_region }
 
 part proofs/sizes
-
-// No region is larger than two buffers.
-pub const max_region = 2 * max_bytes
 
 pub type Amount = Int where 1 <= it <= max_region
 

@@ -2,15 +2,13 @@
 //
 // The buffers keep their distances, so the plan stays safe. But address 0 and the region's end stay
 // where they are, so a buffer may no longer suit its `align` or `whole`.
-import ./chain { Chain, Direction, Image, Stage }
+import ./chain { Chain, Direction, Image, Stage, max_region }
 import ./layout { can_hold, extra_bytes, moved_by }
 import ./plan { Plan, safe_plan_loses_nothing }
 import ./rules {
-  address_of, fits_every_align, has_default_layouts, has_result_at_zero, image_in,
-  is_safe_in_region, is_safe_plan, is_turnable, loses_nothing, suits_every_layout, suits_layout,
-  turned_offset,
+  address_of, has_default_layouts, has_result_at_zero, image_in, is_safe_in_region, is_safe_plan,
+  is_turnable, is_valid_plan, loses_nothing, suits_every_layout, suits_layout, turned_offset,
 }
-import ./sizes { max_region }
 
 part proofs/turn
 
@@ -18,10 +16,14 @@ part proofs/turn
 // chain's input.
 pub data Unsuited { buffer: Size, offset: Size }
 
+spec fn is_really_unsuited(chain: Chain, plan: Plan, unsuited: Unsuited) -> Bool {
+  unsuited.buffer <= chain.links.size
+    and unsuited.offset == turned_offset(plan, unsuited.buffer)
+    and not suits_layout(image_in(chain, unsuited.buffer), plan.region, unsuited.offset)
+}
+
 pub fn result_at_zero(chain: Chain, plan: Plan) -> Plan fails Unsuited {
-  proved require is_safe_plan(chain, plan),
-    fits_every_align(chain, plan.region),
-    plan.region <= max_region
+  proved require is_valid_plan(chain, plan)
 
   // It's the same plan, with the result's offset taken from every offset.
   claim if succeeds {
@@ -39,9 +41,7 @@ pub fn result_at_zero(chain: Chain, plan: Plan) -> Plan fails Unsuited {
 
   // It's refused only for a buffer that really wouldn't be suited.
   claim if fails Unsuited { buffer, offset } {
-    buffer <= chain.links.size
-      and offset == turned_offset(plan, buffer)
-      and not suits_layout(image_in(chain, buffer), plan.region, offset)
+    is_really_unsuited(chain, plan, Unsuited { buffer, offset })
   }
 
   claim succeeds == is_turnable(chain, plan)
@@ -49,13 +49,9 @@ pub fn result_at_zero(chain: Chain, plan: Plan) -> Plan fails Unsuited {
   claim never panics
   claim terminates
 
-  var offsets = List<Size>()
-  for buffer in 0..plan.offsets.size {
-    offset = offset_once_turned(plan, buffer)
-    if not is_suited(chain.image(buffer), plan.region, offset) { fail Unsuited { buffer, offset } }
-    offsets.push(offset)
-  }
+  if first_unsuited(chain, plan) is some(unsuited) { fail unsuited }
 
+  offsets = List.filled_by(plan.offsets.size, buffer => offset_once_turned(plan, buffer))
   turned = Plan { ..plan, offsets }
   proof turned_plan_is_safe(chain, plan, turned)
   proof safe_plan_loses_nothing(chain, turned)
@@ -63,18 +59,25 @@ pub fn result_at_zero(chain: Chain, plan: Plan) -> Plan fails Unsuited {
 }
 
 pub fn can_turn(chain: Chain, plan: Plan) -> Bool {
-  proved require is_safe_plan(chain, plan),
-    fits_every_align(chain, plan.region),
-    plan.region <= max_region
+  proved require is_valid_plan(chain, plan)
   claim result == is_turnable(chain, plan)
 
-  for buffer in 0..=chain.links.size {
-    if not is_suited(chain.image(buffer), plan.region, offset_once_turned(plan, buffer)) {
-      return false
+  first_unsuited(chain, plan) is none
+}
+
+fn first_unsuited(chain: Chain, plan: Plan) -> Unsuited? {
+  proved require is_valid_plan(chain, plan)
+  claim (result is none) == is_turnable(chain, plan)
+  claim if result is some(unsuited) { is_really_unsuited(chain, plan, unsuited) }
+
+  for buffer in 0..plan.offsets.size {
+    offset = offset_once_turned(plan, buffer)
+    if not is_suited(chain.image(buffer), plan.region, offset) {
+      return Unsuited { buffer, offset }
     }
   }
 
-  true
+  none
 }
 
 fn offset_once_turned(plan: Plan, buffer: Size) -> Size {

@@ -54,19 +54,10 @@ spec fn are_pending(chain: Chain, passes: [Pass], pending: [Sizes], limit: Int) 
   }
 }
 
-// This is the figure for separate input and output.
-spec fn is_separate(chain: Chain, most: Int) -> Bool {
-  fits_every_align(chain, most)
-    and every link in chain.links { size_apart(link.stage) <= most }
-    and every smaller in 0..most {
-      if fits_every_align(chain, smaller) {
-        any link in chain.links { size_apart(link.stage) > smaller }
-      }
-    }
-}
-
 proof fn separate_is_near(chain: Chain, passes: [Pass], least: Int, most: Int) {
-  require are_tight(chain, passes), is_possible_size(chain, passes, least), is_separate(chain, most)
+  require are_tight(chain, passes),
+    is_possible_size(chain, passes, least),
+    is_separate_figure(chain, most)
   claim most <= 2 * least
 
   prove fits_every_align(chain, 2 * least)
@@ -346,19 +337,7 @@ proof fn laid_out_plan_is_safe(chain: Chain, passes: [Pass], plan: Plan) {
     is_laid_out(chain, passes, plan),
     is_roomy(plan),
     fits_every_align(chain, plan.region)
-  claim every i, link in chain.links {
-    is_safe_in_region(
-      link.stage,
-      plan.passes[i].direction,
-      plan.region,
-      plan.offsets[i],
-      plan.offsets[i + 1],
-    )
-  }
-
-  claim every i, link in chain.links {
-    suits_layout(link.stage.input, plan.region, plan.offsets[i])
-  }
+  claim is_safe_plan(chain, plan) and suits_every_layout(chain, plan)
 
   prove every i, link in chain.links {
     is_safe_in_region(

@@ -56,17 +56,7 @@ proof fn any_offset_is_safe(stage: Stage, pass: Pass, region: Int, input_at: Int
 }
 
 pub proof fn safe_plan_loses_nothing(chain: Chain, plan: Plan) {
-  require plan.passes.size == chain.links.size, plan.offsets.size == chain.links.size + 1
-  require every i, link in chain.links {
-    is_safe_in_region(
-      link.stage,
-      plan.passes[i].direction,
-      plan.region,
-      plan.offsets[i],
-      plan.offsets[i + 1],
-    )
-  }
-
+  require is_safe_plan(chain, plan)
   claim loses_nothing(chain, plan)
 
   prove every i, link in chain.links { keeps_input(link.stage, plan, i) }
