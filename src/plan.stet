@@ -3,30 +3,29 @@
 // Only a stage's own input and output are alive while it runs, so the hungriest stage sets the
 // size. But `align` and `whole` can move an output further than its lead, by an amount that depends
 // on where the region ends. So sizes are searched, from the least that the leads allow.
-import ./chain { Align, Chain, Direction, Link, Stage, Step, max_bytes, max_region }
+import ./chain { Align, Chain, Stage, max_region }
 import ./layout {
   Blur, Move, any_cut_will_do, bounded_move, bounds_moves, cut_from, cut_is_at_offset,
   either_end_suits, extra_bytes, has_cut, is_fewest, is_small, moved_by, shifted_cut,
 }
-import ./lead { Access, Lead, reads_its_pixels, smallest_lead }
-import ./proofs/numbers { larger_align_is_multiple, multiple_of_multiple, remainder_of_sum }
+import ./passes {
+  Candidate, Pass, any_offset_is_safe, are_tight, choose_passes, moved_pass_is_sound, output_shift,
+  reach,
+}
+import ./proofs/numbers { remainder_of_sum, rounds_to_least }
+import ./region { is_possible_size, largest_align, separate_bytes }
 import ./rules {
-  alternates, clashing_lead, end_of_reads, fits_every_align, goes_one_way, has_default_layouts,
-  is_best_direction, is_fewest_extra, is_hazard, is_needed, is_placed_in_order, is_roomy,
-  is_safe_in_region, is_safe_plan, is_separate_figure, is_smallest_region, is_smallest_safe,
-  is_step, is_unbeaten, keeps_input, loses_nothing, needs_at_least, needs_of, output_offset,
-  output_start, reach_of, reads, shows_its_cause, size_apart, size_of, suits_every_layout,
-  suits_layout, window_end, works_in, writes,
+  alternates, fits_every_align, goes_one_way, has_default_layouts, is_best_direction,
+  is_fewest_extra, is_placed_in_order, is_roomy, is_safe_in_region, is_safe_plan,
+  is_separate_figure, is_smallest_region, is_smallest_safe, is_unbeaten, keeps_input, loses_nothing,
+  needs_at_least, needs_of, output_offset, output_start, reach_of, shows_its_cause, size_apart,
+  size_of, suits_every_layout, suits_layout,
 }
 import ./sizes {
   Bounds, Sizes, Split, is_among, is_in_bounds, is_shared_out, last_of, stays_in_range, work_left,
 }
 
 part proofs/plan, proofs/placing
-
-// How one stage runs, and the size of the region that it needs. Its output is `extra` bytes further
-// from its input than the lead alone would put it.
-pub data Pass { direction: Direction, lead: Lead, extra: Size = 0, needs: Size }
 
 // Stage i runs as `passes[i]`. It reads the buffer at `offsets[i]`, and writes the one at
 // `offsets[i + 1]`. A buffer's byte n is at (offset + n) % region.
@@ -37,10 +36,6 @@ pub data Plan { region: Size, passes: List<Pass>, offsets: List<Size> } where re
 pub fn Plan.is_shaped_for(self, chain: Chain) -> Bool {
   @passes.size == chain.links.size and @offsets.size == chain.links.size + 1
 }
-
-// How a plan settles the directions that the user left open. With `stage_by_stage`, each stage goes
-// the way that's best for it alone.
-pub type Candidate = stage_by_stage | one_way(Direction)
 
 // Plans one candidate. It's `choose_plan` that decides which of them is printed.
 pub fn plan_candidate(chain: Chain, candidate: Candidate) -> Plan {
@@ -142,51 +137,6 @@ pub fn plan_candidate(chain: Chain, candidate: Candidate) -> Plan {
   proof only_leads_count(chain, plan.passes, passes)
   proof one_way_has_one_set_of_leads(chain, passes, candidate)
   plan
-}
-
-// Returns the memory that the chain would need if no stage's output overlapped its input.
-pub fn separate_bytes(chain: Chain) -> Size {
-  claim is_separate_figure(chain, result) and result <= max_region
-
-  var most = 0
-  for i, link in chain.links {
-    invariant every j in 0..i { size_apart(chain.links[j].stage) <= most }
-    invariant if i == 0 {
-      most == 0
-    } else {
-      any j in 0..i { size_apart(chain.links[j].stage) == most }
-    }
-
-    most = max(most, link.stage.input.bytes() + link.stage.output.bytes())
-  }
-
-  align = largest_align(chain)
-  proof multiple_of_multiple(max_region, max_bytes, align)
-  proof rounds_to_least(most, align)
-  most.round_up(align)
-}
-
-fn largest_align(chain: Chain) -> Align {
-  claim every size: Int { fits_every_align(chain, size) == (size % result == 0) }
-  claim if has_default_layouts(chain) { result == 1 }
-
-  var largest = chain.input().align
-  for i, link in chain.links {
-    invariant largest >= chain.links[0].stage.input.align,
-      every j in 0..i { largest >= chain.links[j].stage.output.align }
-    invariant largest == chain.links[0].stage.input.align
-      or any j in 0..i { largest == chain.links[j].stage.output.align }
-
-    largest = max(largest, link.stage.output.align)
-  }
-
-  prove every size: Int {
-    if size % largest == 0 { fits_every_align(chain, size) }
-  } by {
-    largest_align_decides(chain, largest, size)
-  }
-
-  largest
 }
 
 // Returns the smallest size, up to `most`, in which the outputs can be placed in order. A size can
@@ -385,77 +335,7 @@ fn with_extra(stage: Stage, pass: Pass, extra: Size) -> Pass {
   Pass { ..pass, extra, needs }
 }
 
-// Returns each stage's pass, before any extra bytes.
-fn choose_passes(chain: Chain, candidate: Candidate) -> List<Pass> {
-  chain.links.map(link => choose_pass(link, candidate))
-}
-
-fn choose_pass(link: Link, candidate: Candidate) -> Pass {
-  claim is_tight(link.stage, result)
-  claim match candidate {
-    :one_way(way) => result.direction == (link.direction else way)
-    :stage_by_stage => needs_at_least(link, result.needs) and match link.direction {
-      some(fixed) => result.direction == fixed
-      none => is_best_direction(link.stage, result)
-    }
-  }
-
-  if link.direction is some(fixed) { return pass_going(link.stage, fixed) }
-  if candidate is :one_way(way) { return pass_going(link.stage, way) }
-
-  // Less memory wins, then the smaller lead, and then forward.
-  forward = pass_going(link.stage, :forward)
-  backward = pass_going(link.stage, :backward)
-  is_better = (backward.needs, backward.lead.bytes) < (forward.needs, forward.lead.bytes)
-  if is_better { backward } else { forward }
-}
-
-// Each buffer has to fit. So does the lead, in the part of the circle that the stage never reads,
-// or the first writes would come around onto the last reads.
-fn pass_going(stage: Stage, direction: Direction) -> Pass {
-  claim result.direction == direction and is_tight(stage, result)
-
-  lead = smallest_lead(stage, direction)
-  largest_buffer = max(stage.input.bytes(), stage.output.bytes())
-  pass = Pass { direction, lead, needs: max(largest_buffer, lead.bytes + reach(stage, direction)) }
-  proof needs_are_exact(stage, pass)
-  pass
-}
-
-// Returns how deep into its input a stage ever reads, from the edge at which it begins. A stride or
-// slack can leave the input's last bytes unread, but the first byte is always in a window.
-fn reach(stage: Stage, direction: Direction) -> Int {
-  claim result == reach_of(stage, direction) and result <= size_of(stage.input)
-  claim every access: Access {
-    if is_hazard(stage, direction, access) { -clashing_lead(stage, direction, access) < result }
-  }
-
-  input = stage.input
-  prove every access: Access {
-    if is_hazard(stage, direction, access) {
-      0 <= access.written < size_of(stage.output) and 0 <= access.read < end_of_reads(stage)
-    }
-  } by {
-    read_is_inside(stage, access)
-  }
-
-  if direction is :backward { return input.bytes() }
-
-  columns = stage.across.covers(stage.output.width - 1, input.width)
-  rows = stage.down.covers(stage.output.height - 1, input.height)
-  (rows.end - 1) * input.row + columns.end * input.pixel
-}
-
 // Returns the offset of a stage's output, given that of its input.
 fn offset_after(stage: Stage, pass: Pass, region: Size, input_at: Size) -> Size {
   (input_at + output_shift(stage, pass)).floor_mod(region)
-}
-
-// Returns the distance from the input's first byte to the output's.
-fn output_shift(stage: Stage, pass: Pass) -> Int {
-  gap = pass.lead.bytes + pass.extra
-  match pass.direction {
-    :forward => -gap
-    :backward => stage.input.bytes() + gap - stage.output.bytes()
-  }
 }

@@ -1,4 +1,4 @@
-import ./chain { Image, Window }
+import ./chain { Direction, Image, Link, Window }
 import ./model { ChainSketch, Few, LaidOutSketch, LayoutSketch }
 import ./parse
 
@@ -98,7 +98,7 @@ test "stage by stage, a fixed direction is kept, and an open one can't be better
       expect pass.direction == fixed
     } else {
       for other in Direction.all {
-        expect not runs_in(pass.needs - 1, link.stage, pass_going(link.stage, other))
+        expect not runs_in(pass.needs - 1, link.stage, choose_passes(chain, :one_way(other))[i])
       }
     }
   }

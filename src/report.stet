@@ -2,7 +2,9 @@
 import unicode
 import ./chain { Chain, Image, Step }
 import ./check { Lost }
-import ./plan { Pass, Plan, separate_bytes }
+import ./passes { Pass }
+import ./plan { Plan }
+import ./region { separate_bytes }
 import ./rules { size_of }
 import ./turn { Unsuited }
 

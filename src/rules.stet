@@ -2,7 +2,8 @@
 // of the planner's code, so that one slip can't change both.
 import ./chain { Chain, Direction, Image, Link, Stage, Step, Window, max_region }
 import ./lead { Access, Lead }
-import ./plan { Pass, Plan }
+import ./passes { Pass }
+import ./plan { Plan }
 
 pub spec fn size_of(image: Image) -> Int { image.height * image.row }
 

@@ -1,4 +1,4 @@
-// Facts about multiples and remainders, for the proofs about layouts.
+// Facts about multiples and remainders, for the proofs about layouts and the region's size.
 import ../chain { Align }
 
 pub proof fn remainder_is(n: Int, divisor: Int, quotient: Int, remainder: Int) {
@@ -36,6 +36,12 @@ pub proof fn multiples_are_apart(low: Int, high: Int, divisor: Int) {
 pub proof fn larger_align_is_multiple(large: Align, small: Align) {
   require small <= large
   claim large % small == 0
+}
+
+pub proof fn rounds_to_least(bytes: Size, align: Align) {
+  claim every size: Int {
+    if size >= bytes and size % align == 0 { size >= bytes.round_up(align) }
+  }
 }
 
 // The common multiples of two numbers are the multiples of their least one.

@@ -1,26 +1,6 @@
 // Why the search finds the smallest region, and why either way of placing the outputs is safe.
 part of plan
 
-// A pass at its lead, before any extra bytes.
-spec fn is_tight(stage: Stage, pass: Pass) -> Bool {
-  is_sound_pass(stage, pass)
-    and pass.extra == 0
-    and pass.lead.bytes <= size_of(stage.output)
-    and 0 < reach_of(stage, pass.direction) <= size_of(stage.input)
-    and pass.needs == needs_of(stage, pass.direction, pass.lead.bytes)
-    and is_smallest_region(stage, pass.direction, pass.lead.bytes, pass.needs)
-}
-
-spec fn are_tight(chain: Chain, passes: [Pass]) -> Bool {
-  passes.size == chain.links.size
-    and every i, link in chain.links { is_tight(link.stage, passes[i]) }
-}
-
-// The size fits every `align`, and has room for each stage before any extra bytes.
-spec fn is_possible_size(chain: Chain, passes: [Pass], region: Int) -> Bool {
-  region > 0 and fits_every_align(chain, region) and every pass in passes { pass.needs <= region }
-}
-
 // Every size in the set is a possible one, and they're within a factor of two.
 spec fn is_searchable_set(chain: Chain, passes: [Pass], sizes: Sizes) -> Bool {
   is_possible_size(chain, passes, sizes.first)
@@ -84,65 +64,6 @@ proof fn first_set_covers(
 proof fn parts_are_searchable(chain: Chain, passes: [Pass], sizes: Sizes, parts: [Sizes]) {
   require is_searchable_set(chain, passes, sizes), is_shared_out(sizes, parts)
   claim every part in parts { is_searchable_set(chain, passes, part) }
-}
-
-proof fn only_leads_count(chain: Chain, first: [Pass], second: [Pass]) {
-  require first.size == second.size,
-    every i, pass in first {
-      pass.direction == second[i].direction and pass.lead.bytes == second[i].lead.bytes
-    }
-
-  claim every plan: Plan {
-    is_placed_in_order(chain, first, plan) == is_placed_in_order(chain, second, plan)
-  }
-}
-
-// A direction has just one smallest safe lead, so any passes that go one way are placed alike.
-proof fn one_way_has_one_set_of_leads(chain: Chain, passes: [Pass], candidate: Candidate) {
-  claim if candidate is :one_way(way) and goes_one_way(chain, passes, way) {
-    every other: Plan {
-      if goes_one_way(chain, other.passes, way) and is_placed_in_order(chain, other.passes, other) {
-        is_placed_in_order(chain, passes, other)
-      }
-    }
-  }
-}
-
-proof fn default_layouts_move_nothing(chain: Chain, passes: [Pass], plan: Plan) {
-  require are_tight(chain, passes)
-  claim if has_default_layouts(chain) and is_placed_in_order(chain, passes, plan) {
-    every i, pass in plan.passes { pass.extra == 0 and pass.needs == passes[i].needs }
-  }
-
-  if has_default_layouts(chain) and is_placed_in_order(chain, passes, plan) {
-    prove every i, pass in plan.passes { pass.extra == 0 } by {
-      stage = chain.links[i].stage
-      prove suits_layout(
-        stage.output,
-        plan.region,
-        output_offset(stage, pass, 0, plan.region, plan.offsets[i]),
-      )
-    }
-  }
-}
-
-proof fn largest_align_decides(chain: Chain, largest: Align, size: Int) {
-  require size % largest == 0, largest >= chain.links[0].stage.input.align
-  require every link in chain.links { largest >= link.stage.output.align }
-  claim fits_every_align(chain, size)
-
-  prove every link in chain.links {
-    size % link.stage.input.align == 0 and size % link.stage.output.align == 0
-  } by {
-    larger_align_is_multiple(largest, link.stage.input.align)
-    larger_align_is_multiple(largest, link.stage.output.align)
-  }
-}
-
-proof fn rounds_to_least(bytes: Size, align: Align) {
-  claim every size: Int {
-    if size >= bytes and size % align == 0 { size >= bytes.round_up(align) }
-  }
 }
 
 proof fn moves_add_up(stage: Stage, pass: Pass, region: Int, input_at: Int, extra: Int) {
@@ -315,21 +236,6 @@ spec fn is_laid_out(chain: Chain, passes: [Pass], plan: Plan) -> Bool {
         plan.offsets[i + 1],
       )
     }
-}
-
-// Extra bytes only put each write further behind the reads, and they count in the stage's needs.
-proof fn moved_pass_is_sound(stage: Stage, pass: Pass, moved: Pass) {
-  require is_tight(stage, pass), moved.direction == pass.direction, moved.lead == pass.lead
-  require moved.needs == needs_of(stage, moved.direction, moved.lead.bytes + moved.extra)
-  claim is_sound_pass(stage, moved)
-
-  prove every access: Access {
-    if is_hazard(stage, moved.direction, access) {
-      0 < distance(stage, moved, access) < moved.needs
-    }
-  } by {
-    read_is_inside(stage, access)
-  }
 }
 
 proof fn laid_out_plan_is_safe(chain: Chain, passes: [Pass], plan: Plan) {
