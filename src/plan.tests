@@ -1,5 +1,5 @@
-import ./chain { Direction, Image, Link, Window }
-import ./model { ChainSketch, Few, LaidOutSketch, LayoutSketch }
+import ./chain { Direction, Stage }
+import ./model { ChainSketch, LaidOutSketch }
 import ./parse
 
 pub const candidates: [Candidate; 3] = [:stage_by_stage, :one_way(:forward), :one_way(:backward)]
@@ -144,14 +144,6 @@ fn count_planned(size: Str, window: Str, stride: Int, pad: Str, pixel: Int) -> I
   planned
 }
 
-test "a size can fail though a smaller one works" {
-  blur = "stage blur window=9x1 pad=4,0,4,0 direction=backward\n"
-  chain = parse.read_chain("input 8x4\n{blur.repeat(3)}stage copy whole=row")
-  passes = choose_passes(chain, :stage_by_stage)
-  expect [35, 36, 37, 38].map(region => works(chain, passes, region)) == [false, true, false, true]
-  expect plan_candidate(chain, :stage_by_stage).region == 36
-}
-
 test "if no size works, the buffers alternate in the memory for separate ones" {
   plan = first_candidate("""
     input 8x1 whole=row
@@ -275,76 +267,4 @@ test "at the plan's offsets, every layout is suited and the model finds no clash
     expect model.suits_layout(link.stage.output, plan.region, plan.offsets[i + 1])
     expect plan.passes[i].needs <= plan.region <= separate_bytes(chain)
   }
-}
-
-// Stages that keep their image's size, so that a long chain of them goes around the circle.
-data BlurSketch { before: u8, after: u8, direction: Direction, pixel: Few?, layout: LayoutSketch? }
-
-fn blur_chain(width: Int, height: Int, blurs: [BlurSketch]) -> Chain {
-  var description = "input {width}x{height}"
-  for blur in blurs {
-    (before, after) = (Int(blur.before) % width, Int(blur.after) % width)
-    description.add("\nstage s window={before + 1 + after}x1 pad={before},0,{after},0")
-    description.add(" direction={blur.direction.name}")
-    if blur.pixel is some(bytes) { description.add(" pixel={bytes}") }
-    if blur.layout is some(layout) {
-      description.add(" align={1 << layout.doublings} whole={layout.whole.name}")
-    }
-  }
-
-  parse.read_chain(description)
-}
-
-type Wide = Int where 1 <= it <= 40
-type Short = Int where 1 <= it <= 3
-
-fn works(chain: Chain, passes: [Pass], region: Size) -> Bool {
-  place(chain, passes, region, :in_order).passes.all(pass => pass.needs <= region)
-}
-
-test "no size that works is skipped" (width: Wide, height: Short, blurs: [BlurSketch; 10]) {
-  chain = blur_chain(width, height, blurs)
-  passes = choose_passes(chain, :stage_by_stage)
-  (align, most) = (largest_align(chain), separate_bytes(chain))
-  least = passes.max_by(pass => pass.needs)?.needs else panic("a chain has at least one stage")
-  var working = List<Size>()
-  for region in least.round_up(align)..=most by align {
-    verdict = judge(chain, passes, Sizes { first: region, step: align, count: 1 })
-    expect verdict == if works(chain, passes, region) { :all_work } else { :all_fail }
-    if verdict is :all_work { working.push(region) }
-  }
-
-  expect smallest_region(chain, passes, most) == working.first()
-}
-
-type Pixel = Int where 1 <= it <= 7
-type Nudge = Int where -12 <= it <= 12
-
-// The search is only long if a large block rules out many sizes. The nudge makes that a near thing.
-test "no size that works is skipped before a stage that makes one block" (
-  blurs: [BlurSketch; 6],
-  pixel: Pixel,
-  nudge: Nudge,
-) {
-  (width, height) = each((300, 1), (40, 6))
-  var links = blur_chain(width, height, blurs).links
-  input = links[links.size - 1].stage.output
-  bytes = width * height * pixel + nudge
-  output = Image { width: 1, height: 1, pixel: bytes, row: bytes, whole: :pixel }
-  (across, down) = (Window { size: width }, Window { size: height })
-  links.push(Link { name: "pack", stage: Stage { input, output, across, down } })
-
-  chain = Chain { links }
-  passes = choose_passes(chain, :stage_by_stage)
-  (align, most) = (largest_align(chain), separate_bytes(chain))
-  least = passes.max_by(pass => pass.needs)?.needs else panic("a chain has at least one stage")
-  var expected: Size? = none
-  for region in least.round_up(align)..=most by align {
-    if works(chain, passes, region) {
-      expected = region
-      break
-    }
-  }
-
-  expect smallest_region(chain, passes, most) == expected
 }

@@ -1,0 +1,154 @@
+// Finds the smallest region in which a chain's outputs can be placed in order.
+//
+// Only a stage's own input and output are alive while it runs, so the hungriest stage sets the
+// size. But `align` and `whole` can move an output further than its lead, by an amount that depends
+// on where the region ends. So sizes are searched, from the least that the leads allow.
+import ../chain { Align, Chain, max_region }
+import ../layout {
+  Blur, Move, any_cut_will_do, bounded_move, bounds_moves, cut_from, cut_is_at_offset, has_cut,
+  is_small, shifted_cut,
+}
+import ../passes { Pass, are_tight, output_shift, reach }
+import ../placing { fewest_extra_is_fewest }
+import ../plan { Plan }
+import ../proofs/numbers { rounds_to_least }
+import ../region { is_possible_size, largest_align }
+import ../rules {
+  fits_every_align, has_default_layouts, is_placed_in_order, is_roomy, is_separate_figure,
+  output_start, size_apart,
+}
+import ../sizes {
+  Bounds, Sizes, Split, is_among, is_in_bounds, is_shared_out, last_of, stays_in_range, work_left,
+}
+
+part proofs/search
+
+// Returns the smallest size, up to `most`, in which the outputs can be placed in order. A size can
+// fail though a smaller one works, so a binary search won't do. And a large block that has to stay
+// whole can rule out millions of sizes, so they're judged in sets, and a set in doubt is split.
+pub fn smallest_region(chain: Chain, passes: [Pass], most: Size) -> Size? {
+  proved require are_tight(chain, passes), most <= max_region, is_separate_figure(chain, most)
+  claim if result is some(region) {
+    region <= most and is_possible_size(chain, passes, region) and works_at(chain, passes, region)
+  }
+
+  claim if has_default_layouts(chain) and every pass in passes { pass.needs <= most } {
+    any pass in passes { result == pass.needs }
+  }
+
+  claim fails_below(chain, passes, result else most + 1)
+
+  align = largest_align(chain)
+  hungriest = passes.max_by(pass => pass.needs) else panic("a chain has at least one stage")
+  least = hungriest.needs.round_up(align)
+  proof rounds_to_least(hungriest.needs, align)
+  proof separate_is_near(chain, passes, least, most)
+  prove every i, pass in passes { pass.needs <= size_apart(chain.links[i].stage) <= most }
+  prove 0 < least <= most and (most - least) % align == 0
+  var pending: List<Sizes> = [
+    Sizes { first: least, step: align, count: (most - least) / align + 1 },
+  ]
+  var smallest: Size? = none
+  proof first_set_covers(chain, passes, hungriest.needs, align, most, pending)
+  while pending.pop() is some(next) {
+    invariant if smallest is some(region) {
+      region <= most and is_possible_size(chain, passes, region) and works_at(chain, passes, region)
+    }
+
+    invariant every sizes in pending { is_searchable_set(chain, passes, sizes) }
+    invariant are_pending(chain, passes, pending, smallest else most + 1)
+    invariant if has_default_layouts(chain) and smallest != least {
+      any sizes in pending { is_among(sizes, least) }
+    }
+
+    decreases pending.sum(sizes => work_left(sizes))
+
+    sizes = next.below(smallest else most + 1) else continue
+    match judge(chain, passes, sizes) {
+      :all_fail => {}
+      :all_work => smallest = sizes.first
+      :unsure(how) => {
+        parts = sizes.split(how)
+        proof parts_are_searchable(chain, passes, sizes, parts)
+        pending.append(parts)
+      }
+    }
+  }
+
+  smallest
+}
+
+// Whether the outputs can be placed in order, in the sizes of a set.
+type Verdict = all_work | all_fail | unsure(Split)
+
+fn judge(chain: Chain, passes: [Pass], sizes: Sizes) -> Verdict {
+  proved require are_tight(chain, passes), is_searchable_set(chain, passes, sizes)
+  claim every other: Plan {
+    if is_placed_among(chain, passes, sizes, other) {
+      (if result is :all_work { is_roomy(other) })
+        and (if result is :all_fail { not is_roomy(other) })
+    }
+  }
+
+  claim if result is :unsure(_) { sizes.count > 1 }
+  claim if has_default_layouts(chain) { result is not :all_fail }
+
+  proof input_is_cut_at_0(chain, passes, sizes)
+
+  // `blur` is why `cut` isn't exact: the earliest reason, unless a later one is much larger.
+  no_blur = Blur { bytes: 1, split: :halves }
+  var cut = Bounds { low: 0, high: 0, slope: 0 }, blur = no_blur, verdict = Verdict.all_work
+  for i, link in chain.links {
+    invariant is_cut_of(chain, passes, sizes, i, cut), is_small(sizes, cut, 3)
+    invariant if sizes.count == 1 { cut.low == cut.high and verdict is :all_work }
+    invariant verdict is not :all_fail
+    invariant every other: Plan {
+      if verdict is :all_work and is_placed_among(chain, passes, sizes, other) {
+        every j in 0..i { other.passes[j].needs <= other.region }
+      }
+    }
+
+    (stage, pass) = (link.stage, passes[i])
+    at_lead = cut.plus(-output_shift(stage, pass))
+    move = bounded_move(stage.output, pass.direction, sizes, at_lead)
+    proof plans_follow_bounds(chain, passes, sizes, i, cut, at_lead, move)
+    if move.blur is some(added) and added.bytes >= 2 * blur.bytes { blur = added }
+
+    spare = sizes.first - pass.lead.bytes - reach(stage, pass.direction)
+    shortfall = move.extra.minus(Bounds { low: spare, high: spare, slope: 1 })
+    (least, most) = (shortfall.least(sizes), shortfall.most(sizes))
+    prove every other: Plan {
+      if is_placed_among(chain, passes, sizes, other) {
+        (if least > 0 { other.passes[i].needs > other.region })
+          and (if most <= 0 { other.passes[i].needs <= other.region })
+      }
+    } by {
+      stays_in_range(
+        shortfall,
+        sizes,
+        other.region,
+        other.passes[i].extra - spare - (other.region - sizes.first),
+      )
+    }
+
+    if least > 0 { return :all_fail }
+
+    // A later stage may still be sure to fail, so this goes on. Tighter bounds only help if the
+    // shortfall stays near 0. Otherwise the sizes are split where it gets there.
+    if verdict is :all_work and most > 0 {
+      is_steady = shortfall.change(sizes).abs() <= shortfall.width()
+      verdict =
+        :unsure(if is_steady { blur.split } else { :after(shortfall.high / -shortfall.slope) })
+    }
+
+    cut = move.cut
+    if cut.width() == 0 { blur = no_blur }
+
+    // Bounds that go all the way around the circle say nothing about the stages that are left.
+    if max(cut.width(), cut.slope.abs()) > sizes.first {
+      return if verdict is :all_work { :unsure(blur.split) } else { verdict }
+    }
+  }
+
+  verdict
+}
