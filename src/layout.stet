@@ -6,13 +6,12 @@
 // the edge of a block.
 import ./chain { Count, Direction, Image, Span, max_bytes, max_region }
 import ./proofs/numbers {
-  adding_a_multiple, common_multiples, larger_align_is_multiple, multiples_are_apart, remainder_is,
+  adding_a_multiple, common_multiples, larger_align_is_multiple, multiples_are_apart,
   remainder_of_sum,
 }
 import ./rules { address_of, is_aligned, is_pixel_whole, size_of, suits_layout }
-import ./sizes { Bounds, Sizes, Split, is_among, is_in_bounds, last_of }
 
-part moves, proofs/layout, proofs/moves
+part proofs/layout
 
 // Returns the fewest bytes that suit, for an image at `offset`. A forward stage's output moves to
 // lower addresses, and a backward one's to higher.
@@ -29,9 +28,10 @@ pub fn extra_bytes(image: Image, direction: Direction, region: Size, offset: Siz
 }
 
 // A stretch of bytes whose blocks have one size, though the last may be cut short.
-data Run { start: Size, end: Size, block_size: Int } where 0 < block_size <= max_bytes * max_bytes
+pub data Run { start: Size, end: Size, block_size: Int }
+  where 0 < block_size <= max_bytes * max_bytes
 
-fn run_holding(image: Image, byte: Size) -> Run {
+pub fn run_holding(image: Image, byte: Size) -> Run {
   proved require byte < max_region
   claim result.start <= byte < result.end <= max_region and is_run(image, result)
   claim min(result.block_size, result.end - result.start) <= largest_block(image)
@@ -76,7 +76,7 @@ fn aligned_pixels(image: Image) -> Int {
 }
 
 // No block of the image is larger than this.
-fn largest_block(image: Image) -> Count {
+pub fn largest_block(image: Image) -> Count {
   match image.whole {
     :byte => image.align
     :pixel => min(aligned_pixels(image), image.row)
@@ -84,7 +84,7 @@ fn largest_block(image: Image) -> Count {
   }
 }
 
-fn Run.block_holding(self, byte: Size) -> Span {
+pub fn Run.block_holding(self, byte: Size) -> Span {
   proved require @start <= byte < @end
   claim @start <= result.start <= byte < result.end and (result.start - @start) % @block_size == 0
   claim result.end == min(result.start + @block_size, @end)

@@ -2,7 +2,7 @@
 part of layout
 
 // Whether the region's end may fall just before this byte.
-spec fn is_edge(image: Image, cut: Int) -> Bool {
+pub spec fn is_edge(image: Image, cut: Int) -> Bool {
   column = cut % image.row
   cut % image.align == 0
     and (cut >= size_of(image) or match image.whole {
@@ -66,7 +66,7 @@ proof fn suits_at_edge(image: Image, region: Int, cut: Int) {
 }
 
 // The run's edges are its own end, and each multiple of its block size from its start.
-spec fn is_run(image: Image, run: Run) -> Bool {
+pub spec fn is_run(image: Image, run: Run) -> Bool {
   run.start % image.align == 0
     and run.end % image.align == 0
     and is_edge(image, run.end)
@@ -126,13 +126,13 @@ proof fn rows_are_a_run(image: Image, run: Run) {
   }
 }
 
-spec fn is_block(image: Image, start: Int, end: Int) -> Bool {
+pub spec fn is_block(image: Image, start: Int, end: Int) -> Bool {
   is_edge(image, start)
     and is_edge(image, end)
     and every cut in start + 1..end { not is_edge(image, cut) }
 }
 
-proof fn block_of_run(image: Image, run: Run, start: Int) {
+pub proof fn block_of_run(image: Image, run: Run, start: Int) {
   require is_run(image, run),
     run.start <= start < run.end,
     (start - run.start) % run.block_size == 0
@@ -159,7 +159,7 @@ pub spec fn is_fewest(
 }
 
 // `byte` is at the last address going forward, and at the first going backward.
-proof fn nearest_edge_is_fewest(
+pub proof fn nearest_edge_is_fewest(
   image: Image,
   direction: Direction,
   region: Int,

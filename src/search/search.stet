@@ -1,13 +1,31 @@
 // Finds the smallest region in which a chain's outputs can be placed in order.
 //
 // Only a stage's own input and output are alive while it runs, so the hungriest stage sets the
-// size. But `align` and `whole` can move an output further than its lead, by an amount that depends
-// on where the region ends. So sizes are searched, from the least that the leads allow.
+// least size. But `align` and `whole` can move an output further than its lead, by an amount that
+// depends on where the region ends. A size can then fail though a smaller one works, so a binary
+// search won't do, and one large block can rule out millions of sizes. So the search judges a whole
+// set of evenly spaced sizes at once (sizes.stet), with three ideas.
+//
+// A buffer's *cut* is the byte of it that lands at address 0, counting on past its ends. It says
+// where the region's end falls in the buffer, and so how far the buffer has to move to bring that
+// to the edge of a block (layout.stet). The input's cut is 0, and each output's follows from the
+// one before. `judge` carries bounds on the cut down the chain, which hold in every size of the
+// set, and moves.stet turns them into bounds on each stage's extra bytes. Those may show that some
+// stage is short of room in every size, or that no stage is in any.
+//
+// As the region grows, a cut may pass from one block into another. Bounds that cover all the sizes
+// then have to be looser, by about a block, which is a *blur*. Later stages inherit it, and it can
+// leave the set in doubt.
+//
+// A set in doubt is *split*, and its parts are judged, smallest first. A good split undoes the
+// blur: it divides the sizes where the cut enters another block, or takes every nth size, so that
+// the cut is always at the same place in its block. But the bounds are exact for a single size, so
+// any split leads to the right answer in the end.
+//
+// For example, say that 1000 sizes put a stage's cut in two of its output's rows, which have to
+// stay whole. The cut is then known only to within a row, and so is the next stage's move. Once the
+// sizes are split at the edge between those rows, each part has an exact cut again.
 import ../chain { Align, Chain, max_region }
-import ../layout {
-  Blur, Move, any_cut_will_do, bounded_move, bounds_moves, cut_from, cut_is_at_offset, has_cut,
-  is_small, shifted_cut,
-}
 import ../passes { Pass, are_tight, output_shift, reach }
 import ../placing { fewest_extra_is_fewest }
 import ../plan { Plan }
@@ -17,15 +35,17 @@ import ../rules {
   fits_every_align, has_default_layouts, is_placed_in_order, is_roomy, is_separate_figure,
   output_start, size_apart,
 }
-import ../sizes {
+import ./moves {
+  Blur, Move, any_cut_will_do, bounded_move, bounds_moves, cut_from, cut_is_at_offset, has_cut,
+  is_small, shifted_cut,
+}
+import ./sizes {
   Bounds, Sizes, Split, is_among, is_in_bounds, is_shared_out, last_of, stays_in_range, work_left,
 }
 
 part proofs/search
 
-// Returns the smallest size, up to `most`, in which the outputs can be placed in order. A size can
-// fail though a smaller one works, so a binary search won't do. And a large block that has to stay
-// whole can rule out millions of sizes, so they're judged in sets, and a set in doubt is split.
+// Returns the smallest size, up to `most`, in which the outputs can be placed in order.
 pub fn smallest_region(chain: Chain, passes: [Pass], most: Size) -> Size? {
   proved require are_tight(chain, passes), most <= max_region, is_separate_figure(chain, most)
   claim if result is some(region) {

@@ -1,5 +1,5 @@
 // Why a move's bounds hold in every size of the set.
-part of layout
+part of moves
 
 // The image could be in each of the sizes. They're within a factor of two, so nothing overflows.
 pub spec fn can_hold_all(sizes: Sizes, image: Image) -> Bool {

@@ -1,6 +1,6 @@
 // Sets of sizes for the region, and bounds that hold in all the sizes of a set. With those, the
 // planner rules out a whole set at a time.
-import ./chain { max_region }
+import ../chain { max_region }
 
 part proofs/sizes
 

@@ -2,7 +2,16 @@
 //
 // As the region grows, its end passes through an output's blocks, and there may be millions of
 // small ones. So this gives bounds, which needn't say which block it's in.
-part of layout
+import ../chain { Count, Direction, Image, Span, max_region }
+import ../layout {
+  Run, block_of_run, can_hold, is_block, is_edge, is_fewest, is_run, largest_block, moved_by,
+  nearest_edge_is_fewest, offset_for, run_holding,
+}
+import ../proofs/numbers { adding_a_multiple, remainder_is, remainder_of_sum }
+import ../rules { address_of }
+import ./sizes { Bounds, Sizes, Split, is_among, is_in_bounds, last_of }
+
+part proofs/moves
 
 // How an output moves, in every size of a set. `cut` is a byte of it that lands at address 0 once
 // it has moved, give or take whole laps of the circle.
