@@ -2,14 +2,15 @@
 //
 // As the region grows, its end passes through an output's blocks, and there may be millions of
 // small ones. So this gives bounds, which needn't say which block it's in.
-import ../chain { Count, Direction, Image, Span, max_region }
+import ../chain { Direction, Image, Span, max_region }
 import ../layout {
   Run, block_of_run, can_hold, is_block, is_edge, is_fewest, is_run, largest_block, moved_by,
   nearest_edge_is_fewest, offset_for, run_holding,
 }
 import ../proofs/numbers { adding_a_multiple, remainder_is, remainder_of_sum }
 import ../rules { address_of }
-import ./sizes { Bounds, Sizes, Split, is_among, is_in_bounds, last_of }
+import ./guesses { Blur, blur_of, split_to_undo_blur }
+import ./sizes { Bounds, Sizes, is_among, is_in_bounds, last_of }
 
 part proofs/moves
 
@@ -17,26 +18,36 @@ part proofs/moves
 // it has moved, give or take whole laps of the circle.
 pub data Move { extra: Bounds, cut: Bounds, blur: Blur? }
 
-// The bounds became looser by about `bytes`, and this split of the sizes would tighten them again.
-pub data Blur { bytes: Count, split: Split }
-
 // A byte that passes through fewer blocks than this is bounded by their outer edges, and loses its
-// slope. This and the next only affect speed, and were chosen by timing slow chains.
+// slope. Either way is sound, so this only affects speed. It was chosen by timing slow chains.
 const few_blocks = 16
 
-// `every_nth` has to make this many times fewer parts than a split at every edge would, since the
-// edges seldom all have to be visited.
-const fewer_parts = 8
+// The next three limit how far from 0 a cut can be, in laps of a set's first size, which is why
+// nothing here overflows. A move starts from a byte in the region, which is at most two laps long,
+// and ends at the edge of a block, which is at most one more.
+pub const max_laps_after_move = 3
+
+// The next stage's lead then shifts the cut, by no more than the size of one of its buffers.
+const max_laps_before_move = max_laps_after_move + 1
+
+// Going forward, the byte that counts is the one before the cut, which may be in the lap before.
+const max_laps_taken_off = max_laps_before_move + 1
 
 // Returns bounds on what `extra_bytes` does, given a cut of the image before it moves. They're
 // exact for a single size.
 pub fn bounded_move(image: Image, direction: Direction, sizes: Sizes, cut: Bounds) -> Move {
-  proved require can_hold_all(sizes, image), is_small(sizes, cut, 4)
+  proved require can_hold_all(sizes, image), is_small(sizes, cut, max_laps_before_move)
   claim bounds_moves(image, direction, sizes, cut, result)
   claim if image.align == 1 and image.whole is :byte { result.extra.low <= 0 }
-  claim -2 * sizes.first <= result.cut.low <= result.cut.high <= 3 * sizes.first
-  claim -4 * sizes.first <= result.extra.low <= result.extra.high <= 4 * sizes.first
-  claim max(result.cut.slope.abs(), result.extra.slope.abs()) <= sizes.first + 5
+
+  // The byte's bounds start in the first lap and are at most a lap apart, so the low one is at most
+  // a lap below 0, and its block's edge at most two. The extra bytes are the gap between those.
+  claim -2 * sizes.first <= result.cut.low <= result.cut.high <= max_laps_after_move * sizes.first
+  spec most_extra = (max_laps_after_move + 1) * sizes.first
+  claim -most_extra <= result.extra.low <= result.extra.high <= most_extra
+
+  // Each lap that's taken off changes the slope by 1.
+  claim max(result.cut.slope.abs(), result.extra.slope.abs()) <= sizes.first + max_laps_taken_off
   claim if sizes.count == 1 and cut.low == cut.high {
     result.extra.low == result.extra.high
       and result.cut.low == result.cut.high
@@ -46,7 +57,7 @@ pub fn bounded_move(image: Image, direction: Direction, sizes: Sizes, cut: Bound
   // As in `extra_bytes`. Each lap of the circle that's taken off is longer in a larger region.
   beside_cut = if direction is :forward { cut.plus(-1) } else { cut }
   laps = beside_cut.high.floor_div(sizes.first)
-  prove -5 <= laps <= 4
+  prove -max_laps_taken_off <= laps <= max_laps_before_move
   byte = Bounds { ..beside_cut.plus(-laps * sizes.first), slope: cut.slope - laps }
 
   (edge, blur) = bounded_edge(image, direction, sizes, byte)
@@ -65,7 +76,7 @@ fn bounded_edge(image: Image, direction: Direction, sizes: Sizes, byte: Bounds) 
     if direction is :forward { result.0.low <= byte.high + 1 } else { result.0.high >= byte.low }
   }
 
-  claim -2 * sizes.first <= result.0.low <= result.0.high <= 3 * sizes.first
+  claim -2 * sizes.first <= result.0.low <= result.0.high <= max_laps_after_move * sizes.first
   claim result.0.slope == 0 or result.0.slope == byte.slope
   claim if sizes.count == 1 and byte.low == byte.high {
     result.0.low == result.0.high and result.0.slope == 0
@@ -100,12 +111,6 @@ fn bounded_edge(image: Image, direction: Direction, sizes: Sizes, byte: Bounds) 
 
   // Otherwise the bounds have to become looser, in one way or the other.
   blocks = byte.change(sizes).abs() / largest_block(image)
-  split = if is_in_run and 1 < period < blocks / fewer_parts {
-    Split.every_nth(period)
-  } else {
-    split_at_edge(image, sizes, byte, is_in_run)
-  }
-
   edge = if blocks < few_blocks {
     last_run = run_holding(image, most)
     last = last_run.block_holding(most)
@@ -116,6 +121,7 @@ fn bounded_edge(image: Image, direction: Direction, sizes: Sizes, byte: Bounds) 
     near(image, direction, byte)
   }
 
+  split = split_to_undo_blur(image, sizes, byte, is_in_run, period, blocks)
   (edge, blur_of(image, sizes, byte, split))
 }
 
@@ -126,38 +132,6 @@ fn near(image: Image, direction: Direction, byte: Bounds) -> Bounds {
     :forward => Bounds { ..byte, low: byte.low + 1, high: byte.high + largest }
     :backward => Bounds { ..byte, low: byte.low - (largest - 1) }
   }
-}
-
-// If the byte's bounds are further apart than it moves, it's an earlier blur that's at fault.
-inline fn blur_of(image: Image, sizes: Sizes, byte: Bounds, split: Split) -> Blur? {
-  if byte.change(sizes).abs() < byte.width() { return none }
-  Blur { bytes: largest_block(image), split }
-}
-
-// Splits the sizes near their middle, where the byte enters another block, or another run.
-fn split_at_edge(image: Image, sizes: Sizes, byte: Bounds, is_in_run: Bool) -> Split {
-  proved require stays_in_lap(sizes, byte),
-    last_of(sizes) <= 2 * sizes.first,
-    starts_in_first_lap(sizes, byte)
-
-  if byte.slope == 0 { return :halves }
-
-  middle = byte.high + byte.slope * (sizes.span() / 2)
-  run = run_holding(image, middle)
-  around = if is_in_run {
-    run.block_holding(middle)
-  } else {
-    Span { start: run.start, end: run.end }
-  }
-
-  edge = if around.start > byte.least(sizes) + byte.width() { around.start } else { around.end }
-  :after(
-    if byte.slope > 0 {
-      (edge - 1 - byte.high) / byte.slope
-    } else {
-      (byte.high - edge) / -byte.slope
-    }
-  )
 }
 
 fn edges_of(direction: Direction, low: Span, high: Span, slope: Int) -> Bounds {

@@ -20,7 +20,8 @@
 // A set in doubt is *split*, and its parts are judged, smallest first. A good split undoes the
 // blur: it divides the sizes where the cut enters another block, or takes every nth size, so that
 // the cut is always at the same place in its block. But the bounds are exact for a single size, so
-// any split leads to the right answer in the end.
+// any split leads to the right answer in the end. Choosing one is only a matter of speed, and is
+// left to guesses.stet.
 //
 // For example, say that 1000 sizes put a stage's cut in two of its output's rows, which have to
 // stay whole. The cut is then known only to within a row, and so is the next stage's move. Once the
@@ -35,9 +36,10 @@ import ../rules {
   fits_every_align, has_default_layouts, is_placed_in_order, is_roomy, is_separate_figure,
   output_start, size_apart,
 }
+import ./guesses { Guess }
 import ./moves {
-  Blur, Move, any_cut_will_do, bounded_move, bounds_moves, cut_from, cut_is_at_offset, has_cut,
-  is_small, shifted_cut,
+  Move, any_cut_will_do, bounded_move, bounds_moves, cut_from, cut_is_at_offset, has_cut, is_small,
+  max_laps_after_move, shifted_cut,
 }
 import ./sizes {
   Bounds, Sizes, Split, is_among, is_in_bounds, is_shared_out, last_of, stays_in_range, work_left,
@@ -98,7 +100,8 @@ pub fn smallest_region(chain: Chain, passes: [Pass], most: Size) -> Size? {
   smallest
 }
 
-// Whether the outputs can be placed in order, in the sizes of a set.
+// Whether the outputs can be placed in order, in the sizes of a set. The first two are sure. The
+// third says nothing, and only suggests a split.
 type Verdict = all_work | all_fail | unsure(Split)
 
 fn judge(chain: Chain, passes: [Pass], sizes: Sizes) -> Verdict {
@@ -115,15 +118,12 @@ fn judge(chain: Chain, passes: [Pass], sizes: Sizes) -> Verdict {
 
   proof input_is_cut_at_0(chain, passes, sizes)
 
-  // `blur` is why `cut` isn't exact: the earliest reason, unless a later one is much larger.
-  no_blur = Blur { bytes: 1, split: :halves }
-  var cut = Bounds { low: 0, high: 0, slope: 0 }, blur = no_blur, verdict = Verdict.all_work
+  var cut = Bounds { low: 0, high: 0, slope: 0 }, is_in_doubt = false, guess = Guess.new()
   for i, link in chain.links {
-    invariant is_cut_of(chain, passes, sizes, i, cut), is_small(sizes, cut, 3)
-    invariant if sizes.count == 1 { cut.low == cut.high and verdict is :all_work }
-    invariant verdict is not :all_fail
+    invariant is_cut_of(chain, passes, sizes, i, cut), is_small(sizes, cut, max_laps_after_move)
+    invariant if sizes.count == 1 { cut.low == cut.high and not is_in_doubt }
     invariant every other: Plan {
-      if verdict is :all_work and is_placed_among(chain, passes, sizes, other) {
+      if not is_in_doubt and is_placed_among(chain, passes, sizes, other) {
         every j in 0..i { other.passes[j].needs <= other.region }
       }
     }
@@ -132,8 +132,8 @@ fn judge(chain: Chain, passes: [Pass], sizes: Sizes) -> Verdict {
     at_lead = cut.plus(-output_shift(stage, pass))
     move = bounded_move(stage.output, pass.direction, sizes, at_lead)
     proof plans_follow_bounds(chain, passes, sizes, i, cut, at_lead, move)
-    if move.blur is some(added) and added.bytes >= 2 * blur.bytes { blur = added }
 
+    // The stage is short of room by as much as its extra bytes exceed what the region has spare.
     spare = sizes.first - pass.lead.bytes - reach(stage, pass.direction)
     shortfall = move.extra.minus(Bounds { low: spare, high: spare, slope: 1 })
     (least, most) = (shortfall.least(sizes), shortfall.most(sizes))
@@ -153,22 +153,14 @@ fn judge(chain: Chain, passes: [Pass], sizes: Sizes) -> Verdict {
 
     if least > 0 { return :all_fail }
 
-    // A later stage may still be sure to fail, so this goes on. Tighter bounds only help if the
-    // shortfall stays near 0. Otherwise the sizes are split where it gets there.
-    if verdict is :all_work and most > 0 {
-      is_steady = shortfall.change(sizes).abs() <= shortfall.width()
-      verdict =
-        :unsure(if is_steady { blur.split } else { :after(shortfall.high / -shortfall.slope) })
-    }
-
+    // A later stage may still be sure to fail, so this goes on.
+    if most > 0 { is_in_doubt = true }
+    guess.follow(sizes, move, shortfall)
     cut = move.cut
-    if cut.width() == 0 { blur = no_blur }
 
     // Bounds that go all the way around the circle say nothing about the stages that are left.
-    if max(cut.width(), cut.slope.abs()) > sizes.first {
-      return if verdict is :all_work { :unsure(blur.split) } else { verdict }
-    }
+    if max(cut.width(), cut.slope.abs()) > sizes.first { return :unsure(guess.split()) }
   }
 
-  verdict
+  if is_in_doubt { :unsure(guess.split()) } else { :all_work }
 }

@@ -15,10 +15,10 @@ pub spec fn is_small(sizes: Sizes, cut: Bounds, laps: Int) -> Bool {
     and cut.slope.abs() <= sizes.first
 }
 
-spec fn starts_in_first_lap(sizes: Sizes, byte: Bounds) -> Bool {
+pub spec fn starts_in_first_lap(sizes: Sizes, byte: Bounds) -> Bool {
   0 <= byte.high < sizes.first
     and 0 <= byte.high - byte.low <= sizes.first
-    and byte.slope.abs() <= sizes.first + 5
+    and byte.slope.abs() <= sizes.first + max_laps_taken_off
 }
 
 spec fn least_of(sizes: Sizes, byte: Bounds) -> Int {
@@ -29,7 +29,7 @@ spec fn most_of(sizes: Sizes, byte: Bounds) -> Int {
   byte.high + max(byte.slope * (last_of(sizes) - sizes.first), 0)
 }
 
-spec fn stays_in_lap(sizes: Sizes, byte: Bounds) -> Bool {
+pub spec fn stays_in_lap(sizes: Sizes, byte: Bounds) -> Bool {
   least_of(sizes, byte) >= 0
     and byte.high < sizes.first
     and byte.high + byte.slope * (last_of(sizes) - sizes.first) < last_of(sizes)
