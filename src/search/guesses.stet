@@ -3,7 +3,7 @@
 // Nothing here can change the search's answer, since any split keeps every size. So it's judged by
 // time alone: test/planning.sh has chains that need each kind of split.
 import ../chain { Count, Image, Span }
-import ../layout { largest_block, run_holding }
+import ../layout { run_holding }
 import ./moves { Move, starts_in_first_lap, stays_in_lap }
 import ./sizes { Bounds, Sizes, Split, last_of }
 
@@ -39,14 +39,15 @@ fn takes_blame(added: Blur, earlier: Blur?) -> Bool {
   added.bytes >= 2 * blamed.bytes
 }
 
-// Returns the blur that a byte adds by passing through an image's blocks, if it's one to blame.
-pub inline fn blur_of(image: Image, sizes: Sizes, byte: Bounds, split: Split) -> Blur? {
+// Returns the blur that a byte adds by passing through blocks of up to this size, if it's one to
+// blame.
+pub inline fn blur_of(block_size: Count, sizes: Sizes, byte: Bounds, split: Split) -> Blur? {
+  // Blocks of one byte never make an output move.
+  if block_size == 1 { return none }
+
   // If the byte's bounds are further apart than it moves, it's an earlier blur that's at fault.
   if byte.change(sizes).abs() < byte.width() { return none }
-
-  // Blocks of one byte never make an output move.
-  bytes = largest_block(image)
-  if bytes == 1 { none } else { Blur { bytes, split } }
+  Blur { bytes: block_size, split }
 }
 
 // `every_nth` has to make this many times fewer parts than a split at every edge would, since the

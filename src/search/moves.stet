@@ -87,7 +87,7 @@ fn bounded_edge(image: Image, direction: Direction, sizes: Sizes, byte: Bounds) 
   // In some sizes the byte may be in another lap of the circle, and so in any block.
   (least, most) = (byte.least(sizes), byte.most(sizes))
   if least < 0 or byte.high + byte.change(sizes) >= sizes.first + sizes.span() {
-    return (near(image, direction, byte), blur_of(image, sizes, byte, :halves))
+    return (near(image, direction, byte), blur_of(largest_block(image), sizes, byte, :halves))
   }
 
   // If it stays in one block, that block's edge doesn't move.
@@ -110,7 +110,8 @@ fn bounded_edge(image: Image, direction: Direction, sizes: Sizes, byte: Bounds) 
   }
 
   // Otherwise the bounds have to become looser, in one way or the other.
-  blocks = byte.change(sizes).abs() / largest_block(image)
+  largest = largest_block(image)
+  blocks = byte.change(sizes).abs() / largest
   edge = if blocks < few_blocks {
     last_run = run_holding(image, most)
     last = last_run.block_holding(most)
@@ -122,7 +123,7 @@ fn bounded_edge(image: Image, direction: Direction, sizes: Sizes, byte: Bounds) 
   }
 
   split = split_to_undo_blur(image, sizes, byte, is_in_run, period, blocks)
-  (edge, blur_of(image, sizes, byte, split))
+  (edge, blur_of(largest, sizes, byte, split))
 }
 
 // Wherever a byte is, its block's edge is near it.

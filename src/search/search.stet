@@ -136,11 +136,10 @@ fn judge(chain: Chain, passes: [Pass], sizes: Sizes) -> Verdict {
     // The stage is short of room by as much as its extra bytes exceed what the region has spare.
     spare = sizes.first - pass.lead.bytes - reach(stage, pass.direction)
     shortfall = move.extra.minus(Bounds { low: spare, high: spare, slope: 1 })
-    (least, most) = (shortfall.least(sizes), shortfall.most(sizes))
     prove every other: Plan {
       if is_placed_among(chain, passes, sizes, other) {
-        (if least > 0 { other.passes[i].needs > other.region })
-          and (if most <= 0 { other.passes[i].needs <= other.region })
+        (if shortfall.least(sizes) > 0 { other.passes[i].needs > other.region })
+          and (if shortfall.most(sizes) <= 0 { other.passes[i].needs <= other.region })
       }
     } by {
       stays_in_range(
@@ -151,10 +150,13 @@ fn judge(chain: Chain, passes: [Pass], sizes: Sizes) -> Verdict {
       )
     }
 
-    if least > 0 { return :all_fail }
+    if shortfall.most(sizes) > 0 {
+      if shortfall.least(sizes) > 0 { return :all_fail }
 
-    // A later stage may still be sure to fail, so this goes on.
-    if most > 0 { is_in_doubt = true }
+      // A later stage may still be sure to fail, so this goes on.
+      is_in_doubt = true
+    }
+
     guess.follow(sizes, move, shortfall)
     cut = move.cut
 
