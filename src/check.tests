@@ -1,49 +1,19 @@
-import ./model { ChainSketch, LaidOutSketch }
+import ./model
 import ./parse
 import ./plan { candidates, plan_candidate }
+import ./sketches { ChainSketch, LaidOutSketch }
 
-fn passes(chain: Chain, plan: Plan) -> Bool {
+fn check_passes(chain: Chain, plan: Plan) -> Bool {
   _ = run_labeled(chain, plan) catch _ { return false }
   true
 }
 
-// The plain version tests every read of every step, with labels that never repeat.
-fn plain_losses(chain: Chain, plan: Plan) -> List<Lost> {
-  var memory = List.filled(plan.region, (-1, -1)), losses = List<Lost>()
-  for byte in 0..model.size_of(chain.links[0].stage.input) {
-    memory[(plan.offsets[0] + byte) % plan.region] = (0, byte)
-  }
-
-  for i, link in chain.links {
-    for listed in model.listed_steps(link.stage, plan.passes[i].direction) {
-      for byte in listed.reads {
-        if memory[(plan.offsets[i] + byte) % plan.region] != (i, byte) {
-          losses.push(Lost { buffer: i, byte, reader: listed.step })
-        }
-      }
-
-      for byte in listed.writes {
-        memory[(plan.offsets[i + 1] + byte) % plan.region] = (i + 1, byte)
-      }
-    }
-  }
-
-  last = chain.links.size
-  for byte in 0..model.size_of(chain.links[last - 1].stage.output) {
-    if memory[(plan.offsets[last] + byte) % plan.region] != (last, byte) {
-      losses.push(Lost { buffer: last, byte, reader: none })
-    }
-  }
-
-  losses
-}
-
-fn plain_passes(chain: Chain, plan: Plan) -> Bool { plain_losses(chain, plan).is_empty() }
+fn model_passes(chain: Chain, plan: Plan) -> Bool { model.losses(chain, plan).is_empty() }
 
 test "every candidate's plan passes" (sketch: LaidOutSketch) {
   chain = each(sketch.plain.chain(), sketch.chain())
   plan = plan_candidate(chain, each(candidates))
-  expect passes(chain, plan) and plain_passes(chain, plan)
+  expect check_passes(chain, plan) and model_passes(chain, plan)
 }
 
 test "a passed check counts every step" (sketch: ChainSketch) {
@@ -52,22 +22,22 @@ test "a passed check counts every step" (sketch: ChainSketch) {
     == chain.links.sum(link => model.listed_steps(link.stage, :forward).size)
 }
 
-test "agrees with the plain version wherever a buffer is moved" (sketch: ChainSketch, pick: u8) {
+test "agrees with the model wherever a buffer is moved" (sketch: ChainSketch, pick: u8) {
   chain = sketch.chain()
   var plan = plan_candidate(chain, :stage_by_stage)
   buffer = Int(pick) % plan.offsets.size
   planned = plan.offsets[buffer]
   for shift in [-50, -7, -2, -1, 1, 2, 7, 50] {
     plan.offsets[buffer] = (planned + shift).floor_mod(plan.region)
-    expect passes(chain, plan) == plain_passes(chain, plan)
+    expect check_passes(chain, plan) == model_passes(chain, plan)
   }
 }
 
-test "agrees with the plain version in a smaller region" (sketch: ChainSketch, cut: u8) {
+test "agrees with the model in a smaller region" (sketch: ChainSketch, cut: u8) {
   chain = sketch.chain()
   planned = plan_candidate(chain, :stage_by_stage)
   plan = Plan { ..planned, region: max(planned.region - Int(cut), 1) }
-  expect passes(chain, plan) == plain_passes(chain, plan)
+  expect check_passes(chain, plan) == model_passes(chain, plan)
 }
 
 test "a lead that's a byte short fails" (sketch: ChainSketch) {
@@ -92,7 +62,7 @@ test "a failed check names a byte that's really lost, and its last reader" (
   region = max(planned.region - Int(cut % 4), 1)
   offsets = List.filled_by(planned.offsets.size, i => Size(Int(places[i]) % region))
   plan = Plan { ..planned, region, offsets }
-  losses = plain_losses(chain, plan)
+  losses = model.losses(chain, plan)
   _ = run_labeled(chain, plan) catch lost {
     expect lost == losses.last_where(loss => loss.buffer == lost.buffer and loss.byte == lost.byte)
     return

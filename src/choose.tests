@@ -1,6 +1,7 @@
 import ./chain { Link }
-import ./model { ChainSketch, LaidOutSketch }
+import ./model
 import ./parse
+import ./sketches { ChainSketch, LaidOutSketch }
 import ./turn { result_at_zero }
 
 // The plan that a user gets by writing this direction on every line that has none.
@@ -9,29 +10,15 @@ fn plan_fixed(chain: Chain, open: Direction) -> Plan {
   plan_candidate(Chain { links }, :stage_by_stage)
 }
 
-fn model_can_turn(chain: Chain, plan: Plan) -> Bool {
-  images = [chain.links[0].stage.input] + chain.links.map(link => link.stage.output)
-  for buffer, image in images {
-    offset = plan.offsets[buffer] - plan.offsets[chain.links.size]
-    if not model.suits_layout(image, plan.region, offset) { return false }
-  }
-
-  true
-}
-
-fn model_choice(chain: Chain, should_turn: Bool) -> Plan {
-  candidates = [
-    plan_candidate(chain, :stage_by_stage),
-    plan_fixed(chain, :forward),
-    plan_fixed(chain, :backward),
-  ]
-  by_size = candidates.sorted_by(plan => plan.region)
-  by_size.first_where(plan => not should_turn or model_can_turn(chain, plan)) else by_size[0]
+fn expected_choice(chain: Chain, should_turn: Bool) -> Plan {
+  by_stage = plan_candidate(chain, :stage_by_stage)
+  plans = [by_stage, plan_fixed(chain, :forward), plan_fixed(chain, :backward)]
+  model.choice(chain, plans, should_turn)
 }
 
 test "the chosen plan is the model's" (sketch: LaidOutSketch, should_turn: Bool) {
   chain = sketch.chain()
-  expect choose_plan(chain, should_turn) == model_choice(chain, should_turn)
+  expect choose_plan(chain, should_turn) == expected_choice(chain, should_turn)
 }
 
 test "without align and whole, each open stage goes the way that suits it" (sketch: ChainSketch) {
@@ -59,11 +46,11 @@ test "on short chains whose rows stay whole, choosing never costs memory or a tu
           "input {input} whole=row\nstage a {first}\nstage b {second}\nstage c {third}"
         )
         (plain, to_turn) = (choose_plan(chain, false), choose_plan(chain, true))
-        expect plain == model_choice(chain, false) and to_turn == model_choice(chain, true)
+        expect plain == expected_choice(chain, false) and to_turn == expected_choice(chain, true)
 
         stage_by_stage = plan_candidate(chain, :stage_by_stage)
         expect plain.region <= stage_by_stage.region
-        if model_can_turn(chain, stage_by_stage) {
+        if model.can_turn(chain, stage_by_stage) {
           expect result_at_zero(chain, to_turn).region <= stage_by_stage.region
         }
       }

@@ -1,5 +1,6 @@
 import ./chain { Whole }
-import ./model { InputSketch, LayoutSketch, Spare }
+import ./model
+import ./sketches { InputSketch, LayoutSketch, Spare }
 
 test "a buffer that doesn't wrap only has to be aligned" {
   image = Image { width: 5, height: 2, pixel: 3, row: 16, align: 4, whole: each(Whole.all) }

@@ -1,5 +1,6 @@
-import ./model { InputSketch, RowSketch, StageSketch, WindowSketch }
+import ./model
 import ./parse
+import ./sketches { InputSketch, RowSketch, StageSketch, WindowSketch }
 
 fn stage_of(input: Str, settings: Str) -> Stage {
   parse.read_chain("input {input}\nstage s {settings}").links[0].stage

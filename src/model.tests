@@ -1,6 +1,10 @@
-// A slow, plain model of a stage that lists every access, and small stages to compare it on. It
-// shares the program's records, but none of its arithmetic.
-import ./chain { Chain, Direction, Image, Link, Stage, Step, Whole, Window }
+// A slow, plain model of the whole program. It lists every access, and tries every size and offset.
+// It shares the program's records, but none of its code, so that one slip can't change both.
+import ./chain { Chain, Direction, Image, Stage, Step }
+import ./check { Lost }
+import ./passes { Pass }
+import ./plan { Plan }
+import ./turn { Unsuited }
 
 // One step, with the input bytes that it reads and the output bytes that it then writes.
 pub data ListedStep { step: Step, reads: List<Int>, writes: List<Int> }
@@ -46,6 +50,11 @@ fn bytes_written(stage: Stage, step: Step) -> List<Int> {
 
 pub fn size_of(image: Image) -> Int { image.height * image.row }
 
+// The chain's input, and then each stage's output.
+pub fn images(chain: Chain) -> List<Image> {
+  [chain.links[0].stage.input] + chain.links.map(link => link.stage.output)
+}
+
 // Where a lead puts the output's first byte, if the input's first byte is at 0.
 pub fn output_start(stage: Stage, direction: Direction, lead: Int) -> Int {
   if direction is :forward { -lead } else { size_of(stage.input) + lead - size_of(stage.output) }
@@ -65,6 +74,23 @@ pub fn has_clash(steps: [ListedStep], output_at: Int, region: Int? = none) -> Bo
 
 fn wrapped(address: Int, region: Int?) -> Int {
   if region is some(size) { address.floor_mod(size) } else { address }
+}
+
+// Whether the stage can run with this pass's lead in a region of this size.
+pub fn runs_in(region: Int, stage: Stage, pass: Pass) -> Bool {
+  output_at = output_start(stage, pass.direction, pass.lead.bytes)
+  region >= max(size_of(stage.input), size_of(stage.output))
+    and not has_clash(listed_steps(stage, pass.direction), output_at, region)
+}
+
+// Whether any stage has a clash at the plan's offsets.
+pub fn plan_has_clash(chain: Chain, plan: Plan) -> Bool {
+  for i, link in chain.links {
+    steps = listed_steps(link.stage, plan.passes[i].direction)
+    if has_clash(steps, plan.offsets[i + 1] - plan.offsets[i], plan.region) { return true }
+  }
+
+  false
 }
 
 // The bytes from the edge of the input at which a stage begins, through the farthest that it reads.
@@ -95,6 +121,25 @@ pub fn suits_layout(image: Image, region: Int, offset: Int) -> Bool {
   true
 }
 
+pub fn unsuited_buffers(chain: Chain, plan: Plan) -> List<Unsuited> {
+  var unsuited = List<Unsuited>()
+  for buffer, image in images(chain) {
+    offset = plan.offsets[buffer]
+    if not suits_layout(image, plan.region, offset) { unsuited.push(Unsuited { buffer, offset }) }
+  }
+
+  unsuited
+}
+
+// The byte that lands at address 0, other than the first.
+pub fn wrapping_byte(image: Image, region: Int, offset: Int) -> Int? {
+  for byte in 1..size_of(image) {
+    if (offset + byte) % region == 0 { return byte }
+  }
+
+  none
+}
+
 // Moves an output away from its input a byte at a time, until it suits its layout.
 pub fn fewest_extra(image: Image, direction: Direction, region: Int, offset: Int) -> Int {
   away = if direction is :forward { -1 } else { 1 }
@@ -103,79 +148,118 @@ pub fn fewest_extra(image: Image, direction: Direction, region: Int, offset: Int
   extra
 }
 
-// What follows turns any generated numbers into a valid stage or chain.
-
-pub type Side = Int where 1 <= it <= 9
-pub type Few = Int where 1 <= it <= 5
-pub type Spare = Int where 0 <= it <= 4
-
-pub data WindowSketch { size: Few, stride: Few, before: Spare, after: Spare }
-pub data RowSketch { pixel: Few, slack: Spare }
-pub data InputSketch { width: Side, height: Side, row: RowSketch }
-
-pub data StageSketch {
-  across: WindowSketch,
-  down: WindowSketch,
-  row: RowSketch,
-  direction: Direction?,
+fn fits_every_align(chain: Chain, region: Int) -> Bool {
+  images(chain).all(image => region % image.align == 0)
 }
 
-pub data ChainSketch { input: InputSketch, first: StageSketch, rest: [StageSketch?; 3] }
-
-fn RowSketch.image(self, width: Int, height: Int) -> Image {
-  Image { width, height, pixel: @pixel, row: width * @pixel + @slack }
-}
-
-pub fn InputSketch.image(self) -> Image { @row.image(@width, @height) }
-
-// Returns a window that fits, and the number of places that it takes.
-fn WindowSketch.fitted(self, length: Int) -> (Window, Int) {
-  before = @before % @size
-  after = @after % @size
-  size = min(@size, before + length + after)
-  var places = 0
-  while places * @stride + size <= before + length + after { places += 1 }
-  (Window { size, stride: @stride, before, after }, places)
-}
-
-pub fn StageSketch.stage(self, input: Image) -> Stage {
-  (across, width) = @across.fitted(input.width)
-  (down, height) = @down.fitted(input.height)
-  Stage { input, output: @row.image(width, height), across, down }
-}
-
-pub fn ChainSketch.chain(self) -> Chain {
-  var links = List<Link>(), image = @input.image()
-  for sketch in [@first] + @rest.filter_map(next => next) {
-    stage = sketch.stage(image)
-    links.push(Link { name: "s{links.size}", stage, direction: sketch.direction })
-    image = stage.output
+pub fn separate_bytes(chain: Chain) -> Int {
+  var separate = 0
+  for link in chain.links {
+    separate = max(separate, size_of(link.stage.input) + size_of(link.stage.output))
   }
 
-  Chain { links }
+  while not fits_every_align(chain, separate) { separate += 1 }
+  separate
 }
 
-pub type Doublings = Int where 0 <= it <= 4
+// Places the outputs in order, or alternately, by moving each one a byte at a time. Only the
+// directions and leads come from `passes`.
+fn placed(chain: Chain, passes: [Pass], region: Int, is_alternating: Bool) -> Plan {
+  var plan = Plan { region, passes: [], offsets: [0] }
+  for i, link in chain.links {
+    (stage, direction, lead) = (link.stage, passes[i].direction, passes[i].lead)
+    (input_bytes, output_bytes) = (size_of(stage.input), size_of(stage.output))
+    var extra = 0
+    loop {
+      offset =
+        (plan.offsets[i] + output_start(stage, direction, lead.bytes + extra)).floor_mod(region)
+      is_there = if not is_alternating {
+        suits_layout(stage.output, region, offset)
+      } else if i % 2 == 0 {
+        offset + output_bytes == region
+      } else {
+        offset == 0
+      }
 
-pub data LayoutSketch { doublings: Doublings, whole: Whole }
+      if is_there {
+        plan.offsets.push(offset)
+        break
+      }
 
-pub fn LayoutSketch.applied_to(self, image: Image) -> Image {
-  align = 1 << @doublings
-  var row = image.row
-  while row % align != 0 { row += 1 }
-  Image { ..image, row, align, whole: @whole }
-}
+      extra += 1
+    }
 
-// A chain whose buffers each have their own `align` and `whole`.
-pub data LaidOutSketch { plain: ChainSketch, layouts: [LayoutSketch; 5] }
-
-pub fn LaidOutSketch.chain(self) -> Chain {
-  var links = List<Link>()
-  for i, link in @plain.chain().links {
-    input = @layouts[i].applied_to(link.stage.input)
-    output = @layouts[i + 1].applied_to(link.stage.output)
-    links.push(Link { ..link, stage: Stage { ..link.stage, input, output } })
+    needs = max(max(input_bytes, output_bytes), lead.bytes + extra + reach(stage, direction))
+    plan.passes.push(Pass { direction, lead, extra, needs })
   }
 
-  Chain { links }
+  plan
+}
+
+// Tries every size that holds each buffer, as the rules for placing say.
+pub fn smallest_plan(chain: Chain, passes: [Pass]) -> Plan {
+  var largest = 0
+  for image in images(chain) { largest = max(largest, size_of(image)) }
+
+  separate = separate_bytes(chain)
+  for region in largest..=separate {
+    if not fits_every_align(chain, region) { continue }
+    plan = placed(chain, passes, region, is_alternating: false)
+    if plan.passes.all(pass => pass.needs <= region) { return plan }
+  }
+
+  placed(chain, passes, separate, is_alternating: true)
+}
+
+// Moves every buffer on by a byte at a time, until the result is at 0.
+pub fn turned(plan: Plan) -> Plan {
+  var offsets = copy plan.offsets
+  while offsets.last() != 0 {
+    for edit offset in offsets {
+      offset = if offset + 1 == plan.region { 0 } else { offset + 1 }
+    }
+  }
+
+  Plan { ..plan, offsets }
+}
+
+pub fn can_turn(chain: Chain, plan: Plan) -> Bool {
+  unsuited_buffers(chain, turned(plan)).is_empty()
+}
+
+// The smallest plan that will do, or else the smallest of all. The sort keeps ties in their order.
+pub fn choice(chain: Chain, plans: [Plan], should_turn: Bool) -> Plan {
+  by_size = plans.sorted_by(plan => plan.region)
+  by_size.first_where(plan => not should_turn or can_turn(chain, plan)) else by_size[0]
+}
+
+// Runs a plan with labels that never repeat, and tests every read of every step.
+pub fn losses(chain: Chain, plan: Plan) -> List<Lost> {
+  var memory = List.filled(plan.region, (-1, -1)), lost = List<Lost>()
+  for byte in 0..size_of(chain.links[0].stage.input) {
+    memory[(plan.offsets[0] + byte) % plan.region] = (0, byte)
+  }
+
+  for i, link in chain.links {
+    for listed in listed_steps(link.stage, plan.passes[i].direction) {
+      for byte in listed.reads {
+        if memory[(plan.offsets[i] + byte) % plan.region] != (i, byte) {
+          lost.push(Lost { buffer: i, byte, reader: listed.step })
+        }
+      }
+
+      for byte in listed.writes {
+        memory[(plan.offsets[i + 1] + byte) % plan.region] = (i + 1, byte)
+      }
+    }
+  }
+
+  last = chain.links.size
+  for byte in 0..size_of(chain.links[last - 1].stage.output) {
+    if memory[(plan.offsets[last] + byte) % plan.region] != (last, byte) {
+      lost.push(Lost { buffer: last, byte, reader: none })
+    }
+  }
+
+  lost
 }

@@ -1,4 +1,5 @@
-import ./model { ChainSketch, LaidOutSketch }
+import ./model
+import ./sketches { ChainSketch, LaidOutSketch }
 
 const every_setting = """
   # A comment.
@@ -58,8 +59,7 @@ test "`align` and `whole` last until a line changes them, and the default row is
     stage c whole=pixel row=48
     stage d align=1
     """)
-  images = [chain.input()] + chain.links.map(link => link.stage.output)
-  expect images.map(image => "{image.row} {image.align} {image.whole.name}")
+  expect model.images(chain).map(image => "{image.row} {image.align} {image.whole.name}")
     == ["12 4 row", "12 4 row", "32 16 row", "48 16 pixel", "30 1 pixel"]
 }
 

@@ -1,7 +1,8 @@
 import ./chain { Link }
-import ./model { ChainSketch, LaidOutSketch }
+import ./model
 import ./parse
 import ./plan { candidates, plan_candidate }
+import ./sketches { ChainSketch, LaidOutSketch }
 import ./turn { result_at_zero }
 
 test "a buffer wraps only if it passes the region's end" {
@@ -23,17 +24,11 @@ fn section(printed: Str, index: Size) -> List<Text> {
 }
 
 fn expect_buffers_printed(chain: Chain, plan: Plan) {
-  var images: List<(Text, Image)> = [("input", chain.links[0].stage.input)]
-  for i, link in chain.links { images.push(("{i + 1} {link.name}", link.stage.output)) }
-
   var expected = List<Text>()
-  for i, (name, image) in images {
+  for i, image in model.images(chain) {
+    name = if i == 0 { "input" } else { "{i} {chain.links[i - 1].name}" }
     (offset, bytes) = (plan.offsets[i], model.size_of(image))
-    var wraps_at = "-"
-    for byte in 1..bytes {
-      if (offset + byte) % plan.region == 0 { wraps_at = "{byte}" }
-    }
-
+    wraps_at = model.wrapping_byte(image, plan.region, offset).map(byte => "{byte}") else "-"
     layout = "{image.width}x{image.height} {image.pixel} {image.row} {bytes}"
     expected.push("{name} {layout} {offset} {wraps_at}")
   }
@@ -65,8 +60,7 @@ test "turning a plan changes only its table of buffers, where the result doesn't
 
 test "every stage is printed with its own lead and forcing access" (sketch: LaidOutSketch) {
   chain = each(sketch.plain.chain(), sketch.chain())
-  images = [chain.links[0].stage.input] + chain.links.map(link => link.stage.output)
-  is_plain = images.all(image => image.align == 1 and image.whole is :byte)
+  is_plain = model.images(chain).all(image => image.align == 1 and image.whole is :byte)
   plan = plan_candidate(chain, each(candidates))
   var stages = List<Text>(), causes = List<Text>()
   for i, pass in plan.passes {

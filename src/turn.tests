@@ -1,6 +1,7 @@
-import ./model { ChainSketch, LaidOutSketch }
+import ./model
 import ./parse
 import ./plan { candidates, plan_candidate }
+import ./sketches { ChainSketch, LaidOutSketch }
 
 // Turns the first candidate, whether or not it's the one that would be printed.
 fn turned_offsets(description: Str) -> List<Size> {
@@ -44,32 +45,13 @@ test "alternating buffers are turned too" {
     == [8, 0, 8, 0]
 }
 
-// Moves every buffer on by a byte at a time, until the result is at 0.
-fn model_turned(plan: Plan) -> Plan {
-  var offsets = copy plan.offsets
-  while offsets.last() != 0 {
-    for edit offset in offsets {
-      offset = if offset + 1 == plan.region { 0 } else { offset + 1 }
-    }
-  }
-
-  Plan { ..plan, offsets }
-}
-
 test "a plan is turned as the model turns it, unless that doesn't suit a buffer" (
   sketch: LaidOutSketch,
 ) {
   chain = sketch.chain()
   plan = plan_candidate(chain, each(candidates))
-  expected = model_turned(plan)
-  images = [chain.links[0].stage.input] + chain.links.map(link => link.stage.output)
-  var unsuited = List<Unsuited>()
-  for buffer, offset in expected.offsets {
-    if not model.suits_layout(images[buffer], plan.region, offset) {
-      unsuited.push(Unsuited { buffer, offset })
-    }
-  }
-
+  expected = model.turned(plan)
+  unsuited = model.unsuited_buffers(chain, expected)
   turned = result_at_zero(chain, plan) catch refusal {
     expect refusal == unsuited.first()
     return
@@ -84,11 +66,8 @@ test "without align and whole, every plan can be turned, and the model finds no 
   chain = sketch.chain()
   unturned = plan_candidate(chain, each(candidates))
   plan = result_at_zero(chain, unturned)
-  expect plan == model_turned(unturned)
-  for i, link in chain.links {
-    steps = model.listed_steps(link.stage, plan.passes[i].direction)
-    expect not model.has_clash(steps, plan.offsets[i + 1] - plan.offsets[i], plan.region)
-  }
+  expect plan == model.turned(unturned)
+  expect not model.plan_has_clash(chain, plan)
 }
 
 test "without whole, a plan can be turned if its result has the largest align" (

@@ -1,5 +1,6 @@
 import ../layout { extra_bytes }
-import ../model { Few, InputSketch, LayoutSketch, Spare }
+import ../model
+import ../sketches { Few, InputSketch, LayoutSketch, Spare }
 
 type Many = Int where 1 <= it <= 200
 type Slope = Int where -3 <= it <= 3

@@ -1,10 +1,14 @@
-import ../chain { Direction, Image, Link, Stage, Window }
-import ../model { Few, LayoutSketch }
+import ../chain { Image, Link, Stage, Window }
 import ../parse
 import ../passes { choose_passes }
 import ../placing { place }
 import ../plan { plan_candidate }
 import ../region { separate_bytes }
+import ../sketches { BlurSketch, blur_chain }
+
+fn works(chain: Chain, passes: [Pass], region: Size) -> Bool {
+  place(chain, passes, region, :in_order).passes.all(pass => pass.needs <= region)
+}
 
 test "a size can fail though a smaller one works" {
   blur = "stage blur window=9x1 pad=4,0,4,0 direction=backward\n"
@@ -14,33 +18,8 @@ test "a size can fail though a smaller one works" {
   expect plan_candidate(chain, :stage_by_stage).region == 36
 }
 
-// Stages that keep their image's size, so that a long chain of them goes around the circle.
-data BlurSketch { before: u8, after: u8, direction: Direction, pixel: Few?, layout: LayoutSketch? }
-
-fn blur_chain(width: Int, height: Int, blurs: [BlurSketch]) -> Chain {
-  var description = "input {width}x{height}"
-  for blur in blurs {
-    (before, after) = (Int(blur.before) % width, Int(blur.after) % width)
-    description.add("\nstage s window={before + 1 + after}x1 pad={before},0,{after},0")
-    description.add(" direction={blur.direction.name}")
-    if blur.pixel is some(bytes) { description.add(" pixel={bytes}") }
-    if blur.layout is some(layout) {
-      description.add(" align={1 << layout.doublings} whole={layout.whole.name}")
-    }
-  }
-
-  parse.read_chain(description)
-}
-
-type Wide = Int where 1 <= it <= 40
-type Short = Int where 1 <= it <= 3
-
-fn works(chain: Chain, passes: [Pass], region: Size) -> Bool {
-  place(chain, passes, region, :in_order).passes.all(pass => pass.needs <= region)
-}
-
-test "no size that works is skipped" (width: Wide, height: Short, blurs: [BlurSketch; 10]) {
-  chain = blur_chain(width, height, blurs)
+// Judges each size alone, and compares that and the search's answer with placing the outputs in it.
+fn expect_no_size_skipped(chain: Chain) {
   passes = choose_passes(chain, :stage_by_stage)
   (align, most) = (largest_align(chain), separate_bytes(chain))
   least = passes.max_by(pass => pass.needs)?.needs else panic("a chain has at least one stage")
@@ -52,6 +31,13 @@ test "no size that works is skipped" (width: Wide, height: Short, blurs: [BlurSk
   }
 
   expect smallest_region(chain, passes, most) == working.first()
+}
+
+type Wide = Int where 1 <= it <= 40
+type Short = Int where 1 <= it <= 3
+
+test "no size that works is skipped" (width: Wide, height: Short, blurs: [BlurSketch; 10]) {
+  expect_no_size_skipped(blur_chain(width, height, blurs))
 }
 
 type Pixel = Int where 1 <= it <= 7
@@ -70,18 +56,5 @@ test "no size that works is skipped before a stage that makes one block" (
   output = Image { width: 1, height: 1, pixel: bytes, row: bytes, whole: :pixel }
   (across, down) = (Window { size: width }, Window { size: height })
   links.push(Link { name: "pack", stage: Stage { input, output, across, down } })
-
-  chain = Chain { links }
-  passes = choose_passes(chain, :stage_by_stage)
-  (align, most) = (largest_align(chain), separate_bytes(chain))
-  least = passes.max_by(pass => pass.needs)?.needs else panic("a chain has at least one stage")
-  var expected: Size? = none
-  for region in least.round_up(align)..=most by align {
-    if works(chain, passes, region) {
-      expected = region
-      break
-    }
-  }
-
-  expect smallest_region(chain, passes, most) == expected
+  expect_no_size_skipped(Chain { links })
 }
