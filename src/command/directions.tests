@@ -2,6 +2,15 @@
 import server/scenarios
 import ./helpers { aligned_camera, report_for, saved_report }
 
+test "if both directions need the same memory, the smaller lead wins" with scenarios {
+  description = """
+    input 3x1
+    stage pick window=1x2 pad=0,1,0,1 stride=3x1
+    """
+  printed = report_for("smaller_lead", description)
+  expect printed.column("Direction") == "backward" and printed.column("Lead") == "0"
+}
+
 test "a signal whose row stays whole is smoothed backward, in half the memory" with scenarios {
   description = """
     input 1000x1 whole=row
@@ -60,4 +69,16 @@ test "buffers don't alternate if the open stage can go the other way" with scena
   printed = report_for("not_alternating", description)
   expect printed.column("Direction") == "backward backward"
   expect printed.region() == 16 and saved_report("alternating").region() == 24
+}
+
+// README.md gives this chain, which would take 1001 bytes with only its last stage forward.
+test "no mix of directions is tried but the three candidates" with scenarios {
+  description = """
+    input 1000x1 whole=row
+    stage smooth window=3x1 pad=1,0,1,0
+    stage halve window=2x1 stride=2x1
+    stage widen pixel=2
+    """
+  printed = report_for("no_mix", description)
+  expect printed.column("Direction") == "backward backward backward" and printed.region() == 1500
 }

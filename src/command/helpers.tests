@@ -22,10 +22,10 @@ pub fn saved_report(name: Str) -> Report {
 }
 
 // Expects the command to print this saved report for the chain, and returns it.
-pub fn report_for(name: Str, description: Str) -> Report {
+pub fn report_for(name: Str, description: Str, arguments: Str = "") -> Report {
   saved = saved_report(name)
   with_tool(() => {
-    expect run_command("", input: description) == CommandResult { stdout: saved.text }
+    expect run_command(arguments, input: description) == CommandResult { stdout: saved.text }
   })
 
   saved

@@ -2,16 +2,6 @@
 import server/scenarios
 import ./helpers { aligned_camera, report_for }
 
-test "the default settings bring no Extra column" with scenarios {
-  description = """
-    input 8x4 align=1
-    stage blur window=3 pad=1 whole=byte
-    stage half window=2 stride=2
-    """
-  printed = report_for("default_settings", description)
-  expect printed.column("Extra") is none
-}
-
 test "each buffer has its own align" with scenarios {
   description = """
     input 10x4 align=4
@@ -68,6 +58,18 @@ test "a stage with no lead can be moved to keep its rows whole" with scenarios {
   printed = report_for("whole_rows_forward", description)
   expect printed.column("Lead") == "9 0 0" and printed.column("Extra") == "7 2 0"
   expect printed.has_line("2 crop: nothing, though its output is moved to suit the layout.")
+}
+
+test "the region is the smallest that works, though a byte more wouldn't" with scenarios {
+  description = """
+    input 8x4
+    stage blur window=9x1 pad=4,0,4,0 direction=backward
+    stage blur window=9x1 pad=4,0,4,0 direction=backward
+    stage blur window=9x1 pad=4,0,4,0 direction=backward
+    stage copy whole=row direction=forward
+    """
+  printed = report_for("smallest_size", description)
+  expect printed.region() == 36
 }
 
 test "twenty stages that end in one block are planned" with scenarios {

@@ -29,6 +29,13 @@ test "a row that doesn't suit an earlier line's align is refused" with scenarios
   })
 }
 
+test "a buffer that its rounded rows take over 1 GiB is refused" with scenarios {
+  with_tool(() => {
+    expect run_command("", input: "input 32767x32769\nstage copy align=2\n")
+      == refusal("line 2: this buffer would be larger than 1 GiB")
+  })
+}
+
 test "a comment that could hide a stage is refused, and nothing is planned" with scenarios {
   (character, name) = each(
     ("\u{2028}", "U+2028 (line separator)"),
@@ -47,4 +54,9 @@ test "other comments are accepted, and so is a form feed outside one" with scena
   description = "# Ångström … 3×3\ninput 8x4\n\u{c}\nstage blur window=3 pad=1 # 光\tsmooth\r\n"
   printed = report_for("odd_comments", description)
   expect printed.column("Buffer") == "input 1 blur"
+}
+
+test "a description that was saved on Windows is accepted" with scenarios {
+  printed = report_for("saved_on_windows", "\u{feff}input 4x4\r\nstage mean window=4\r\n", "-")
+  expect printed.column("Size") == "4x4 1x1"
 }

@@ -73,6 +73,17 @@ test "a turned plan keeps its Extras" with scenarios {
   expect printed.column("Extra") == "7 0"
 }
 
+test "alternating buffers are turned too" with scenarios {
+  description = """
+    input 8x1 whole=row
+    stage smooth window=3x1 pad=1,0,1,0 direction=backward
+    stage widen pixel=2 direction=forward
+    stage narrow pixel=1 direction=forward
+    """
+  printed = turned_report("turned_alternating", description)
+  expect printed.column("Offset") == "8 0 8 0"
+}
+
 test "with the option, the smallest plan that can be turned is printed" with scenarios {
   description = """
     input 8x6 whole=row
