@@ -42,17 +42,6 @@ sed '/^stage/s/$/ direction=forward/' chain > forward
 mv forward chain
 expect_region 199999600
 
-# The region's end moves through the pixels one at a time.
-cat > chain <<'END'
-input 1000000x1 pixel=4
-stage a direction=backward window=1000001x1 pad=500000,0,500000,0 whole=pixel
-stage b direction=backward window=1800001x1 pad=900000,0,900000,0
-stage c direction=backward window=1000001x1 pad=500000,0,500000,0 align=2
-stage d direction=backward window=2001x1 pad=1000,0,1000,0 pixel=8
-stage e direction=backward window=61x1 pad=30,0,30,0 whole=row
-END
-expect_region 15604236
-
 # The last stage makes one block from the frame, as an encoder does. Takes the size of a color pixel.
 encoder_chain() {
   echo "input 4000x3000 pixel=$1 whole=pixel"
@@ -71,83 +60,16 @@ encoder_chain 12 > chain
 expect_region 204364086
 expect_region 264728166 --result-at-zero
 
-# In these three, millions of sizes miss by a few bytes. This one needs splitting by every nth size.
-cat > chain <<'END'
-input 4000x3000 pixel=2 whole=pixel
-stage s window=7x1 pad=3,0,3,0 direction=backward
-stage s direction=backward pixel=1
-stage s window=2x1 pad=1,0,0,0 direction=backward
-stage s window=3x1 pad=1,0,1,0 direction=forward pixel=2
-stage s window=3x1 pad=1,0,1,0 direction=backward pixel=3
-stage s window=5x1 pad=2,0,2,0 direction=forward
-stage s window=3x1 pad=1,0,1,0 direction=backward pixel=2
-stage s window=3x1 pad=1,0,1,0 direction=backward pixel=1
-stage s window=3x1 pad=1,0,1,0 direction=backward pixel=3
-stage s window=2x1 pad=1,0,0,0 direction=backward
-stage s window=3x1 pad=1,0,1,0 direction=forward pixel=2
-stage s window=2x1 pad=1,0,0,0 direction=forward
-stage s window=3x1 pad=1,0,1,0 direction=backward pixel=3
-stage s window=3x1 pad=1,0,1,0 direction=forward
-stage s window=7x1 pad=3,0,3,0 direction=backward
-stage s window=3x1 pad=1,0,1,0 direction=forward pixel=2
-stage s window=3x1 pad=1,0,1,0 direction=forward
-stage s window=2x1 pad=1,0,0,0 direction=backward
-stage s window=7x1 pad=3,0,3,0 direction=forward
-stage s window=4000x3000 direction=backward pixel=24000000
-END
-expect_region 47999997
+# Takes the name of a file in chains/, which says what's hard about it, and the region's size.
+expect_saved_region() {
+  cat "$(dirname "$0")/chains/$1.chain" > chain
+  expect_region "$2"
+}
 
-# This one needs splitting where an early stage stops being short of room.
-cat > chain <<'END'
-input 4000x3000 pixel=12 whole=pixel
-stage s direction=backward
-stage s window=2x1 pad=1,0,0,0 direction=backward
-stage s window=7x1 pad=3,0,3,0 direction=backward pixel=15
-stage s window=7x1 pad=3,0,3,0 direction=forward
-stage s window=5x1 pad=2,0,2,0 direction=backward pixel=2
-stage s window=5x1 direction=backward pixel=4
-stage s window=3x1 pad=1,0,1,0 direction=backward
-stage s direction=backward pixel=13
-stage s window=2x1 pad=1,0,0,0 direction=forward pixel=11
-stage s direction=backward
-stage s window=7x1 pad=3,0,3,0 direction=backward pixel=16
-stage s window=2x1 pad=1,0,0,0 direction=forward pixel=9
-stage s direction=forward pixel=13
-stage s window=3x1 pad=1,0,1,0 direction=backward
-stage s window=7x1 pad=3,0,3,0 direction=backward
-stage s window=7x1 pad=3,0,3,0 direction=backward whole=row
-stage s window=3x1 pad=1,0,1,0 direction=forward
-stage s window=5x1 pad=2,0,2,0 direction=forward
-stage s direction=forward
-stage s window=3996x3000 direction=backward pixel=107999956 whole=pixel
-END
-expect_region 263788203
-
-# This one needs splitting at the edges of rows.
-cat > chain <<'END'
-input 4000x3000 pixel=9 whole=pixel
-stage s window=3 pad=1 direction=backward pixel=7
-stage s window=2 pad=1,1,0,0 direction=forward pixel=4
-stage s direction=backward pixel=15
-stage s window=3 pad=1 direction=backward
-stage s window=2 pad=1,1,0,0 direction=backward pixel=10 row=40001
-stage s direction=forward pixel=13
-stage s window=7 pad=3 direction=forward pixel=6
-stage s window=7 pad=3
-stage s window=7 pad=3 direction=forward pixel=10
-stage s window=2 pad=1,1,0,0 direction=backward whole=row
-stage s window=3 pad=1 direction=backward pixel=14 row=56016
-stage s window=3 pad=1 direction=backward
-stage s window=3 pad=1 direction=forward
-stage s window=7 pad=3 direction=forward pixel=7 row=28005
-stage s window=3 pad=1 direction=backward pixel=15
-stage s window=2 pad=1,1,0,0 direction=forward
-stage s direction=forward
-stage s window=2 pad=1,1,0,0 direction=backward
-stage s window=3 pad=1 direction=forward
-stage s window=4000x3000 direction=forward pixel=180000072 whole=pixel
-END
-expect_region 359640072
+expect_saved_region pixel_by_pixel 15604236
+expect_saved_region split_every_nth 47999997
+expect_saved_region split_at_shortfall 263788203
+expect_saved_region split_at_rows 359640072
 
 # Any twenty stages on that frame have to be quick. A search is long only if a large block rules out
 # many sizes, so every drawn chain has one, after stages with all kinds of smaller blocks.

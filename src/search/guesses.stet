@@ -1,7 +1,7 @@
 // Guesses how a set of sizes that's in doubt should be split, so that few of its parts are.
 //
 // Nothing here can change the search's answer, since any split keeps every size. So it's judged by
-// time alone: test/planning.sh has chains that need each kind of split.
+// time alone: test/planning.sh times the chains in test/chains/, which need each kind of split.
 import ../chain { Count, Image, Span }
 import ../layout { run_holding }
 import ./moves { Move, starts_in_first_lap, stays_in_lap }
