@@ -1,12 +1,15 @@
 # overlap
-Fits a chain of image stages into one circular region of memory, by letting each stage write its output over the input that it has finished with. It finds each stage's smallest safe lead, chooses directions, prints the offsets and the region's size, and then runs the plan on labeled bytes to check it.
+`overlap` is a command for people who write image-processing firmware for a device with little memory, such as a tiny camera. Such a device may not be able to hold a filter's whole input and whole output at once. But a filter is finished with most of its input early, so it can write its output over that, as long as the writing stays far enough behind the reading. That distance is the stage's *lead*.
+
+You describe your chain of stages, and `overlap` works out each one's smallest safe lead, chooses which way it runs, and fits all the buffers into one circular region of memory. It prints the region's size and each buffer's offset, for you to use in your own code, and then checks them by running the plan on labeled bytes.
+
+## Planning a chain
+Build the program in the project's folder, and give it a file that describes a chain:
 
     stet build -o tmp/overlap
     tmp/overlap examples/camera.chain
-    tmp/overlap --result-at-zero examples/camera.chain
-    printf 'input 8x4\nstage blur window=3 pad=1\n' | tmp/overlap
 
-examples/camera.chain is this:
+That file describes a camera's five stages:
 
     # A QVGA sensor's raw frame, on its way to a small display.
     input 320x240
@@ -17,7 +20,7 @@ examples/camera.chain is this:
     stage shrink   window=2 stride=2 direction=forward
     stage rgb565   pixel=2 row=384
 
-and its plan is this:
+The plan fits them in half the memory that separate buffers would take:
 
     Region size in bytes: 230400 (separate input and output would need 460800)
 
@@ -47,6 +50,11 @@ and its plan is this:
 
     Check passed: in 268,800 steps on labeled bytes, no needed byte was lost.
 
+With no file, or with `-`, the chain is read from standard input. The only option besides `--help` is `--result-at-zero`, which is explained below.
+
+    printf 'input 8x4\nstage blur window=3 pad=1\n' | tmp/overlap
+    tmp/overlap --result-at-zero examples/camera.chain
+
 ## Describing a chain
 The first line is `input WIDTHxHEIGHT`, in pixels. Each further line is `stage NAME`, and reads the output of the line before it. Settings follow in any order, and `#` starts a comment.
 
@@ -73,6 +81,12 @@ The output has a pixel for each place where the window fits. A buffer may take u
 - **Needs** is the largest of the stage's input, its output, and Lead + Extra + its reach. The reach runs from the edge of the input where the stage begins, through the farthest byte that it reads. With no Extra, that's the region that the stage would need by itself.
 - "Separate input and output" is the largest sum of one stage's input and output, rounded up to a multiple of the chain's largest `align`.
 
+## What your code has to do
+A plan is safe only if your code does its part, which this program can't see:
+- Each step reads and writes as "Reading a plan" says. Code that writes one channel before it has read the others has to hold the pixel in a temporary.
+- Each step reads nothing outside its window. Mirroring the image at an edge can break that. If your filter mirrors, give a window and padding that cover the mirrored pixels, such as `window=3 pad=1` for `window=2 pad=1,1,0,0`.
+- The region itself starts at a multiple of the chain's largest `align`, since addresses here are counted from its start.
+
 ## How directions are chosen
 A direction that you fix is kept. For the open ones, three candidate plans are made:
 
@@ -93,6 +107,8 @@ No other mix of directions is tried, so with those settings, fixing some yoursel
 Each candidate is placed in the same way. Its directions and leads come first, and the input is at offset 0, though `--result-at-zero` may move it afterward. In a region of a given size, the outputs are placed in order, and each Extra is the fewest bytes that suit that output's `align` and `whole`. The region is the smallest multiple of the largest `align` in which no Needs is then above the region's size. Without those settings, that's just the largest Needs.
 
 If no size works, up to the figure for separate input and output, the region is that figure and the buffers alternate. The first output ends at the region's end, the second starts at 0, and so on. Each Extra is then whatever puts its output there.
+
+The region isn't always the smallest possible. With `align` or `whole`, a mix of directions that isn't tried may need less. And a stage that leaves some input unread might fit in less at an offset that isn't tried.
 
 With `input 320x240 align=32 whole=row`, the camera's chain takes 230752 bytes, which is 352 more. Its open stages all go backward, and no buffer wraps.
 
@@ -125,63 +141,47 @@ Planning usually takes a few milliseconds. You can expect well under a second fo
 
 There's one known exception. With those settings the region's size has to be searched for, and the search never settles for a larger region to save time. So a rare chain, in which millions of sizes each miss by a few bytes, may take seconds to plan. examples/slowest.chain takes about 2 s, and there may be slower ones.
 
-The check takes 4 bytes of memory for each byte of the region, and time in proportion to the buffers, whatever the windows: about 0.3 s for two stages on a 12-megapixel frame, and up to about 20 s and 8 GiB for a stage at the limit.
+The check takes 4 bytes of memory for each byte of the region, and time in proportion to the buffers, whatever the windows: about 0.3 s for two stages on a 12-megapixel frame, and about 20 to 30 s and up to 8 GiB for a stage at the limit.
 
 ## What's proved, and what's tested
-The proofs are about the chain once it has been read, and the plan's numbers before they're printed. Reading your description correctly, printing each number in its place, and exiting with the code that was worked out are only tested.
+The program makes three promises, and Stet's compiler proves each of them for every chain, with `--result-at-zero` or without.
 
-A plan is safe only if your code does its part, which this program can't see:
-- Each step reads and writes as "Reading a plan" says. Code that writes one channel before it has read the others has to hold the pixel in a temporary.
-- Each step reads nothing outside its window. Mirroring the image at an edge can break that. If your filter mirrors, give a window and padding that cover the mirrored pixels, such as `window=3 pad=1` for `window=2 pad=1,1,0,0`.
-- The region itself starts at a multiple of the chain's largest `align`, since addresses here are counted from its start.
+1. **No write lands on a byte that a later step still has to read.** That holds even where a buffer wraps around the region's end, and every buffer fits in the region.
+2. **Each lead is the smallest safe one for its direction, and comes with the access that forces it.** Every smaller lead, down to 0, is unsafe. Any lead above 0 comes with a write and a later read that the stage really makes, and that would share an address with one byte less.
+3. **The plan never needs more memory than keeping input and output separate.** The plan's first line gives both figures. The second is rounded up to the largest `align`, so with that setting, buffers that you placed by hand might take a few bytes less.
 
-Proved for each of a chain's three candidates, and so for the plan that's printed, before `--result-at-zero` turns it:
-- An output has a pixel for each place where the window fits, and no others.
-- Each buffer fits in the region, and no write lands on a byte that a later step of its stage reads. The input is at offset 0.
-- Every row starts at a multiple of its buffer's `align`, and the region's end cuts no pixel or row that `whole` protects.
-- Each lead is safe, and every smaller one down to 0 is unsafe. The offsets use exactly those leads plus the Extras.
-- Each lead above 0 comes with a write and a later read that the stage really makes, and that would share an address with one byte less.
-- Each Needs is the figure that "Reading a plan" gives, and none is above the region's size. If a stage has no Extra, its Needs is the smallest region in which it's safe with that direction and lead.
-- The region and the Extras are those that "How the buffers are placed" gives. The search skips no size that works, and the buffers alternate only if none does.
-- A direction that you fix is kept, and each candidate's open ones are as "How directions are chosen" gives.
-- Without `align` and `whole`, every Extra is 0 and the region is the largest Needs. No other choice of the open directions, each at its smallest safe lead, would fit in less than the first candidate does.
-- The plan's first line gives the region's size and the figure for separate input and output, and the first is never larger than the second.
-- "Wraps at" is the byte that lands at address 0, and there's none unless the buffer crosses the region's end.
+The proofs are about the chain once it has been read, and the plan's numbers before they're printed. They rely on your code doing its part, as "What your code has to do" says.
 
-Proved for the choice among them:
-- Without `--result-at-zero`, the plan that's printed is the candidate with the smallest region, and the earliest of those. Fixing every open direction the same way wouldn't let the outputs be placed in less.
-- With it, the same choice is made among the candidates that can be turned. If there are none, the turn that's refused is of the plan without the option.
+### What else is proved
+**The plan follows the rules on this page.** An output has a pixel for each place where the window fits, and no others. Directions that you fix are kept, and the candidates and the choice among them are as described, so without the option, fixing every open direction the same way wouldn't let the outputs be placed in less. The region and the Extras are as described too: the search skips no size that works, and the buffers alternate only if none does. The offsets start from an input at 0, and use exactly the leads plus the Extras. Every row is aligned, and the region's end cuts nothing that `whole` protects.
 
-The region isn't always the smallest possible. With `align` or `whole`, a mix of directions that isn't tried may need less. And a stage that leaves some input unread might fit in less at an offset that isn't tried.
+**The figures mean what they say.** Each Needs is as "Reading a plan" gives it, and none is above the region's size. For a stage with no Extra, it's the smallest region in which that stage is safe with its direction and lead. "Wraps at" is the byte that lands at address 0, and there's none unless the buffer crosses the region's end.
 
-Proved for `--result-at-zero`:
-- Every plan that's printed has its result at offset 0, in one piece.
-- Turning changes only the offsets: the result's is taken from each, modulo the region's size.
-- Each buffer still fits, and no write lands on a byte that a later step of its stage reads.
-- No plan is printed whose turn would break an `align` or a `whole`. That's checked on every turn.
-- The option is refused only if that's so of all three candidates, so a chain without those settings can always be turned.
+**Without `align` and `whole`, nothing is moved.** Every Extra is 0, and the region is the largest Needs. No other choice of the open directions, each at its smallest safe lead, would fit in less than the first candidate does.
 
-Proved for the labeled check, which looks for lost bytes, and not at `align` or `whole`:
-- Whatever the region, offsets and directions, it fails if a needed byte is lost, and passes otherwise. A byte is needed if a step reads it, or if it's part of the chain's result. It's lost if its own buffer wraps around onto it, or if a stage writes over it before a later step reads it.
-- The planner's own plans always pass, turned or not.
-- The plan that's checked is the one that was printed, for the chain that was read.
-- Exit code 0 means that the check ran and passed, unless you asked for help or the command line was refused. A failed check gives 1, if its report can be written.
+**`--result-at-zero` puts the result at offset 0, in one piece.** Turning changes only the offsets. That it breaks no `align` or `whole` is checked on every turn. The option is refused only if no candidate passes that check, so never for a chain without those settings, and the turn that's refused is of the plan without the option.
 
-Proved about crashes, as long as memory doesn't run out:
-- Reading any description, planning any chain and turning its plan always finish, without a panic or an overflow.
-- The check always finishes too. It could panic only in its loop over the stages, as it would if its count of steps reached 2^63.
-- Printing a plan and the result of its check never panics.
+**The labeled check fails if a needed byte is lost, and passes otherwise,** whatever the region, offsets and directions. A byte is needed if a step reads it, or if it's part of the chain's result. It's lost if its own buffer wraps around onto it, or if a stage writes over it before a later step reads it. The check doesn't look at `align` or `whole`. It's run on the plan that was printed, for the chain that was read, and the planner's own plans always pass. Exit code 0 means that it ran and passed, unless you asked for help or the command line was refused. A failed check gives 1, if its report can be written.
 
-Only tested:
-- That the command reads the file that you name, and sends its text to standard output.
-- That a description is read as the chain that it describes, with its defaults and rounded rows, and which mistake is reported. Generated chains are written out and read back, with comments and mixed line endings too.
-- Which comments are refused. That's tried on every character up to U+FFFF, and on bytes that aren't UTF-8.
-- The printed text after the first line, including when there's an Extra column. On generated chains, the tables and the forcing accesses are compared with the plan, and a stage that's said to work in place is run at one address.
-- That turning changes no printed text outside the table of buffers, and that a refusal names the first buffer at fault and the right setting.
-- That the first candidate is the one that's printed for a chain without `align` and `whole`.
-- That a chain without `whole` can be turned if its result has the largest `align`.
-- Which byte and step a failed check names, and the count of steps that a passed one gives.
-- The exit codes 2, 3 and 141. Exit code 102 was only tried by hand.
-- How long planning takes, on 200 drawn chains and some hard ones, and that the largest buffers, windows and chains get through.
+**The program doesn't crash, as long as memory doesn't run out.** Reading, planning and turning always finish, without a panic or an overflow, and printing never panics. The check always finishes too. It could panic only in its loop over the stages, as it would if its count of steps reached 2^63.
 
-The proofs' terms, such as "reads" and "safe", are defined for single bytes in src/rules.stet. In case those have a slip, the tests also compare the planner with a separate model that lists every access and tries every size and offset, and the check with a plain one that tests every read.
+### What's only tested
+- **Reading** is only tested. That covers opening the file that you name, the defaults and rounded rows, which comments are refused, and which mistake is reported.
+- **Printing** is only tested after the plan's first line. That covers sending the text to standard output, each number's place, the Extra column, which stages are said to work in place, and what the check's line says: the count of steps, or the byte and step at fault.
+- **Exiting** with the code that was worked out is only tested, and so are the codes 2, 3 and 141. Code 102 was only tried by hand.
+- **Three things about `--result-at-zero`** are only tested: that it changes no text outside the table of buffers, that a refusal names the first buffer at fault and the right setting, and that a chain without `whole` can be turned if its result has the largest `align`.
+- **That the first candidate is printed** for a chain without `align` and `whole` is only tested.
+- **The time that planning takes** is tested on 200 drawn chains and some hard ones. Other tests show that the largest buffers, windows and chains get through.
+
+The proofs' terms, such as "reads" and "safe", are defined for single bytes in src/rules.stet. In case those have a slip, the tests also compare the planner and the check with a separate model in src/model.tests, which lists every access and tries every size and offset.
+
+## Working on the program
+`stet prove --thorough` checks the proofs, and `stet test --thorough --scripts` runs the tests. NOTES.md has the rules that must always hold.
+
+| In src/ | What it does |
+|-|-|
+| main.stet | It reads a chain (parse.stet), chooses a plan, turns it if asked (turn.stet), prints it (report.stet) and checks it (check.stet). |
+| choose.stet | It chooses among the three candidates. |
+| plan.stet | It plans one candidate, from its leads and directions (lead.stet, passes.stet), its region's size (region.stet, search/) and its offsets (placing.stet, layout.stet). |
+| search/ | It finds the smallest region. Start at the top of search/search.stet. |
+| command/ | It tests what the command prints, rule by rule. |
