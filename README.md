@@ -148,12 +148,12 @@ The program makes three promises, and Stet's compiler proves each of them for ev
 
 1. **No write lands on a byte that a later step still has to read.** That holds even where a buffer wraps around the region's end, and every buffer fits in the region.
 2. **Each lead is the smallest safe one for its direction, and comes with the access that forces it.** Every smaller lead, down to 0, is unsafe. Any lead above 0 comes with a write and a later read that the stage really makes, and that would share an address with one byte less.
-3. **The plan never needs more memory than keeping input and output separate.** The plan's first line gives both figures. The second is rounded up to the largest `align`, so with that setting, buffers that you placed by hand might take a few bytes less.
+3. **The plan never needs more memory than keeping input and output separate.** The plan's first line gives both figures. The second is rounded up to a multiple of the largest `align`, so separate buffers that you placed by hand might save that rounding.
 
 The proofs are about the chain once it has been read, and the plan's numbers before they're printed. They rely on your code doing its part, as "What your code has to do" says.
 
 ### What else is proved
-**The plan follows the rules on this page.** An output has a pixel for each place where the window fits, and no others. Directions that you fix are kept, and the candidates and the choice among them are as described, so without the option, fixing every open direction the same way wouldn't let the outputs be placed in less. The region and the Extras are as described too: the search skips no size that works, and the buffers alternate only if none does. The offsets start from an input at 0, and use exactly the leads plus the Extras. Every row is aligned, and the region's end cuts nothing that `whole` protects.
+**The plan follows the rules on this page.** An output has a pixel for each place where the window fits, and no others. Directions that you fix are kept, and the candidates and the choice among them are as described, so without the option, fixing every open direction the same way wouldn't let the outputs be placed in less. The region and the Extras are as described too: the search skips no size that works, and the buffers alternate only if none does. Before any turning, the input is at offset 0, and the offsets use exactly the leads plus the Extras. Every row is aligned, and the region's end cuts nothing that `whole` protects.
 
 **The figures mean what they say.** Each Needs is as "Reading a plan" gives it, and none is above the region's size. For a stage with no Extra, it's the smallest region in which that stage is safe with its direction and lead. "Wraps at" is the byte that lands at address 0, and there's none unless the buffer crosses the region's end.
 

@@ -120,6 +120,8 @@ proof fn rows_are_a_run(image: Image, run: Run) {
   prove image.row % run.block_size == 0
   prove every cut in 0..run.end { is_edge(image, cut) == (cut % run.block_size == 0) } by {
     column = cut % image.row
+
+    // Whichever row the cut is in, only its column counts.
     edges_in_row(image, cut - column, column)
     common_multiples(image.align, image.pixel, column)
     adding_a_multiple(column, cut / image.row * image.row, run.block_size)
