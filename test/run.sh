@@ -44,6 +44,12 @@ expect_text out 'Region size in bytes: 73 '
 expect_exit 0 timeout 60 "$PROGRAM" long.chain --result-at-zero
 expect_text out '100000 blur   8x8      1    8     64       0         -'
 
+# This buffer is only too large once its rows are rounded up.
+printf 'input 32767x32769\nstage copy align=2\n' > over.chain
+expect_exit 2 "$PROGRAM" over.chain
+expect_text err 'overlap: line 2: this buffer would be larger than 1 GiB'
+[ ! -s out ]
+
 expect_exit 2 "$PROGRAM" missing
 expect_text err 'no such file or folder'
 

@@ -29,13 +29,6 @@ test "a row that doesn't suit an earlier line's align is refused" with scenarios
   })
 }
 
-test "a buffer that its rounded rows take over 1 GiB is refused" with scenarios {
-  with_tool(() => {
-    expect run_command("", input: "input 32767x32769\nstage copy align=2\n")
-      == refusal("line 2: this buffer would be larger than 1 GiB")
-  })
-}
-
 test "a comment that could hide a stage is refused, and nothing is planned" with scenarios {
   (character, name) = each(
     ("\u{2028}", "U+2028 (line separator)"),
